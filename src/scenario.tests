@@ -1,0 +1,61 @@
+import ./hours { Hours }
+
+const sample = """
+  # A comment, and then a blank line.
+
+  secretary Bob
+  member Ann 17:00-21:00 limit 4 knows Bob Bob  # Bob is listed later.
+  member  Bob\t9:00-24:00 limit 0
+  notice 18:00 Meet in room #2.
+  notice 18:30 Meet in room #3.
+  """
+
+test "reads a club and its notices" {
+  scenario = parse(sample)
+  expect scenario.club.secretary == 1
+  expect scenario.club.members == [
+    Member { name: "Ann", hours: Hours { from: 1020, to: 1260 }, limit: 4, knows: [1] },
+    Member { name: "Bob", hours: Hours { from: 540, to: 1440 }, limit: 0, knows: [] },
+  ]
+  expect scenario.notices == [
+    Notice { issued_at: 1080, text: "Meet in room #2." },
+    Notice { issued_at: 1110, text: "Meet in room #3." },
+  ]
+}
+
+test "a byte-order mark and CR LF make no difference" {
+  expect parse("\u{feff}" + sample.replace("\n", "\r\n")) == parse(sample)
+}
+
+table BadLine | text: Str                              | message: Str {
+  twice       | "member Ann 1:00-2:00 limit 1"         | "Ann is listed twice"
+  stranger    | "member Cy 1:00-2:00 limit 1 knows Di" | "Di isn't a member"
+  no_limit    | "member Cy 1:00-2:00"                  | member_form
+  no_knows    | "member Cy 1:00-2:00 limit 1 Ann"      | member_form
+  overnight   | "member Cy 22:00-2:00 limit 1"         | hours_form
+  negative    | "member Cy 1:00-2:00 limit -1"         | "expected a limit such as 0 or 6"
+  rival       | "secretary Ann"                        | "there's already a secretary"
+  untimed     | "notice Stay home."                    | "expected: notice TIME TEXT"
+  wordless    | "notice 19:00"                         | "the notice has no text"
+  tie         | "notice 18:30 Stay home."              | "a notice has to be later than the one before it"
+  unknown     | "treasurer Ann"                        | "a line can't begin with treasurer"
+}
+
+test "a mistake is reported with its line" {
+  bad = each(BadLine.all)
+  expect parse("{sample}\n{bad.text}") fails Mistake { line_number: 8, message: bad.message }
+}
+
+expect parse("") fails Mistake { line_number: none, message: "there's no secretary" }
+
+expect parse("secretary A\nmember A 1:00-2:00 limit 1") fails Mistake {
+  line_number: none,
+  message: "there's no notice",
+}
+
+test "a damaged file is read or refused, and never panics" (position: u16, new_byte: u8?) {
+  var input = copy sample.bytes
+  index = Int(position) % input.size
+  if new_byte is some(byte) { input[index] = byte } else { input.truncate(index) }
+  _ = parse(input.utf8_lossy()) catch Mistake { .. } { return }
+}
