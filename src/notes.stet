@@ -1,0 +1,81 @@
+// What one member has learned about the others. Notes are passed on in every call, down the tree
+// with lists and back up it with reports.
+import ./club { Id }
+import ./hours { Minute }
+
+// Notices are numbered from 1. 0 stands for having heard none.
+pub type NoticeNumber = Size
+
+// A member's word that they have a notice, given in a call from `caller` that began `at` that time.
+pub data Confirmation { member: Id, notice: NoticeNumber, caller: Id, at: Minute }
+
+// The times that a member has failed to answer or to report.
+pub data Misses { count: Size, last_at: Minute }
+
+pub type Notes {
+  pub readonly notice: NoticeNumber = 0,
+  pub readonly confirmations: Map<Id, Confirmation> = Map(),
+  misses: Map<Id, Misses> = Map(),
+  // Limits are for the whole day, so these counts outlast a notice. The true ones may be higher.
+  calls_made: Map<Id, Size> = Map(),
+}
+  // A mark beside a name is that member's own confirmation, of the latest notice that's been heard.
+  claim every id, confirmation in @confirmations {
+    confirmation.member == id and confirmation.notice == @notice
+  }
+
+pub fn Notes.new() -> Notes { Notes {} }
+
+pub fn Notes.is_told(self, id: Id) -> Bool { @confirmations.has(id) }
+pub fn Notes.misses_of(self, id: Id) -> Misses? { @misses.get(id) }
+pub fn Notes.calls_made_by(self, id: Id) -> Size { @calls_made.get(id) else 0 }
+
+// A newer notice means that everyone has to be told again.
+pub fn Notes.hear(edit self, notice: NoticeNumber) {
+  claim @notice == max(old @notice, notice)
+
+  if notice > @notice { self = Notes { notice, calls_made: @calls_made } }
+}
+
+// A confirmation of any other notice is ignored, and so is a second one from the same member.
+pub fn Notes.mark_told(edit self, confirmation: Confirmation) {
+  claim @notice == old @notice
+
+  if confirmation.notice == @notice and not @is_told(confirmation.member) {
+    @confirmations[confirmation.member] = confirmation
+  }
+}
+
+pub fn Notes.note_miss(edit self, id: Id, now: Minute) {
+  @misses[id] = Misses { count: (@misses_of(id)?.count else 0) + 1, last_at: now }
+}
+
+pub fn Notes.note_calls_made(edit self, id: Id, count: Size) {
+  @calls_made[id] = max(@calls_made_by(id), count)
+}
+
+pub fn Notes.merge(edit self, other: Notes) {
+  claim @notice == max(old @notice, other.notice)
+
+  @hear(other.notice)
+  for id, count in other.calls_made { @note_calls_made(id, count) }
+  if other.notice < @notice { return }
+  for _, confirmation in other.confirmations { @mark_told(confirmation) }
+  for id, misses in other.misses {
+    if misses.count > (@misses_of(id)?.count else 0) { @misses[id] = misses }
+  }
+}
+
+// The part of the notes that goes with a list of these names.
+pub fn Notes.about(self, names: Set<Id>) -> Notes {
+  claim result.notice == @notice
+
+  var part = Notes { notice: @notice }
+  for id in names {
+    if @confirmations.get(id) is some(confirmation) { part.mark_told(confirmation) }
+    if @misses_of(id) is some(misses) { part.misses[id] = misses }
+    if @calls_made.get(id) is some(count) { part.calls_made[id] = count }
+  }
+
+  part
+}
