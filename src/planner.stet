@@ -1,0 +1,185 @@
+// How a caller divides the names in their hands into branches. They rehearse the spread of the news
+// on paper, always writing down the best call that anyone reached so far could make next.
+//
+// This is a heuristic, and it only proposes. The rules about hours and limits are in phone.stet.
+import ./calling_list { Branch }
+import ./club { Club, Id, call_length }
+import ./hours { Minute }
+import ./notes { Notes }
+
+// Callers stop this long before their report is due, as they may find the line engaged once.
+pub const report_time = 2 * call_length
+
+// A branch is given the time that it took on paper, some for each level of reports, and some grace.
+const time_per_level = 10
+const grace = 20
+
+// The waits before a member's second and third tries. After three misses they're left alone.
+const retry_waits = [15, 45]
+
+// What a caller has to work with, not counting the call and the time for their own report.
+pub data Budget { caller: Id, calls: Int, from: Minute, until: Minute }
+
+pub data Proposal { branch: Branch, ready_at: Minute }
+
+// How willing the plan is to make a call, from most to least.
+type Preference = ordinary | fallback | missed_before
+
+// Someone whom the rehearsal has reached, with what's left of their budget.
+data Stop { parent: Size, reached_at: Minute, budget: Budget }
+
+// A call that the stop at `from` could make. The lowest rank is best.
+data Move { from: Size, to: Id, start: Minute, rank: (Int, Int, Minute, Int) }
+
+fn is_better(a: Move, b: Move) -> Bool { (a.rank, a.from) < (b.rank, b.from) }
+
+// The calls that a member could make for a list, keeping one for the report.
+fn spare_calls(club: Club, notes: Notes, id: Id) -> Int {
+  club.members[id].limit - notes.calls_made_by(id) - 1
+}
+
+// When the member may next be tried, or none if they've had all their tries.
+fn next_try(club: Club, notes: Notes, id: Id) -> Minute? {
+  opens = club.members[id].hours.from
+  misses = notes.misses_of(id) else return opens
+  max(opens, misses.last_at + try retry_waits.get(misses.count - 1))
+}
+
+// Finds who is worth calling, and how many calls each is from someone who hasn't been told. Those
+// who have been told can still help, by carrying a list to people whom the caller doesn't know.
+fn distances(club: Club, notes: Notes, names: Set<Id>, caller: Id) -> Map<Id, Int> {
+  var distance = Map<Id, Int>(), queue = Deque<Id>(), helpers_of = Map<Id, List<Id>>()
+  for id in names {
+    if id == caller or next_try(club, notes, id) is none { continue }
+    if not notes.is_told(id) {
+      distance[id] = 0
+      queue.push_back(id)
+    } else if spare_calls(club, notes, id) > 0 {
+      for known in club.members[id].knows { helpers_of.get_or_insert(known, []).push(id) }
+    }
+  }
+
+  while queue.pop_front() is some(id) {
+    helpers = helpers_of.get(id) else continue
+    for helper in helpers {
+      if distance.has(helper) { continue }
+      distance[helper] = distance[id] + 1
+      queue.push_back(helper)
+    }
+  }
+
+  distance
+}
+
+fn best_move(
+  club: Club,
+  notes: Notes,
+  unplaced: Map<Id, Int>,
+  from: Size,
+  budget: Budget,
+) -> Move? {
+  if budget.calls <= 0 { return none }
+  caller = club.members[budget.caller]
+
+  // A third of each limit is held back if others can do the work, for retries and corrections.
+  is_reserve = budget.calls <= caller.limit / 3
+  caller.knows
+    .filter_map(to => {
+      distance = try unplaced.get(to)
+      start = max(budget.from, try next_try(club, notes, to))
+      if start + call_length > budget.until or not club.can_talk(to, start) { return none }
+      preference: Preference = if notes.misses_of(to) is not none {
+        :missed_before
+      } else if is_reserve or distance > 0 {
+        :fallback
+      } else {
+        :ordinary
+      }
+
+      Move {
+        from,
+        to,
+        start,
+        rank: (Int(preference), distance, start, -spare_calls(club, notes, to)),
+      }
+    })
+    .min_by(move => move.rank)
+}
+
+// Returns a tree in which the caller is first, and every stop comes after its parent.
+fn rehearse(club: Club, notes: Notes, names: Set<Id>, budget: Budget) -> List<Stop> {
+  var unplaced = distances(club, notes, names, budget.caller), moves = Heap<Move>()
+  var stops: List<Stop> = [Stop { parent: 0, reached_at: budget.from, budget }]
+  if best_move(club, notes, unplaced, 0, budget) is some(first) { moves.push(first, is_better) }
+  while moves.pop(is_better) is some(move) {
+    var to_move: List<Size> = [move.from]
+
+    // A better move may have reached the same person since this one was queued.
+    if unplaced.swap_remove(move.to) is not none {
+      end = move.start + call_length
+      edit spent = stops[move.from].budget
+      spent.calls -= 1
+      spent.from = end
+
+      // The report has to fit both people's hours, and arrive before the parent's own is made.
+      until = min(spent.until, club.members[move.to].hours.to) - report_time
+      calls = spare_calls(club, notes, move.to)
+      to_move.push(stops.size)
+      stops.push(Stop {
+        parent: move.from,
+        reached_at: end,
+        budget: Budget { caller: move.to, calls, from: end, until },
+      })
+    }
+
+    for at in to_move {
+      if best_move(club, notes, unplaced, at, stops[at].budget) is some(next) {
+        moves.push(next, is_better)
+      }
+    }
+  }
+
+  stops
+}
+
+// When each stop's part should be finished, or none for a helper who turned out to lead to nobody.
+fn finish_times(notes: Notes, stops: [Stop]) -> List<Minute?> {
+  var times =
+    stops.map(stop => if notes.is_told(stop.budget.caller) { none } else { some(stop.reached_at) })
+  for at in reverse 1..stops.size {
+    reported_at = (times[at] else continue) + time_per_level
+    edit parents = times[stops[at].parent]
+    parents = max(parents else reported_at, reported_at)
+  }
+
+  times
+}
+
+// Returns branches that share no names, with the longest first. A name that fits in none of them
+// stays with the caller.
+pub fn divide(club: Club, notes: Notes, names: Set<Id>, budget: Budget) -> List<Proposal> {
+  stops = rehearse(club, notes, names, budget)
+  times = finish_times(notes, stops)
+  var proposals = List<Proposal>(), proposal_of = Map<Size, Size>()
+  for at in 1..stops.size {
+    finish = times[at] else continue
+    stop = stops[at]
+    id = stop.budget.caller
+    if stop.parent == 0 {
+      due = min(finish + grace, stop.budget.until + report_time)
+      first_try = next_try(club, notes, id) else panic("everyone in the tree has a try left")
+      proposal_of[at] = proposals.size
+      proposals.push(Proposal {
+        branch: Branch { head: id, names: Set(), due },
+        ready_at: max(budget.from, first_try),
+      })
+    } else {
+      proposal_of[at] = proposal_of[stop.parent]
+    }
+
+    proposals[proposal_of[at]].branch.names.add(id)
+  }
+
+  proposals.sort_by_int(proposal => -proposal.branch.names.size)
+  proposals
+}
