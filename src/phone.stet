@@ -1,0 +1,172 @@
+// The rules that each member follows. A phone knows only the roster, the time and what it's been
+// told in calls.
+//
+// A list is lent until a set time. Parts of it are lent on for less than that, so by the time a
+// list is reclaimed everyone below has stopped, and no two callers ever work on the same name.
+import ./calling_list { Branch, CallingList }
+import ./club { Club, Id, call_length }
+import ./hours { Minute }
+import ./notes { Confirmation, Notes, NoticeNumber }
+import ./planner { Budget, report_time }
+
+// A call gives just the news, or the news and a list, or reports on a list.
+pub type Purpose = news | list(Branch) | report
+
+pub data Dial { to: Id, purpose: Purpose }
+pub type Step = dial(Dial) | wait_until(Minute) | idle
+
+// The notes say which notice the speaker has, and carry any confirmations.
+pub data Message { from: Id, purpose: Purpose, notes: Notes }
+pub data Reply { takes_list: Bool, notes: Notes }
+
+// A list to work through. Only the secretary's has nobody to report to.
+data Job { list: CallingList, report_to: Id?, due: Minute, next_report_at: Minute = 0 }
+
+pub type Phone {
+  pub readonly id: Id,
+  pub readonly calls_made: Size = 0,
+  pub readonly notes: Notes = Notes(),
+  job: Job? = none,
+}
+
+pub fn Phone.new(id: Id) -> Phone { Phone { id } }
+
+// Any list for an older notice is dropped, so that old news stops spreading.
+fn Phone.hear(edit self, notice: NoticeNumber) {
+  if notice > @notes.notice { @job = none }
+  @notes.hear(notice)
+}
+
+// The secretary starts on a notice, with the whole club as her list.
+pub fn Phone.announce(edit self, club: Club, notice: NoticeNumber) {
+  @hear(notice)
+  everyone = Set.of(List.filled_by(club.members.size, id => Id(id)))
+  @job = Job { list: CallingList(everyone), report_to: none, due: club.members[@id].hours.to }
+}
+
+// Takes back the branches whose reports are overdue, and returns them. A list whose own time is up
+// is dropped, since whoever lent it has taken it back.
+pub fn Phone.reclaim(edit self, now: Minute) -> List<Branch> {
+  if @job is some(late) and now > late.due { @job = none }
+  edit job = @job else return []
+  overdue = job.list.reclaim(now)
+  for branch in overdue { @notes.note_miss(branch.head, now) }
+  overdue
+}
+
+fn Phone.calls_left(self, club: Club) -> Int { club.members[@id].limit - @calls_made }
+
+fn Phone.may_call(self, club: Club, to: Id, now: Minute) -> Bool {
+  @calls_left(club) > 0 and club.can_talk(@id, now) and club.can_talk(to, now)
+}
+
+fn Phone.budget(self, club: Club, job: Job, now: Minute) -> Budget {
+  from = max(now, club.members[@id].hours.from)
+  if job.report_to is none {
+    return Budget { caller: @id, calls: @calls_left(club), from, until: job.due }
+  }
+
+  Budget { caller: @id, calls: @calls_left(club) - 1, from, until: job.due - report_time }
+}
+
+// The list is divided afresh before each call. That's all it takes to cover for someone who didn't
+// answer or report, as the notes now count against them.
+pub fn Phone.next_step(self, club: Club, now: Minute) -> Step {
+  claim if result is :dial(dial) {
+    @calls_made < club.members[@id].limit
+      and club.can_talk(@id, now)
+      and club.can_talk(dial.to, now)
+  }
+
+  job = @job else return :idle
+  proposals = planner.divide(club, @notes, job.list.in_hand, @budget(club, job, now))
+  for proposal in proposals {
+    branch = proposal.branch
+    if proposal.ready_at <= now and @may_call(club, branch.head, now) {
+      return :dial(Dial {
+        to: branch.head,
+        purpose: if branch.names.size > 1 { :list(branch) } else { :news },
+      })
+    }
+  }
+
+  var waits = proposals.map(proposal => proposal.ready_at)
+  if job.list.next_due() is some(due) { waits.push(due) }
+  if waits.min() is some(time) { return :wait_until(time) }
+
+  // There's nobody left whom this member can reach in time, and no report to wait for.
+  to = job.report_to else return :idle
+  if now < job.next_report_at { return :wait_until(job.next_report_at) }
+  if now + call_length > job.due or not @may_call(club, to, now) { return :idle }
+  :dial(Dial { to, purpose: :report })
+}
+
+// Counts a call against the limit, and returns what to say if it's answered.
+pub fn Phone.place(edit self, dial: Dial) -> Message {
+  @calls_made += 1
+  @notes.note_calls_made(@id, @calls_made)
+  notes = match dial.purpose {
+    :news => @notes.about(Set())
+    :list(branch) => @notes.about(branch.names)
+    :report => @notes
+  }
+
+  Message { from: @id, purpose: dial.purpose, notes }
+}
+
+// It takes one call to pass the news on, and one to report.
+fn Phone.can_take_list(self, club: Club, now: Minute) -> Bool {
+  is_working = @job is some(job) and now + call_length <= job.due
+  @calls_left(club) >= 2 and not is_working
+}
+
+pub fn Phone.answer(edit self, club: Club, message: Message, now: Minute) -> Reply {
+  @hear(message.notes.notice)
+  @notes.merge(message.notes)
+
+  // A caller with old news gets no confirmation, and learns from the reply that there's newer.
+  notice = @notes.notice
+  if message.notes.notice < notice {
+    return Reply { takes_list: false, notes: @notes.about(Set()) }
+  }
+
+  if message.purpose is :report {
+    if edit @job is some(job) { job.list.take_back(message.from) }
+    return Reply { takes_list: false, notes: @notes.about(Set()) }
+  }
+
+  @notes.mark_told(Confirmation { member: @id, notice, caller: message.from, at: now })
+  var takes_list = false
+  if message.purpose is :list(branch) and @can_take_list(club, now) {
+    @job = Job { list: CallingList(branch.names), report_to: message.from, due: branch.due }
+    takes_list = true
+  }
+
+  // All the notes go back, which rescues any confirmations that an earlier report failed to
+  // deliver.
+  Reply { takes_list, notes: @notes }
+}
+
+// Ends a call that was answered. A branch only leaves this phone's hands once it's been accepted.
+pub fn Phone.hang_up(edit self, dial: Dial, reply: Reply) {
+  @hear(reply.notes.notice)
+  @notes.merge(reply.notes)
+  match dial.purpose {
+    :news => {}
+    :list(branch) => if reply.takes_list and edit @job is some(job) {
+      // allow(slow-guard): checking the names takes less time than planning the branch did.
+      job.list.hand_over(branch)
+    }
+    :report => @job = none
+  }
+}
+
+// Ends a call that got no reply.
+pub fn Phone.give_up(edit self, dial: Dial, now: Minute) {
+  if dial.purpose is not :report {
+    @notes.note_miss(dial.to, now)
+  } else if edit @job is some(job) {
+    // Waiting for half of the time that's left spends few calls on someone who has gone out.
+    job.next_report_at = now + (job.due - now) / 2
+  }
+}
