@@ -1,0 +1,83 @@
+// The members' phones, the lines between them, and the record of every call. Phones affect each
+// other only through `connect`, so what's claimed here holds whoever drives it, in whatever order.
+import ./calling_list { Branch }
+import ./club { Club, Id, call_length }
+import ./hours { Minute }
+import ./notes { NoticeNumber }
+import ./phone { Dial, Phone, Purpose, Reply }
+
+// How long a caller lets it ring, in minutes.
+const ring_length = 1
+
+// What happens to a call. Both ends notice when one is cut off, and neither acts on it.
+pub type Connection = clear | no_answer | cut_off
+
+pub type Outcome = confirmed | took_list | reported | outdated | no_answer | cut_off
+
+pub data Call {
+  caller: Id,
+  callee: Id,
+  start: Minute,
+  end: Minute,
+  notice: NoticeNumber,
+  purpose: Purpose,
+  outcome: Outcome,
+}
+
+pub fn Call.involves(self, id: Id) -> Bool { @caller == id or @callee == id }
+
+pub type Exchange {
+  pub readonly club: Club,
+  pub readonly phones: List<Phone>,
+  pub readonly free_at: List<Minute>,
+  pub readonly calls: List<Call> = [],
+}
+
+pub fn Exchange.new(club: Club) -> Exchange {
+  size = club.members.size
+  Exchange { club, phones: List.filled_by(size, id => Phone(id)), free_at: List.filled(size, 0) }
+}
+
+pub fn Exchange.announce(edit self, notice: NoticeNumber) {
+  @phones[@club.secretary].announce(@club, notice)
+}
+
+pub fn Exchange.reclaim(edit self, id: Id, now: Minute) -> List<Branch> { @phones[id].reclaim(now) }
+
+pub fn Exchange.is_free(self, id: Id, now: Minute) -> Bool { @free_at[id] <= now }
+
+fn outcome_of(dial: Dial, notice: NoticeNumber, reply: Reply) -> Outcome {
+  if reply.notes.notice > notice { return :outdated }
+  if dial.purpose is :report { return :reported }
+  if reply.takes_list { :took_list } else { :confirmed }
+}
+
+// The whole conversation takes effect as the call starts, and both lines are engaged until it ends.
+pub fn Exchange.connect(edit self, caller: Id, dial: Dial, connection: Connection, now: Minute) {
+  message = @phones[caller].place(dial)
+  notice = message.notes.notice
+  outcome: Outcome = match connection {
+    :clear => {
+      reply = @phones[dial.to].answer(@club, message, now)
+      @phones[caller].hang_up(dial, reply)
+      outcome_of(dial, notice, reply)
+    }
+    :no_answer | :cut_off => {
+      @phones[caller].give_up(dial, now)
+      if connection is :no_answer { :no_answer } else { :cut_off }
+    }
+  }
+
+  end = now + if connection is :no_answer { ring_length } else { call_length }
+  @free_at[caller] = end
+  @free_at[dial.to] = end
+  @calls.push(Call {
+    caller,
+    callee: dial.to,
+    start: now,
+    end,
+    notice,
+    purpose: dial.purpose,
+    outcome,
+  })
+}

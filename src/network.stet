@@ -1,0 +1,57 @@
+// Plays out the day a minute at a time, giving each phone its turns.
+import ./calling_list { Branch }
+import ./club { Id }
+import ./exchange { Exchange }
+import ./hours { Minute, end_of_day }
+import ./scenario { Scenario }
+
+pub data Reclaim { at: Minute, by: Id, branch: Branch }
+
+// How the day ended.
+pub data Day { exchange: Exchange, reclaims: List<Reclaim> }
+
+type Network {
+  exchange: Exchange,
+  wake_at: List<Minute>,
+  holding: List<Id> = [],  // Those who found a line engaged.
+  reclaims: List<Reclaim> = [],
+}
+
+const asleep = end_of_day + 1
+
+fn Network.take_turn(edit self, id: Id, now: Minute) {
+  if now < @wake_at[id] or not @exchange.is_free(id, now) { return }
+  for branch in @exchange.reclaim(id, now) { @reclaims.push(Reclaim { at: now, by: id, branch }) }
+  match @exchange.phones[id].next_step(@exchange.club, now) {
+    :idle => @wake_at[id] = asleep
+    :wait_until(time) => @wake_at[id] = time
+    :dial(dial) => if @exchange.is_free(dial.to, now) {
+      @exchange.connect(id, dial, :clear, now)
+      @wake_at[dial.to] = now
+    } else {
+      @holding.push(id)
+      @wake_at[id] = now + 1
+    }
+  }
+}
+
+pub fn play(scenario: Scenario) -> Day {
+  club = scenario.club
+  var network = Network {
+    exchange: Exchange(club),
+    wake_at: List.filled(club.members.size, asleep),
+  }
+
+  for now in 0..=end_of_day {
+    if scenario.notices.find_where(notice => notice.issued_at == now) is some(index) {
+      network.exchange.announce(index + 1)
+      network.wake_at[club.secretary] = now
+    }
+
+    // Those who are holding go first, or no report could reach a caller who dials without a pause.
+    for id in replace(edit network.holding, []) { network.take_turn(id, now) }
+    for id in 0..club.members.size { network.take_turn(id, now) }
+  }
+
+  Day { exchange: network.exchange, reclaims: network.reclaims }
+}
