@@ -66,3 +66,20 @@ test "a club of one needs no calls" {
 test "control characters in the input don't reach the terminal" {
   expect not run(club.replace("Ann", "A\u{1b}n").replace("hall", "\u{1b}")).contains("\u{1b}")
 }
+
+test "a confirmation that never gets back leaves the member on the list" {
+  output = run(club + "\naway Bob 18:31-24:00")
+  expect output.contains("  19:03  Ann         no report  takes back Cat from Bob\n")
+  expect output.contains("  Cat  18:30-21:00  confirmed to Bob, but that never got back\n")
+}
+
+test "the options set the odds of each fault" with scenarios {
+  with_tool(() => {
+    expect run_command("club --no-answer 100").stdout.contains("no answer")
+    expect run_command("club --cut-off 100").stdout.contains("cut off")
+    expect run_command("club --go-silent 100").stdout.contains("no report")
+    expect run_command("club --cut-off 101").exit_code == 2
+    days = [1, 1, 2].map(seed => run_command("club --no-answer 50 --seed {seed}"))
+    expect days[0] == days[1] and days[0] != days[2]
+  })
+}

@@ -2,6 +2,7 @@
 import ./calling_list { Branch }
 import ./club { Id }
 import ./exchange { Exchange }
+import ./faults { Faults, Odds }
 import ./hours { Minute, end_of_day }
 import ./scenario { Scenario }
 
@@ -12,6 +13,7 @@ pub data Day { exchange: Exchange, reclaims: List<Reclaim> }
 
 type Network {
   exchange: Exchange,
+  faults: Faults,
   wake_at: List<Minute>,
   holding: List<Id> = [],  // Those who found a line engaged.
   reclaims: List<Reclaim> = [],
@@ -20,13 +22,17 @@ type Network {
 const asleep = end_of_day + 1
 
 fn Network.take_turn(edit self, id: Id, now: Minute) {
-  if now < @wake_at[id] or not @exchange.is_free(id, now) { return }
+  if now < @wake_at[id] or not @exchange.is_free(id, now) or @faults.is_away(id, now) { return }
   for branch in @exchange.reclaim(id, now) { @reclaims.push(Reclaim { at: now, by: id, branch }) }
   match @exchange.phones[id].next_step(@exchange.club, now) {
     :idle => @wake_at[id] = asleep
     :wait_until(time) => @wake_at[id] = time
     :dial(dial) => if @exchange.is_free(dial.to, now) {
-      @exchange.connect(id, dial, :clear, now)
+      @exchange.connect(id, dial, @faults.connection_to(dial.to, now), now)
+      if @exchange.calls.last() is some(call) and call.outcome is :took_list {
+        @faults.after_taking_list(call.callee, call.end)
+      }
+
       @wake_at[dial.to] = now
     } else {
       @holding.push(id)
@@ -35,10 +41,11 @@ fn Network.take_turn(edit self, id: Id, now: Minute) {
   }
 }
 
-pub fn play(scenario: Scenario) -> Day {
+pub fn play(scenario: Scenario, odds: Odds = Odds {}) -> Day {
   club = scenario.club
   var network = Network {
     exchange: Exchange(club),
+    faults: Faults(scenario, odds),
     wake_at: List.filled(club.members.size, asleep),
   }
 

@@ -1,7 +1,7 @@
 import ./club { Club }
-import ./hours { format_time }
+import ./hours { Hours, format_time }
 import ./samples { club_of }
-import ./scenario { Notice }
+import ./scenario { Absence, Notice }
 
 fn scenario_of(club: Club, notice_times: [Minute] = [600]) -> Scenario {
   Scenario { club, notices: notice_times.map(issued_at => Notice { issued_at, text: "Moved." }) }
@@ -43,4 +43,41 @@ test "the last call of the day may end at midnight" {
   var club = club_of([[1], []])
   for edit member in club.members { member.hours.to = end_of_day }
   expect play(scenario_of(club, [1437])).log() == ["23:57 0>1 confirmed"]
+}
+
+fn with_absence(club: Club, member: Id, from: Minute, to: Minute) -> Scenario {
+  Scenario { ..scenario_of(club), absences: [Absence { member, hours: Hours { from, to } }] }
+}
+
+test "another member takes over for one who doesn't answer, who is tried again later" {
+  day = play(with_absence(club_of([[1, 2], [3], [3], []]), 1, 600, 630))
+  expect day.log() == [
+    "10:00 0>1 no_answer",
+    "10:01 0>2 took_list",
+    "10:04 2>3 confirmed",
+    "10:07 2>0 reported",
+    "10:15 0>1 no_answer",
+    "11:00 0>1 confirmed",
+  ]
+  expect day.told() == [1, 2, 3]
+}
+
+test "a silent member's list is reclaimed, and the confirmations below them are rescued" {
+  day = play(with_absence(club_of([[1, 2], [3], [3], [4], []]), 1, 606, 1440))
+  expect day.reclaims.map(reclaim => (reclaim.by, reclaim.branch.head)) == [(0, 1)]
+  expect day.told() == [1, 2, 3, 4]
+  expect day.exchange.phones[0].notes.confirmations[3].caller == 1
+}
+
+test "nobody is told if every call rings out or is cut off" {
+  day = play(
+    scenario_of(club_of([[1], [2], []])),
+    each(Odds { no_answer: 100 }, Odds { cut_off: 100 }),
+  )
+  expect day.told().is_empty() and day.exchange.calls.size == 3
+}
+
+test "the secretary hears of nobody beyond a member who goes silent" {
+  club = club_of([[1], [2], [3], [4], []])
+  expect play(scenario_of(club), Odds { go_silent: 100, seed: each(0..20) }).told() == [1]
 }

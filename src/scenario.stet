@@ -1,11 +1,14 @@
 // Reads the file that describes a club and its day. README.md gives the format.
 import ./club { Club, Id, Member }
-import ./hours { Minute, parse_hours, parse_time }
+import ./hours { Hours, Minute, parse_hours, parse_time }
 
 pub data Notice { issued_at: Minute, text: Text }
 
+// A time when a member neither calls nor answers. The other members don't know of it.
+pub data Absence { member: Id, hours: Hours }
+
 // The notices are in order of time, and each replaces the one before it.
-pub data Scenario { club: Club, notices: List<Notice> }
+pub data Scenario { club: Club, notices: List<Notice>, absences: List<Absence> = [] }
 
 pub data Mistake { line_number: Int?, message: Text }
 
@@ -81,14 +84,24 @@ fn read_notice(line: Line, previous: Notice?) -> Notice {
   Notice { issued_at, text }
 }
 
+fn read_absence(line: Line, names: Names) -> Absence {
+  [name, hours] = line.rest.words().list() else fail line.mistake("expected: away NAME FROM-TO")
+  Absence {
+    member: names.find(name, line),
+    hours: parse_hours(hours) else fail line.mistake(hours_form),
+  }
+}
+
 pub fn parse(text: Str) -> Scenario {
   lines = read_lines(text)
   names = Names(lines)
-  var members = List<Member>(), notices = List<Notice>(), chosen: Id? = none
+  var members = List<Member>(), notices = List<Notice>(), absences = List<Absence>()
+  var chosen: Id? = none
   for line in lines {
     match line.keyword {
       "member" => members.push(read_member(line, names))
       "notice" => notices.push(read_notice(line, notices.last()))
+      "away" => absences.push(read_absence(line, names))
       "secretary" => {
         [name] = line.rest.words().list() else fail line.mistake("expected: secretary NAME")
         if chosen is not none { fail line.mistake("there's already a secretary") }
@@ -103,5 +116,5 @@ pub fn parse(text: Str) -> Scenario {
     fail Mistake { line_number: none, message: "there's no notice" }
   }
 
-  Scenario { club: Club { members, secretary }, notices }
+  Scenario { club: Club { members, secretary }, notices, absences }
 }

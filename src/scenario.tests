@@ -23,6 +23,11 @@ test "reads a club and its notices" {
   ]
 }
 
+test "reads when a member is away" {
+  expect parse("{sample}\naway Bob 18:00-19:00").absences
+    == [Absence { member: 1, hours: Hours { from: 1080, to: 1140 } }]
+}
+
 test "a byte-order mark and CR LF make no difference" {
   expect parse("\u{feff}" + sample.replace("\n", "\r\n")) == parse(sample)
 }
@@ -38,6 +43,7 @@ table BadLine | text: Str                              | message: Str {
   untimed     | "notice Stay home."                    | "expected: notice TIME TEXT"
   wordless    | "notice 19:00"                         | "the notice has no text"
   tie         | "notice 18:30 Stay home."              | "a notice has to be later than the one before it"
+  vague       | "away Ann"                             | "expected: away NAME FROM-TO"
   unknown     | "treasurer Ann"                        | "a line can't begin with treasurer"
 }
 
