@@ -1,0 +1,158 @@
+// Plays out random days, and checks each schedule against the rules in NOTES.md. The checks read
+// only the scenario, the record of calls and the account.
+import random
+import ./account { Account, draw_up }
+import ./club { Club, Id, Member }
+import ./faults { Odds, Percent }
+import ./hours { Hours }
+import ./network { Day, play }
+import ./samples { club_of }
+import ./scenario { Absence, Notice, Scenario }
+
+type ClubSize = Int where 1 <= it <= 30
+type Chance = Int where 0 <= it <= 40
+
+// Each member knows up to four numbers, which may include their own.
+fn random_numbers(edit rng: random.Rng, size: ClubSize) -> List<List<Id>> {
+  everyone = List.filled_by(size, id => Id(id))
+  List.filled_by(size, _ => rng.sample(everyone, rng.between(1, 4)))
+}
+
+fn random_scenario(seed: Int, size: ClubSize) -> Scenario {
+  var rng = random.new(seed)
+  var club = club_of(random_numbers(edit rng, size))
+  club.secretary = rng.below(size)
+  for edit member in club.members {
+    member.limit = rng.below(12)
+    if rng.chance(0.4) {
+      member.hours = Hours { from: rng.between(590, 680), to: rng.between(681, 800) }
+    }
+  }
+
+  var notices = List<Notice>(), issued_at = 590
+  for _ in 0..rng.between(1, 3) {
+    issued_at += rng.between(1, 40)
+    notices.push(Notice { issued_at, text: "Moved." })
+  }
+
+  absences = List.filled_by(rng.below(size), _ => {
+    from = rng.between(590, 700)
+    Absence { member: rng.below(size), hours: Hours { from, to: from + rng.between(1, 200) } }
+  })
+
+  Scenario { club, notices, absences }
+}
+
+fn account_of(scenario: Scenario, day: Day) -> Account {
+  draw_up(scenario.club, day.exchange.phones[scenario.club.secretary].notes, scenario.notices.size)
+}
+
+fn check_calls(scenario: Scenario, day: Day) {
+  calls = day.exchange.calls
+  for id, member in scenario.club.members {
+    expect calls.count(call => call.caller == id) <= member.limit
+    var free_at = member.hours.from
+    for call in calls.filter(call => call.caller == id or call.callee == id) {
+      expect free_at <= call.start < call.end <= member.hours.to
+      free_at = call.end
+    }
+  }
+
+  for at, call in calls {
+    expect call.caller != call.callee
+    expect scenario.notices[call.notice - 1].issued_at <= call.start
+    if call.purpose is :report {
+      lent = calls[..at].last_where(
+        earlier => earlier.callee == call.caller and earlier.outcome is :took_list
+      )
+      expect lent?.caller == call.callee
+    } else {
+      expect scenario.club.members[call.caller].knows.has(call.callee)
+    }
+  }
+}
+
+fn check_account(scenario: Scenario, day: Day) {
+  account = account_of(scenario, day)
+  secretary = scenario.club.secretary
+  listed = account.told.map(mark => mark.member) + account.to_reach + [secretary]
+  expect listed.sorted() == List.filled_by(scenario.club.members.size, id => Id(id))
+
+  // The confirmations of the latest notice that each member has collected, or had reported to them.
+  var collected = List.filled(listed.size, Set<Id>())
+  latest = day.exchange.calls.filter(call => call.notice == scenario.notices.size)
+  for call in latest {
+    if call.outcome is :confirmed | :took_list { collected[call.caller].add(call.callee) }
+    if call.outcome is :reported { collected[call.callee].add_all(copy collected[call.caller]) }
+  }
+
+  expect not account.to_reach.any(id => collected[secretary].has(id))
+  for mark in account.told {
+    expect latest.any(call => {
+      (call.caller, call.callee, call.start) == (mark.caller, mark.member, mark.at)
+        and call.outcome is :confirmed | :took_list
+    })
+  }
+}
+
+// Each list is reported on in time or else reclaimed, and isn't lent to anyone else meanwhile.
+fn check_lists(scenario: Scenario, day: Day, can_go_silent: Bool) {
+  calls = day.exchange.calls.filter(call => call.notice == scenario.notices.size)
+  for at, call in calls {
+    if call.outcome is not :took_list { continue }
+    :list(branch) = call.purpose else panic("a list was taken")
+    report = calls[at..].first_where(
+      later => later.caller == call.callee
+        and later.outcome is :reported
+        and later.end <= branch.due
+    )
+    back_at = report?.start else branch.due
+    for other in calls[at + 1..] {
+      if other.start < back_at and other.purpose is not :report and branch.names.has(other.callee) {
+        expect branch.names.has(other.caller)
+      }
+    }
+
+    may_be_out = can_go_silent or scenario.absences.any(absence => absence.member == call.caller)
+    if report is none and not may_be_out {
+      expect day.reclaims.any(reclaim => reclaim.by == call.caller and reclaim.branch == branch)
+    }
+  }
+}
+
+test "the rules hold whatever goes wrong" (
+  seed: Int,
+  size: ClubSize,
+  no_answer: Chance,
+  cut_off: Chance,
+  go_silent: Chance?,
+) {
+  scenario = random_scenario(seed, size)
+  day = play(scenario, Odds { no_answer, cut_off, go_silent: go_silent else 0, seed })
+  check_calls(scenario, day)
+  check_account(scenario, day)
+  check_lists(scenario, day, can_go_silent: go_silent is not none)
+}
+
+// The rules above would all hold if nobody made a call. This shows that the news does spread.
+test "with time and calls to spare, all are told who can be reached through people who are in" (
+  seed: Int,
+  size: ClubSize,
+) {
+  var rng = random.new(seed)
+  var club = club_of(random_numbers(edit rng, size), limit: 200)
+  for edit member in club.members { member.hours = Hours { from: 0, to: 1440 } }
+  out = List.filled_by(size, id => Id(id)).filter(id => id != 0 and rng.chance(0.15))
+  absences = out.map(member => Absence { member, hours: Hours { from: 0, to: 1440 } })
+  scenario = Scenario { club, notices: [Notice { issued_at: 0, text: "Moved." }], absences }
+
+  var reachable = Set<Id>.of([0])
+  for _ in 0..size {
+    for id in reachable.keys() {
+      reachable.extend(club.members[id].knows.filter(other => not out.has(other)))
+    }
+  }
+
+  told = account_of(scenario, play(scenario)).told.map(mark => mark.member)
+  expect [Id(0)] + told == reachable.keys().sorted()
+}
