@@ -24,7 +24,7 @@ pub data Call {
   outcome: Outcome,
 }
 
-pub fn Call.involves(self, id: Id) -> Bool { @caller == id or @callee == id }
+spec fn Call.involves(self, id: Int) -> Bool { @caller == id or @callee == id }
 
 pub type Exchange {
   pub readonly club: Club,
@@ -32,6 +32,38 @@ pub type Exchange {
   pub readonly free_at: List<Minute>,
   pub readonly calls: List<Call> = [],
 }
+  claim @phones.size == @club.members.size and @free_at.size == @club.members.size
+  claim every id, phone in @phones { phone.id == id }
+  claim every call in @calls {
+    call.caller < @club.members.size and call.callee < @club.members.size
+  }
+
+  // Nobody is called, or has to call, outside their hours.
+  claim every call in @calls {
+    every id, member in @club.members {
+      if call.involves(id) {
+        member.hours.from <= call.start < call.end <= member.hours.to
+      }
+    }
+  }
+
+  // Nobody makes more calls than their limit.
+  claim every id, phone in @phones { phone.calls_made == @calls.count(call => call.caller == id) }
+  claim every id, member in @club.members {
+    @calls.count(call => call.caller == id) <= member.limit
+  }
+
+  // Nobody is on two calls at once.
+  claim every call in @calls {
+    call.end <= @free_at[call.caller] and call.end <= @free_at[call.callee]
+  }
+  claim every at, call in @calls {
+    every earlier in @calls[..at] {
+      if earlier.involves(call.caller) or earlier.involves(call.callee) {
+        earlier.end <= call.start
+      }
+    }
+  }
 
 pub fn Exchange.new(club: Club) -> Exchange {
   size = club.members.size
@@ -54,6 +86,12 @@ fn outcome_of(dial: Dial, notice: NoticeNumber, reply: Reply) -> Outcome {
 
 // The whole conversation takes effect as the call starts, and both lines are engaged until it ends.
 pub fn Exchange.connect(edit self, caller: Id, dial: Dial, connection: Connection, now: Minute) {
+  // The exchange blocks nothing. It's the phones' own rules that have to keep to limits and hours.
+  proved require caller < @phones.size and dial.to < @phones.size
+  proved require @phones[caller].calls_made < @club.members[caller].limit
+  proved require @club.can_talk(caller, now) and @club.can_talk(dial.to, now)
+  proved require @is_free(caller, now) and @is_free(dial.to, now)
+
   message = @phones[caller].place(dial)
   notice = message.notes.notice
   outcome: Outcome = match connection {
