@@ -1,23 +1,30 @@
 // The secretary's account of who was reached, drawn up from her own notes.
-import ./club { Club, Id }
-import ./notes { Confirmation, Notes, NoticeNumber }
+import ./club { Id }
+import ./exchange { Exchange, was_given }
+import ./notes { Confirmation, NoticeNumber }
 
 pub data Account { told: List<Confirmation>, to_reach: List<Id> }
 
-pub fn draw_up(club: Club, notes: Notes, latest: NoticeNumber) -> Account {
+pub fn draw_up(exchange: Exchange, latest: NoticeNumber) -> Account {
+  spec roster = exchange.club
+  spec hers = exchange.phones[roster.secretary].notes
+
+  // Nobody is marked as told unless they confirmed the latest notice, in a call on the schedule.
+  claim every mark in result.told { mark.notice == latest and was_given(mark, exchange.calls) }
+
   // Everyone but the secretary appears exactly once.
-  claim every id in 0..club.members.size {
+  claim every id in 0..roster.members.size {
     result.told.count(mark => mark.member == id) + result.to_reach.count(other => other == id)
-      == if id == club.secretary { 0 } else { 1 }
+      == if id == roster.secretary { 0 } else { 1 }
   }
 
   // Those who are told are just those whose confirmation of the latest notice she holds.
-  claim every mark in result.told {
-    mark.notice == latest and notes.confirmations.get(mark.member) == mark
-  }
+  claim every mark in result.told { mark.notice == latest and hers.holds(mark) }
 
-  claim every id in result.to_reach { not (notes.notice == latest and notes.is_told(id)) }
+  claim every id in result.to_reach { not (hers.notice == latest and hers.is_told(id)) }
 
+  club = exchange.club
+  notes = exchange.phones[club.secretary].notes
   var told = List<Confirmation>(), to_reach = List<Id>()
   for id in 0..club.members.size {
     invariant every seen: Int {

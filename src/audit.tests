@@ -44,7 +44,7 @@ fn random_scenario(seed: Int, size: ClubSize) -> Scenario {
 }
 
 fn account_of(scenario: Scenario, day: Day) -> Account {
-  draw_up(scenario.club, day.exchange.phones[scenario.club.secretary].notes, scenario.notices.size)
+  draw_up(day.exchange, scenario.notices.size)
 }
 
 fn check_calls(scenario: Scenario, day: Day) {

@@ -3,7 +3,7 @@
 import ./calling_list { Branch }
 import ./club { Club, Id, call_length }
 import ./hours { Minute }
-import ./notes { NoticeNumber }
+import ./notes { Confirmation, NoticeNumber }
 import ./phone { Dial, Phone, Purpose, Reply }
 
 // How long a caller lets it ring, in minutes.
@@ -25,6 +25,15 @@ pub data Call {
 }
 
 spec fn Call.involves(self, id: Int) -> Bool { @caller == id or @callee == id }
+
+// Whether the member really gave this confirmation, in one of these calls.
+pub spec fn was_given(mark: Confirmation, calls: [Call]) -> Bool {
+  any call in calls {
+    (call.callee, call.notice, call.caller, call.start)
+        == (mark.member, mark.notice, mark.caller, mark.at)
+      and call.outcome is :confirmed | :took_list
+  }
+}
 
 pub type Exchange {
   pub readonly club: Club,
@@ -62,6 +71,13 @@ pub type Exchange {
       if earlier.involves(call.caller) or earlier.involves(call.callee) {
         earlier.end <= call.start
       }
+    }
+  }
+
+  // However far a confirmation has been passed on, it was really given.
+  claim every phone in @phones {
+    every mark: Confirmation {
+      if phone.notes.holds(mark) { was_given(mark, @calls) }
     }
   }
 

@@ -30,8 +30,7 @@ fn run(input: [u8], odds: Odds = Odds {}) -> Text {
   text = input.utf8() else fail Mistake { line_number: none, message: "the input isn't UTF-8" }
   given = scenario.parse(text)
   day = network.play(given, odds)
-  notes = day.exchange.phones[given.club.secretary].notes
-  printout.render(given.notices, day, account.draw_up(given.club, notes, given.notices.size))
+  printout.render(given.notices, day, account.draw_up(day.exchange, given.notices.size))
 }
 
 fn report_error(exit_code: u8, message: Str) -> u8 {

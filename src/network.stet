@@ -42,6 +42,8 @@ fn Network.take_turn(edit self, id: Id, now: Minute) {
 }
 
 pub fn play(scenario: Scenario, odds: Odds = Odds {}) -> Day {
+  claim identical(result.exchange.club, scenario.club)
+
   club = scenario.club
   var network = Network {
     exchange: Exchange(club),

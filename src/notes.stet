@@ -24,6 +24,10 @@ pub type Notes {
     confirmation.member == id and confirmation.notice == @notice
   }
 
+pub spec fn Notes.holds(self, mark: Confirmation) -> Bool {
+  @confirmations.get(mark.member) == mark
+}
+
 pub fn Notes.new() -> Notes { Notes {} }
 
 pub fn Notes.is_told(self, id: Id) -> Bool { @confirmations.has(id) }
@@ -56,6 +60,9 @@ pub fn Notes.note_calls_made(edit self, id: Id, count: Size) {
 
 pub fn Notes.merge(edit self, other: Notes) {
   claim @notice == max(old @notice, other.notice)
+  claim every mark: Confirmation {
+    if @holds(mark) { (old self).holds(mark) or other.holds(mark) }
+  }
 
   @hear(other.notice)
   for id, count in other.calls_made { @note_calls_made(id, count) }
@@ -69,6 +76,9 @@ pub fn Notes.merge(edit self, other: Notes) {
 // The part of the notes that goes with a list of these names.
 pub fn Notes.about(self, names: Set<Id>) -> Notes {
   claim result.notice == @notice
+  claim every mark: Confirmation {
+    if result.holds(mark) { @holds(mark) }
+  }
 
   var part = Notes { notice: @notice }
   for id in names {

@@ -121,6 +121,29 @@ fn Phone.can_take_list(self, club: Club, now: Minute) -> Bool {
 }
 
 pub fn Phone.answer(edit self, club: Club, message: Message, now: Minute) -> Reply {
+  // The only confirmation that a phone makes is its own, of the notice that it's just been given.
+  claim every mark: Confirmation {
+    if @notes.holds(mark) {
+      (old @notes).holds(mark)
+        or message.notes.holds(mark)
+        or ((mark.member, mark.notice, mark.caller, mark.at)
+            == (@id, message.notes.notice, message.from, now)
+          and message.purpose is not :report
+          and result.notes.notice == message.notes.notice)
+    }
+  }
+
+  claim every mark: Confirmation {
+    if result.notes.holds(mark) { @notes.holds(mark) }
+  }
+
+  // Whoever takes a list gets all of it, and nothing else.
+  claim if result.takes_list {
+    message.purpose is :list(branch)
+      and @job is some(job)
+      and every id: Id { job.list.has(id) == branch.names.has(id) }
+  }
+
   @hear(message.notes.notice)
   @notes.merge(message.notes)
 
