@@ -55,7 +55,9 @@ test "input that's wrong or missing is refused" with scenarios {
 test "those who only have an old notice are on the secretary's list" {
   output = run(club + "\nnotice 19:00 It's off.")
   expect output.contains("Told of notice 2: 1 of 4\n  Bob  confirmed to Ann at 19:00\n")
-  expect output.contains("  Cat  18:30-21:00  wasn't called, and last confirmed notice 1\n")
+  expect output.contains(
+    "  Cat  18:30-21:00  wasn't called with notice 2, and last confirmed notice 1\n"
+  )
 }
 
 test "a club of one needs no calls" {

@@ -63,6 +63,8 @@ fn explanation(club: Club, tries: [Call], latest: NoticeNumber, is_known: Bool) 
   missed = tries.count(call => call.notice == latest)
   reason = if missed > 0 {
     "no confirmation in {missed.with_noun("call", "calls")}"
+  } else if not tries.is_empty() {
+    "wasn't called with notice {latest}"
   } else if is_known {
     "wasn't called"
   } else {
