@@ -1,0 +1,49 @@
+#!/bin/sh
+# Runs a club of 100,000 on a bad network, with a correction, and audits what's printed.
+set -eu
+
+awk 'BEGIN {
+  srand(1)
+  size = 100000
+  print "secretary m0"
+  for (i = 0; i < size; i++) {
+    line = "member m" i (i % 4 == 3 ? " 12:00-20:00" : " 09:00-22:00") " limit " (i ? 6 + i % 9 : 40) " knows"
+    for (k = 0; k < 5; k++) line = line " m" int(rand() * size)
+    print line
+  }
+  print "notice 09:00 The picnic has moved."
+  print "notice 09:30 The picnic has moved again."
+}' > club
+
+"$PROGRAM" club --no-answer 5 --cut-off 1 --go-silent 1 > out
+
+awk '
+  function minutes(time) { return substr(time, 1, 2) * 60 + substr(time, 4, 2) }
+  function fail(why) { print why ": " $0; has_failed = 1; exit 1 }
+  function check_line(name, start, end) {
+    if (start < free_at[name] || end > closes[name]) fail(name " is engaged, or outside their hours")
+    free_at[name] = end
+  }
+
+  FILENAME == "club" {
+    if ($1 == "member") { free_at[$2] = minutes($3); closes[$2] = minutes(substr($3, 7)); limit[$2] = $5 }
+    next
+  }
+  /^[^ ]/ { section = $1; next }
+  NF == 0 { next }
+  section == "Call" && $3 == "->" {
+    start = minutes($1)
+    end = start + ($7 == "no" ? 1 : 3)
+    check_line($2, start, end)
+    check_line($4, start, end)
+    if (++made[$2] > limit[$2]) fail("over the limit")
+    if ($6 == 2 && $7 ~ /^confirmed/) has_confirmed[$4] = 1
+  }
+  section == "Told" { told++; if (!has_confirmed[$1]) fail("told without a confirmation") }
+  section == "Told" || section == "m0" { listed++; if (seen[$1]++) fail("listed twice") }
+  END {
+    if (has_failed) exit 1
+    print told " told, of " listed " listed"
+    if (listed != 99999 || told < 50000) exit 1
+  }
+' club out
