@@ -21,3 +21,24 @@ The spec is a short brief. These are the readings that were chosen, and the owne
 5. Dividing a list never leaves anyone off it.
 6. The account is exact: every member is either told or on the secretary's list, and never both.
 7. A list whose report doesn't come back is taken over by whoever handed it out.
+
+## Other rules that a user would notice
+- Everything happens on one day, and hours are one span that can't cross midnight.
+- A call takes 3 minutes, or 1 if it rings out. A call that has begun isn't ended by an absence.
+- A call that's cut off confirms nothing and hands over no list.
+- Someone who finds a line engaged holds, and goes ahead of new calls when it's free.
+- A branch's length is its number of names. A shorter one goes first if the longer one's head can't
+  be called yet.
+- Not answering, being cut off and not reporting are misses. A member is tried again 15 minutes after
+  their first miss and 45 after their second, and is left alone for that notice after their third.
+- A member who has been told may be called again, to carry a list to people whom the caller
+  doesn't know. So a list can name people who have already confirmed.
+- A member with a list keeps one call for the report, and refuses a list with fewer than two left.
+- Plans use the last third of a member's limit only after everyone's other calls.
+- A report is due 20 minutes after the branch should finish, counting 10 for each level of reports,
+  or sooner if either person's hours or the lender's own report require it.
+- A report that isn't answered is tried again halfway to its due time, and never after that time.
+- Those who haven't heard of a correction go on spreading the old notice. They stop when they speak
+  to someone who has, and still have to be called with the new one.
+- The reason beside each name on the secretary's list comes from the whole schedule, so it may be
+  more than she could know.
