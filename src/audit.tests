@@ -72,6 +72,35 @@ fn check_calls(scenario: Scenario, day: Day) {
   }
 }
 
+// Someone who is away neither calls nor answers, and other faults follow the odds.
+fn check_faults(scenario: Scenario, odds: Odds, day: Day) {
+  calls = day.exchange.calls
+  absences = scenario.absences + day.silences
+  for call in calls {
+    away = absences
+      .filter(absence => absence.hours.from <= call.start < absence.hours.to)
+      .map(absence => absence.member)
+    expect not away.has(call.caller)
+    if away.has(call.callee) {
+      expect call.outcome is :no_answer
+    } else if odds.no_answer == 0 {
+      expect call.outcome is not :no_answer
+    }
+
+    if odds.cut_off == 0 { expect call.outcome is not :cut_off }
+    expect call.end - call.start == if call.outcome is :no_answer { 1 } else { 3 }
+  }
+
+  for silence in day.silences {
+    expect odds.go_silent > 0 and silence.hours.to == 1440
+    expect calls.any(call => {
+      call.callee == silence.member
+        and call.outcome is :took_list
+        and call.end <= silence.hours.from < call.end + 10
+    })
+  }
+}
+
 fn check_account(scenario: Scenario, day: Day) {
   account = account_of(scenario, day)
   secretary = scenario.club.secretary
@@ -128,8 +157,10 @@ test "the rules hold whatever goes wrong" (
   go_silent: Chance?,
 ) {
   scenario = random_scenario(seed, size)
-  day = play(scenario, Odds { no_answer, cut_off, go_silent: go_silent else 0, seed })
+  odds = Odds { no_answer, cut_off, go_silent: go_silent else 0, seed }
+  day = play(scenario, odds)
   check_calls(scenario, day)
+  check_faults(scenario, odds, day)
   check_account(scenario, day)
   check_lists(scenario, day, can_go_silent: go_silent is not none)
 }

@@ -3,7 +3,7 @@ import random
 import ./club { Id }
 import ./exchange { Connection }
 import ./hours { Hours, Minute, end_of_day }
-import ./scenario { Scenario }
+import ./scenario { Absence, Scenario }
 
 pub type Percent = Int where 0 <= it <= 100
 
@@ -17,7 +17,12 @@ pub data Odds {
 // Someone who goes silent does it within this many minutes, so they may make a few calls first.
 const silent_within = 10
 
-pub type Faults { odds: Odds, rng: random.Rng, away: List<List<Hours>> }
+pub type Faults {
+  odds: Odds,
+  rng: random.Rng,
+  away: List<List<Hours>>,
+  pub readonly silences: List<Absence> = [],
+}
 
 pub fn Faults.new(scenario: Scenario, odds: Odds) -> Faults {
   var away = List.filled(scenario.club.members.size, List<Hours>())
@@ -38,6 +43,7 @@ pub fn Faults.connection_to(edit self, id: Id, now: Minute) -> Connection {
 
 pub fn Faults.after_taking_list(edit self, id: Id, now: Minute) {
   if not @happens(@odds.go_silent) { return }
-  from = now + @rng.below(silent_within)
-  @away[id].push(Hours { from, to: end_of_day })
+  hours = Hours { from: now + @rng.below(silent_within), to: end_of_day }
+  @away[id].push(hours)
+  @silences.push(Absence { member: id, hours })
 }

@@ -4,12 +4,12 @@ import ./club { Id }
 import ./exchange { Exchange }
 import ./faults { Faults, Odds }
 import ./hours { Minute, end_of_day }
-import ./scenario { Scenario }
+import ./scenario { Absence, Scenario }
 
 pub data Reclaim { at: Minute, by: Id, branch: Branch }
 
-// How the day ended.
-pub data Day { exchange: Exchange, reclaims: List<Reclaim> }
+// How the day ended. The silences are the absences that bad luck added to the scenario's.
+pub data Day { exchange: Exchange, reclaims: List<Reclaim>, silences: List<Absence> }
 
 type Network {
   exchange: Exchange,
@@ -62,5 +62,5 @@ pub fn play(scenario: Scenario, odds: Odds = Odds {}) -> Day {
     for id in 0..club.members.size { network.take_turn(id, now) }
   }
 
-  Day { exchange: network.exchange, reclaims: network.reclaims }
+  Day { exchange: network.exchange, reclaims: network.reclaims, silences: network.faults.silences }
 }
