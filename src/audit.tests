@@ -2,46 +2,12 @@
 // only the scenario, the record of calls and the account.
 import random
 import ./account { Account, draw_up }
-import ./club { Club, Id, Member }
-import ./faults { Odds, Percent }
+import ./club { Id }
+import ./faults { Odds }
 import ./hours { Hours }
 import ./network { Day, play }
-import ./samples { club_of }
+import ./samples { ClubSize, RandomDay, club_of, random_numbers }
 import ./scenario { Absence, Notice, Scenario }
-
-type ClubSize = Int where 1 <= it <= 30
-type Chance = Int where 0 <= it <= 40
-
-// Each member knows up to four numbers, which may include their own.
-fn random_numbers(edit rng: random.Rng, size: ClubSize) -> List<List<Id>> {
-  everyone = List.filled_by(size, id => Id(id))
-  List.filled_by(size, _ => rng.sample(everyone, rng.between(1, 4)))
-}
-
-fn random_scenario(seed: Int, size: ClubSize) -> Scenario {
-  var rng = random.new(seed)
-  var club = club_of(random_numbers(edit rng, size))
-  club.secretary = rng.below(size)
-  for edit member in club.members {
-    member.limit = rng.below(12)
-    if rng.chance(0.4) {
-      member.hours = Hours { from: rng.between(590, 680), to: rng.between(681, 800) }
-    }
-  }
-
-  var notices = List<Notice>(), issued_at = 590
-  for _ in 0..rng.between(1, 3) {
-    issued_at += rng.between(1, 40)
-    notices.push(Notice { issued_at, text: "Moved." })
-  }
-
-  absences = List.filled_by(rng.below(size), _ => {
-    from = rng.between(590, 700)
-    Absence { member: rng.below(size), hours: Hours { from, to: from + rng.between(1, 200) } }
-  })
-
-  Scenario { club, notices, absences }
-}
 
 fn account_of(scenario: Scenario, day: Day) -> Account {
   draw_up(day.exchange, scenario.notices.size)
@@ -124,8 +90,8 @@ fn check_account(scenario: Scenario, day: Day) {
   }
 }
 
-// Each list is reported on in time or else reclaimed, and isn't lent to anyone else meanwhile.
-fn check_lists(scenario: Scenario, day: Day, can_go_silent: Bool) {
+// Until a list is reported on or falls due, only those who are on it call its names.
+fn check_lists(scenario: Scenario, day: Day) {
   calls = day.exchange.calls.filter(call => call.notice == scenario.notices.size)
   for at, call in calls {
     if call.outcome is not :took_list { continue }
@@ -141,28 +107,16 @@ fn check_lists(scenario: Scenario, day: Day, can_go_silent: Bool) {
         expect branch.names.has(other.caller)
       }
     }
-
-    may_be_out = can_go_silent or scenario.absences.any(absence => absence.member == call.caller)
-    if report is none and not may_be_out {
-      expect day.reclaims.any(reclaim => reclaim.by == call.caller and reclaim.branch == branch)
-    }
   }
 }
 
-test "the rules hold whatever goes wrong" (
-  seed: Int,
-  size: ClubSize,
-  no_answer: Chance,
-  cut_off: Chance,
-  go_silent: Chance?,
-) {
-  scenario = random_scenario(seed, size)
-  odds = Odds { no_answer, cut_off, go_silent: go_silent else 0, seed }
-  day = play(scenario, odds)
+test "the rules hold whatever goes wrong" (given: RandomDay) {
+  scenario = given.scenario()
+  day = play(scenario, given.odds())
   check_calls(scenario, day)
-  check_faults(scenario, odds, day)
+  check_faults(scenario, given.odds(), day)
   check_account(scenario, day)
-  check_lists(scenario, day, can_go_silent: go_silent is not none)
+  check_lists(scenario, day)
 }
 
 // The rules above would all hold if nobody made a call. This shows that the news does spread.

@@ -1,6 +1,9 @@
-// Clubs for the tests.
-import ./club { Club, Member }
+// Clubs and days for the tests.
+import random
+import ./club { Club, Id, Member }
+import ./faults { Odds }
 import ./hours { Hours }
+import ./scenario { Absence, Notice, Scenario }
 
 // Member i knows those in `knows[i]`. All have the same limit, and take calls from 10:00 to 20:00.
 // The secretary is member 0.
@@ -9,4 +12,53 @@ pub fn club_of(knows: [List<Size>], limit: Size = 9) -> Club {
   members =
     List.filled_by(knows.size, id => Member { name: "m{id}", hours, limit, knows: knows[id] })
   Club { members, secretary: 0 }
+}
+
+pub type ClubSize = Int where 1 <= it <= 30
+type Chance = Int where 0 <= it <= 40
+
+// Each member knows up to four numbers, which may include their own.
+pub fn random_numbers(edit rng: random.Rng, size: ClubSize) -> List<List<Id>> {
+  everyone = List.filled_by(size, id => Id(id))
+  List.filled_by(size, _ => rng.sample(everyone, rng.between(1, 4)))
+}
+
+fn random_scenario(seed: Int, size: ClubSize) -> Scenario {
+  var rng = random.new(seed)
+  var club = club_of(random_numbers(edit rng, size))
+  club.secretary = rng.below(size)
+  for edit member in club.members {
+    member.limit = rng.below(12)
+    if rng.chance(0.4) {
+      member.hours = Hours { from: rng.between(590, 680), to: rng.between(681, 800) }
+    }
+  }
+
+  var notices = List<Notice>(), issued_at = 590
+  for _ in 0..rng.between(1, 3) {
+    issued_at += rng.between(1, 40)
+    notices.push(Notice { issued_at, text: "Moved." })
+  }
+
+  absences = List.filled_by(rng.below(size), _ => {
+    from = rng.between(590, 700)
+    Absence { member: rng.below(size), hours: Hours { from, to: from + rng.between(1, 200) } }
+  })
+
+  Scenario { club, notices, absences }
+}
+
+// What a test takes as its parameter, to be run on random days.
+pub data RandomDay {
+  seed: Int,
+  size: ClubSize,
+  no_answer: Chance,
+  cut_off: Chance,
+  go_silent: Chance?,
+}
+
+pub fn RandomDay.scenario(self) -> Scenario { random_scenario(@seed, @size) }
+
+pub fn RandomDay.odds(self) -> Odds {
+  Odds { no_answer: @no_answer, cut_off: @cut_off, go_silent: @go_silent else 0, seed: @seed }
 }
