@@ -62,6 +62,22 @@ test "another member takes over for one who doesn't answer, who is tried again l
   expect day.told() == [1, 2, 3]
 }
 
+// Member 1 looks like a way to 3, whose hours are over. Calling 1 again would be no use.
+test "a helper who leads to nobody doesn't use up the call for a retry" {
+  var club = club_of([[1, 2], [3], [], []], limit: 3)
+  club.members[3].hours = Hours { from: 0, to: 60 }
+  expect play(with_absence(club, 2, 600, 610)).log()
+    == ["10:00 0>1 confirmed", "10:03 0>2 no_answer", "10:18 0>2 confirmed"]
+}
+
+test "waiting for someone whose hours start late doesn't use up the time for a retry" {
+  var club = club_of([[1, 2], [], []])
+  club.members[1].hours.to = 700
+  club.members[2].hours.from = 900
+  expect play(with_absence(club, 1, 600, 610)).log()
+    == ["10:00 0>1 no_answer", "10:15 0>1 confirmed", "15:00 0>2 confirmed"]
+}
+
 test "a silent member's list is reclaimed, and the confirmations below them are rescued" {
   day = play(with_absence(club_of([[1, 2], [3], [3], [4], []]), 1, 606, 1440))
   expect day.reclaims.map(reclaim => (reclaim.by, reclaim.branch.head)) == [(0, 1)]

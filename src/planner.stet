@@ -45,6 +45,12 @@ fn next_try(club: Club, notes: Notes, id: Id) -> Minute? {
   max(opens, misses.last_at + try retry_waits.get(misses.count - 1))
 }
 
+// When the caller could first ring this member, if there's still time for it.
+fn first_chance(club: Club, notes: Notes, budget: Budget, to: Id) -> Minute? {
+  start = max(budget.from, try next_try(club, notes, to))
+  if start + call_length <= budget.until and club.can_talk(to, start) { start } else { none }
+}
+
 // Finds who is worth calling, and how many calls each is from someone who hasn't been told. Those
 // who have been told can still help, by carrying a list to people whom the caller doesn't know.
 fn distances(club: Club, notes: Notes, names: Set<Id>, caller: Id) -> Map<Id, Int> {
@@ -86,8 +92,7 @@ fn best_move(
   caller.knows
     .filter_map(to => {
       distance = try unplaced.get(to)
-      start = max(budget.from, try next_try(club, notes, to))
-      if start + call_length > budget.until or not club.can_talk(to, start) { return none }
+      start = try first_chance(club, notes, budget, to)
       preference: Preference = if notes.misses_of(to) is not none {
         :missed_before
       } else if is_reserve or distance > 0 {
@@ -107,8 +112,8 @@ fn best_move(
 }
 
 // Returns a tree in which the caller is first, and every stop comes after its parent.
-fn rehearse(club: Club, notes: Notes, names: Set<Id>, budget: Budget) -> List<Stop> {
-  var unplaced = distances(club, notes, names, budget.caller), moves = Heap<Move>()
+fn rehearse(club: Club, notes: Notes, edit unplaced: Map<Id, Int>, budget: Budget) -> List<Stop> {
+  var moves = Heap<Move>()
   var stops: List<Stop> = [Stop { parent: 0, reached_at: budget.from, budget }]
   if best_move(club, notes, unplaced, 0, budget) is some(first) { moves.push(first, is_better) }
   while moves.pop(is_better) is some(move) {
@@ -155,10 +160,8 @@ fn finish_times(notes: Notes, stops: [Stop]) -> List<Minute?> {
   times
 }
 
-// Returns branches that share no names, with the longest first. A name that fits in none of them
-// stays with the caller.
-pub fn divide(club: Club, notes: Notes, names: Set<Id>, budget: Budget) -> List<Proposal> {
-  stops = rehearse(club, notes, names, budget)
+// Makes a branch of each of the caller's own calls in the tree, and all that follows from it.
+fn branches_of(club: Club, notes: Notes, stops: [Stop], budget: Budget) -> List<Proposal> {
   times = finish_times(notes, stops)
   var proposals = List<Proposal>(), proposal_of = Map<Size, Size>()
   for at in 1..stops.size {
@@ -178,6 +181,27 @@ pub fn divide(club: Club, notes: Notes, names: Set<Id>, budget: Budget) -> List<
     }
 
     proposals[proposal_of[at]].branch.names.add(id)
+  }
+
+  proposals
+}
+
+// Returns branches that share no names, with the longest first. A name that fits in none of them
+// stays with the caller.
+pub fn divide(club: Club, notes: Notes, names: Set<Id>, budget: Budget) -> List<Proposal> {
+  var unplaced = distances(club, notes, names, budget.caller)
+  stops = rehearse(club, notes, edit unplaced, budget)
+  var proposals = branches_of(club, notes, stops, budget)
+
+  // A rehearsal spends calls on helpers who lead to nobody, and time on waiting, which can crowd
+  // out a retry. So the calls that are really left go to those whom it missed.
+  for id in club.members[budget.caller].knows {
+    if proposals.size >= budget.calls { break }
+    if not unplaced.has(id) or notes.is_told(id) { continue }
+    ready_at = first_chance(club, notes, budget, id) else continue
+    unplaced.swap_remove(id)
+    branch = Branch { head: id, names: Set.of([id]), due: ready_at + call_length }
+    proposals.push(Proposal { branch, ready_at })
   }
 
   proposals.sort_by_int(proposal => -proposal.branch.names.size)
