@@ -1,18 +1,37 @@
 // Follows the record of a day a minute at a time, working out what each member has been told and
 // handed. That says what they should do next, so it catches what's done late or never, as well as
-// what's done wrong. It's written from NOTES.md, and shares no code with the phones.
+// what's done wrong. It's written from NOTES.md, and uses the phones' code only to divide a list.
 import ./calling_list { Branch }
 import ./club { Club, Id }
 import ./exchange { Call }
 import ./hours { Hours, Minute }
 import ./network { Day, play }
+import ./notes { Confirmation, Misses, Notes }
+import ./phone { Dial, Step }
+import ./planner { Budget, divide }
 import ./samples { RandomDay, club_of }
 import ./scenario { Absence, Notice, Scenario }
 
 // A list that a member answers for.
-data Duty { lender: Id?, due: Minute, in_hand: Set<Id>, lent: List<Branch> = [] }
+data Duty {
+  lender: Id?,
+  due: Minute,
+  in_hand: Set<Id>,
+  lent: List<Branch> = [],
+  report_missed_at: Minute? = none,
+}
 
-data Person { notice: Size = 0, duty: Duty? = none, calls_left: Int, free_at: Minute = 0 }
+// What one member has heard about another.
+data Hearsay { is_told: Bool = false, misses: Misses? = none, calls_made: Size = 0 }
+
+data Person {
+  notice: Size = 0,
+  heard: List<Hearsay>,
+  duty: Duty? = none,
+  calls_left: Int,
+  free_at: Minute = 0,
+  waits_until: Minute = 0,  // They keep to a plan until then, unless something happens to them.
+}
 
 data Replay { club: Club, absences: List<Absence>, people: List<Person> }
 
@@ -26,16 +45,55 @@ fn Person.hear(edit self, notice: Size) {
   if notice <= @notice { return }
   @notice = notice
   @duty = none
+  for edit hearsay in @heard { hearsay = Hearsay { calls_made: hearsay.calls_made } }
 }
 
+fn Person.learn_from(edit self, speaker: Person, about: [Id]) {
+  @hear(speaker.notice)
+  for id in about {
+    said = speaker.heard[id]
+    edit known = @heard[id]
+    known.calls_made = max(known.calls_made, said.calls_made)
+    if speaker.notice < @notice { continue }
+    if said.is_told { known.is_told = true }
+    if (said.misses?.count else 0) > (known.misses?.count else 0) { known.misses = said.misses }
+  }
+}
+
+// What they've heard, in the form that the planner takes.
+fn Person.notes(self) -> Notes {
+  var notes = Notes()
+  for id, hearsay in @heard {
+    notes.note_calls_made(id, hearsay.calls_made)
+    if hearsay.is_told {
+      notes.mark_told(Confirmation { member: id, notice: 0, caller: 0, at: 0 })
+    }
+
+    misses = hearsay.misses else continue
+    for _ in 0..misses.count { notes.note_miss(id, misses.last_at) }
+  }
+
+  notes
+}
+
+fn Hearsay.add_miss(edit self, now: Minute) {
+  @misses = Misses { count: (@misses?.count else 0) + 1, last_at: now }
+}
+
+fn Hearsay.next_try(self) -> Minute {
+  misses = @misses else return 0
+  expect misses.count < 3
+  misses.last_at + if misses.count == 1 { 15 } else { 45 }
+}
+
+fn Replay.everyone(self) -> List<Id> { List.filled_by(@people.size, id => Id(id)) }
+
 fn Replay.announce(edit self, notice: Size) {
+  in_hand = Set.of(@everyone())
   edit secretary = @people[@club.secretary]
   secretary.hear(notice)
-  secretary.duty = Duty {
-    lender: none,
-    due: @club.members[@club.secretary].hours.to,
-    in_hand: Set.of(List.filled_by(@club.members.size, id => Id(id))),
-  }
+  secretary.waits_until = 0
+  secretary.duty = Duty { lender: none, due: @club.members[@club.secretary].hours.to, in_hand }
 }
 
 // Whether the member is in, and off the phone.
@@ -57,6 +115,63 @@ fn Replay.check_reclaims(edit self, id: Id, now: Minute, taken: [Branch], is_cal
   edit duty = @people[id].duty else panic("they have a list")
   expect taken == duty.lent.filter(branch => branch.due <= now)
   for branch in taken { duty.take_back(branch) }
+  for branch in taken {
+    @people[id].heard[branch.head].add_miss(now)
+    @people[id].waits_until = 0
+  }
+}
+
+fn Replay.fits_hours(self, id: Id, now: Minute) -> Bool {
+  hours = @club.members[id].hours
+  hours.from <= now and now + 3 <= hours.to
+}
+
+// The member calls the longest branch whose head can be called, and reports once there's nothing
+// left to do or to wait for.
+fn Replay.next_step(self, id: Id, now: Minute) -> Step {
+  person = @people[id]
+  duty = person.duty else return :idle
+  from = max(now, @club.members[id].hours.from)
+  budget = if duty.lender is none {
+    Budget { caller: id, calls: person.calls_left, from, until: duty.due }
+  } else {
+    Budget { caller: id, calls: person.calls_left - 1, from, until: duty.due - 6 }
+  }
+
+  choices = divide(@club, person.notes(), duty.in_hand, budget).map(proposal => {
+    head = proposal.branch.head
+    (max(max(from, @club.members[head].hours.from), person.heard[head].next_try()), proposal.branch)
+  })
+
+  if choices.min_by(((start, branch)) => (start, -branch.names.size)) is some((start, branch)) {
+    if now < start { return :wait_until(start) }
+    return :dial(Dial {
+      to: branch.head,
+      purpose: if branch.names.size > 1 { :list(branch) } else { :news },
+    })
+  }
+
+  lender = duty.lender else return :idle
+  if not duty.lent.is_empty() { return :idle }
+  if duty.report_missed_at is some(missed_at) and now < (missed_at + duty.due) / 2 {
+    return :wait_until((missed_at + duty.due) / 2)
+  }
+
+  has_time = now + 3 <= duty.due and @fits_hours(id, now) and @fits_hours(lender, now)
+  if has_time and person.calls_left > 0 {
+    :dial(Dial { to: lender, purpose: :report })
+  } else {
+    :idle
+  }
+}
+
+fn Replay.follow_miss(edit self, call: Call) {
+  edit caller = @people[call.caller]
+  if call.purpose is not :report {
+    caller.heard[call.callee].add_miss(call.start)
+  } else if edit caller.duty is some(duty) {
+    duty.report_missed_at = call.start
+  }
 }
 
 fn Replay.follow_report(edit self, call: Call) {
@@ -84,22 +199,58 @@ fn Replay.follow_offer(edit self, call: Call, branch: Branch) {
   duty.lent.push(branch)
 }
 
-fn Replay.follow_call(edit self, call: Call) {
-  expect call.notice == @people[call.caller].notice
-  @people[call.caller].calls_left -= 1
-  for id in [call.caller, call.callee] { @people[id].free_at = call.end }
-  if call.outcome is :no_answer | :cut_off { return }
-  @people[call.callee].hear(call.notice)
+fn Replay.follow_conversation(edit self, call: Call) {
+  subjects: List<Id> = match call.purpose {
+    :news => []
+    :list(branch) => branch.names.keys()
+    :report => @everyone()
+  }
+
+  @people[call.callee].learn_from(copy @people[call.caller], subjects)
   if call.notice < @people[call.callee].notice {
     expect call.outcome is :outdated
     @people[call.caller].hear(@people[call.callee].notice)
-    return
+  } else if call.purpose is :report {
+    @follow_report(call)
+  } else {
+    @people[call.callee].heard[call.callee].is_told = true
+    @people[call.caller].learn_from(copy @people[call.callee], @everyone())
+    if call.purpose is :list(branch) {
+      @follow_offer(call, branch)
+    } else {
+      expect call.outcome is :confirmed
+    }
+  }
+}
+
+fn Replay.follow_call(edit self, call: Call) {
+  expect @next_step(call.caller, call.start)
+    == :dial(Dial { to: call.callee, purpose: call.purpose })
+  for id in [call.caller, call.callee] {
+    @people[id].free_at = call.end
+    @people[id].waits_until = 0
   }
 
-  match call.purpose {
-    :news => expect call.outcome is :confirmed
-    :list(branch) => @follow_offer(call, branch)
-    :report => @follow_report(call)
+  edit caller = @people[call.caller]
+  expect call.notice == caller.notice
+  caller.calls_left -= 1
+  caller.heard[call.caller].calls_made += 1
+  if call.outcome is :no_answer | :cut_off {
+    @follow_miss(call)
+  } else {
+    @follow_conversation(call)
+  }
+}
+
+// Someone who could act this minute, and didn't, had no call to make or found the line engaged.
+fn Replay.check_nobody_dawdles(edit self, now: Minute) {
+  for id in 0..@people.size {
+    if now < @people[id].waits_until or not @can_act(id, now) { continue }
+    match @next_step(id, now) {
+      :dial(dial) => expect @people[dial.to].free_at > now
+      :wait_until(time) => @people[id].waits_until = time
+      :idle => @people[id].waits_until = Int.max_value()
+    }
   }
 }
 
@@ -108,7 +259,10 @@ fn check_day(scenario: Scenario, day: Day) {
   var replay = Replay {
     club,
     absences: scenario.absences + day.silences,
-    people: club.members.map(member => Person { calls_left: member.limit }),
+    people: club.members.map(member => Person {
+      heard: List.filled(club.members.size, Hearsay {}),
+      calls_left: member.limit,
+    }),
   }
 
   for now in 0..=1440 {
@@ -124,6 +278,7 @@ fn check_day(scenario: Scenario, day: Day) {
     }
 
     for call in calls { replay.follow_call(call) }
+    replay.check_nobody_dawdles(now)
   }
 }
 
