@@ -96,6 +96,11 @@ fn check_lists(scenario: Scenario, day: Day) {
   for at, call in calls {
     if call.outcome is not :took_list { continue }
     :list(branch) = call.purpose else panic("a list was taken")
+
+    // There's time to call someone and to report, before either person's hours end.
+    expect call.end + 6 <= branch.due
+    expect [call.caller, call.callee].all(id => branch.due <= scenario.club.members[id].hours.to)
+
     report = calls[at..].first_where(
       later => later.caller == call.callee
         and later.outcome is :reported

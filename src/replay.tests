@@ -1,6 +1,6 @@
 // Follows the record of a day a minute at a time, working out what each member has been told and
 // handed. That says what they should do next, so it catches what's done late or never, as well as
-// what's done wrong. It's written from NOTES.md, and uses the phones' code only to divide a list.
+// what's done wrong. It's written from NOTES.md, and shares no code with the phones.
 import ./calling_list { Branch }
 import ./club { Club, Id }
 import ./exchange { Call }
@@ -8,6 +8,7 @@ import ./hours { Hours, Minute }
 import ./network { Day, play }
 import ./notes { Confirmation, Misses, Notes }
 import ./phone { Dial, Step }
+import ./plain_plan { plain_divide }
 import ./planner { Budget, divide }
 import ./samples { RandomDay, club_of }
 import ./scenario { Absence, Notice, Scenario }
@@ -138,7 +139,9 @@ fn Replay.next_step(self, id: Id, now: Minute) -> Step {
     Budget { caller: id, calls: person.calls_left - 1, from, until: duty.due - 6 }
   }
 
-  choices = divide(@club, person.notes(), duty.in_hand, budget).map(proposal => {
+  proposals = plain_divide(@club, person.notes(), duty.in_hand, budget)
+  expect divide(@club, person.notes(), duty.in_hand, budget) == proposals
+  choices = proposals.map(proposal => {
     head = proposal.branch.head
     (max(max(from, @club.members[head].hours.from), person.heard[head].next_try()), proposal.branch)
   })
