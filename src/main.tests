@@ -1,5 +1,7 @@
 // These tests run the real main on a simulated machine.
 import server/scenarios { CommandResult, run_command }
+import ./plain_output { plain_output }
+import ./samples { RandomDay, file_of }
 
 const club = """
   secretary Ann
@@ -84,4 +86,10 @@ test "the options set the odds of each fault" with scenarios {
     days = [1, 1, 2].map(seed => run_command("club --no-answer 50 --seed {seed}"))
     expect days[0] == days[1] and days[0] != days[2]
   })
+}
+
+test "every line that's printed agrees with the record of the day" (given: RandomDay) {
+  described = given.scenario()
+  printed = run(file_of(described), given.odds()).lines().map(line => line.words().list().join(" "))
+  expect printed == plain_output(described, network.play(described, given.odds()))
 }

@@ -2,7 +2,7 @@
 import random
 import ./club { Club, Id, Member }
 import ./faults { Odds }
-import ./hours { Hours }
+import ./hours { Hours, format_time }
 import ./scenario { Absence, Notice, Scenario }
 
 // Member i knows those in `knows[i]`. All have the same limit, and take calls from 10:00 to 20:00.
@@ -37,7 +37,7 @@ fn random_scenario(seed: Int, size: ClubSize) -> Scenario {
   var notices = List<Notice>(), issued_at = 590
   for _ in 0..rng.between(1, 3) {
     issued_at += rng.between(1, 40)
-    notices.push(Notice { issued_at, text: "Moved." })
+    notices.push(Notice { issued_at, text: "Moved to room {issued_at}." })
   }
 
   absences = List.filled_by(rng.below(size), _ => {
@@ -61,4 +61,26 @@ pub fn RandomDay.scenario(self) -> Scenario { random_scenario(@seed, @size) }
 
 pub fn RandomDay.odds(self) -> Odds {
   Odds { no_answer: @no_answer, cut_off: @cut_off, go_silent: @go_silent else 0, seed: @seed }
+}
+
+pub fn hours_text(hours: Hours) -> Text { "{format_time(hours.from)}-{format_time(hours.to)}" }
+
+// The file that describes this scenario.
+pub fn file_of(scenario: Scenario) -> Text {
+  club = scenario.club
+  var text = "secretary {club.name(club.secretary)}\n"
+  for member in club.members {
+    known = member.knows.map(id => club.name(id)).join(" ")
+    text += "member {member.name} {hours_text(member.hours)} limit {member.limit} knows {known}\n"
+  }
+
+  for notice in scenario.notices {
+    text += "notice {format_time(notice.issued_at)} {notice.text}\n"
+  }
+
+  for absence in scenario.absences {
+    text += "away {club.name(absence.member)} {hours_text(absence.hours)}\n"
+  }
+
+  text
 }
