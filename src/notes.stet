@@ -24,8 +24,22 @@ pub type Notes {
     confirmation.member == id and confirmation.notice == @notice
   }
 
+  claim every method { @keeps_marks_of(old self) }
+
 pub spec fn Notes.holds(self, mark: Confirmation) -> Bool {
   @confirmations.get(mark.member) == mark
+}
+
+// Only a newer notice takes a mark away, and nothing replaces one.
+pub spec fn Notes.keeps_marks_of(self, earlier: Notes) -> Bool {
+  @notice > earlier.notice
+    or (@notice == earlier.notice and every mark: Confirmation {
+      if earlier.holds(mark) { @holds(mark) }
+    })
+}
+
+pub spec fn Notes.shows_told(self, id: Id, notice: NoticeNumber) -> Bool {
+  @notice == notice and @confirmations.has(id)
 }
 
 pub fn Notes.new() -> Notes { Notes {} }
@@ -44,6 +58,10 @@ pub fn Notes.hear(edit self, notice: NoticeNumber) {
 // A confirmation of any other notice is ignored, and so is a second one from the same member.
 pub fn Notes.mark_told(edit self, confirmation: Confirmation) {
   claim @notice == old @notice
+  claim every id: Id {
+    @is_told(id)
+      == ((old self).is_told(id) or (id == confirmation.member and confirmation.notice == @notice))
+  }
 
   if confirmation.notice == @notice and not @is_told(confirmation.member) {
     @confirmations[confirmation.member] = confirmation
@@ -64,6 +82,11 @@ pub fn Notes.merge(edit self, other: Notes) {
     if @holds(mark) { (old self).holds(mark) or other.holds(mark) }
   }
 
+  // Neither side's confirmations of the newer notice are lost.
+  claim every id: Id {
+    @is_told(id) == ((old self).shows_told(id, @notice) or other.shows_told(id, @notice))
+  }
+
   @hear(other.notice)
   for id, count in other.calls_made { @note_calls_made(id, count) }
   if other.notice < @notice { return }
@@ -76,6 +99,7 @@ pub fn Notes.merge(edit self, other: Notes) {
 // The part of the notes that goes with a list of these names.
 pub fn Notes.about(self, names: Set<Id>) -> Notes {
   claim result.notice == @notice
+  claim every id: Id { result.is_told(id) == (@is_told(id) and names.has(id)) }
   claim every mark: Confirmation {
     if result.holds(mark) { @holds(mark) }
   }

@@ -12,6 +12,15 @@ import ./planner { Budget, report_time }
 // A call gives just the news, or the news and a list, or reports on a list.
 pub type Purpose = news | list(Branch) | report
 
+// Whether a call like this passes on what the caller knows about that member.
+pub spec fn Purpose.is_about(self, id: Id) -> Bool {
+  match self {
+    :news => false
+    :list(branch) => branch.names.has(id)
+    :report => true
+  }
+}
+
 pub data Dial { to: Id, purpose: Purpose }
 pub type Step = dial(Dial) | wait_until(Minute) | idle
 
@@ -28,6 +37,7 @@ pub type Phone {
   pub readonly notes: Notes = Notes(),
   job: Job? = none,
 }
+  claim every method { @notes.keeps_marks_of(old @notes) }
 
 pub fn Phone.new(id: Id) -> Phone { Phone { id } }
 
@@ -103,6 +113,12 @@ pub fn Phone.next_step(self, club: Club, now: Minute) -> Step {
 
 // Counts a call against the limit, and returns what to say if it's answered.
 pub fn Phone.place(edit self, dial: Dial) -> Message {
+  // A report carries every confirmation that the caller has, and a list those of its own names.
+  claim result.notes.notice == @notes.notice
+  claim every id: Id {
+    result.notes.is_told(id) == (@notes.is_told(id) and dial.purpose.is_about(id))
+  }
+
   @calls_made += 1
   @notes.note_calls_made(@id, @calls_made)
   notes = match dial.purpose {
@@ -135,6 +151,22 @@ pub fn Phone.answer(edit self, club: Club, message: Message, now: Minute) -> Rep
 
   claim every mark: Confirmation {
     if result.notes.holds(mark) { @notes.holds(mark) }
+  }
+
+  // It keeps every confirmation that it had or is given, and gives its own to a caller with news.
+  spec is_confirming =
+    message.purpose is not :report and message.notes.notice >= (old @notes).notice
+  claim @notes.notice == max(old @notes.notice, message.notes.notice)
+  claim every id: Id {
+    @notes.is_told(id)
+      == ((old @notes).shows_told(id, @notes.notice)
+        or message.notes.shows_told(id, @notes.notice)
+        or (is_confirming and id == @id))
+  }
+
+  claim result.notes.notice == @notes.notice
+  claim every id: Id {
+    result.notes.is_told(id) == (is_confirming and @notes.is_told(id))
   }
 
   // Whoever takes a list gets all of it, and nothing else.
@@ -172,6 +204,12 @@ pub fn Phone.answer(edit self, club: Club, message: Message, now: Minute) -> Rep
 
 // Ends a call that was answered. A branch only leaves this phone's hands once it's been accepted.
 pub fn Phone.hang_up(edit self, dial: Dial, reply: Reply) {
+  claim @notes.notice == max(old @notes.notice, reply.notes.notice)
+  claim every id: Id {
+    @notes.is_told(id)
+      == ((old @notes).shows_told(id, @notes.notice) or reply.notes.shows_told(id, @notes.notice))
+  }
+
   @hear(reply.notes.notice)
   @notes.merge(reply.notes)
   match dial.purpose {
