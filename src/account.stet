@@ -1,6 +1,6 @@
 // The secretary's account of who was reached, drawn up from her own notes.
 import ./club { Id }
-import ./exchange { Exchange, was_given }
+import ./exchange { Exchange, was_carried, was_given }
 import ./notes { Confirmation, NoticeNumber }
 
 pub data Account { told: List<Confirmation>, to_reach: List<Id> }
@@ -22,6 +22,17 @@ pub fn draw_up(exchange: Exchange, latest: NoticeNumber) -> Account {
   claim every mark in result.told { mark.notice == latest and hers.holds(mark) }
 
   claim every id in result.to_reach { not (hers.notice == latest and hers.is_told(id)) }
+
+  // A confirmation that the schedule carries back to her always takes its member off her list.
+  claim if hers.notice == latest {
+    every id in result.to_reach {
+      not was_carried(id, latest, roster.secretary, exchange.calls)
+    }
+  }
+
+  claim every mark in result.told {
+    was_carried(mark.member, latest, roster.secretary, exchange.calls)
+  }
 
   club = exchange.club
   notes = exchange.phones[club.secretary].notes

@@ -35,6 +35,24 @@ pub spec fn was_given(mark: Confirmation, calls: [Call]) -> Bool {
   }
 }
 
+// Whether these calls carried the member's confirmation of the notice to `holder`, by any number of
+// steps. A call that gets through passes on what it's about, and whoever confirms tells all they
+// know.
+pub spec fn was_carried(member: Id, notice: NoticeNumber, holder: Id, calls: [Call]) -> Bool {
+  call = calls.last() else return false
+  earlier = calls[..calls.size - 1]
+  if was_carried(member, notice, holder, earlier) { return true }
+  if call.notice != notice or call.outcome is :outdated | :no_answer | :cut_off { return false }
+  is_confirmed = call.outcome is not :reported
+  (is_confirmed and call.involves(holder) and member == call.callee)
+    or (is_confirmed
+      and holder == call.caller
+      and was_carried(member, notice, call.callee, earlier))
+    or (holder == call.callee
+      and call.purpose.is_about(member)
+      and was_carried(member, notice, call.caller, earlier))
+}
+
 pub type Exchange {
   pub readonly club: Club,
   pub readonly phones: List<Phone>,
@@ -78,6 +96,18 @@ pub type Exchange {
   claim every phone in @phones {
     every mark: Confirmation {
       if phone.notes.holds(mark) { was_given(mark, @calls) }
+    }
+  }
+
+  // A phone has just the confirmations that calls have carried to it, until it hears a newer
+  // notice.
+  claim every phone in @phones {
+    every member: Id {
+      every notice: NoticeNumber {
+        if notice >= phone.notes.notice {
+          phone.notes.shows_told(member, notice) == was_carried(member, notice, phone.id, @calls)
+        }
+      }
     }
   }
 
