@@ -1,16 +1,18 @@
 // The secretary's account of who was reached, drawn up from her own notes.
 import ./club { Id }
 import ./exchange { Exchange, was_carried, was_given }
-import ./notes { Confirmation, NoticeNumber }
+import ./notes { Confirmation }
 
 pub data Account { told: List<Confirmation>, to_reach: List<Id> }
 
-pub fn draw_up(exchange: Exchange, latest: NoticeNumber) -> Account {
+pub fn draw_up(exchange: Exchange) -> Account {
   spec roster = exchange.club
   spec hers = exchange.phones[roster.secretary].notes
 
   // Nobody is marked as told unless they confirmed the latest notice, in a call on the schedule.
-  claim every mark in result.told { mark.notice == latest and was_given(mark, exchange.calls) }
+  claim every mark in result.told {
+    mark.notice == exchange.latest and was_given(mark, exchange.calls)
+  }
 
   // Everyone but the secretary appears exactly once.
   claim every id in 0..roster.members.size {
@@ -18,21 +20,18 @@ pub fn draw_up(exchange: Exchange, latest: NoticeNumber) -> Account {
       == if id == roster.secretary { 0 } else { 1 }
   }
 
-  // Those who are told are just those whose confirmation of the latest notice she holds.
-  claim every mark in result.told { mark.notice == latest and hers.holds(mark) }
-
-  claim every id in result.to_reach { not (hers.notice == latest and hers.is_told(id)) }
-
-  // A confirmation that the schedule carries back to her always takes its member off her list.
-  claim if hers.notice == latest {
-    every id in result.to_reach {
-      not was_carried(id, latest, roster.secretary, exchange.calls)
-    }
-  }
-
+  // Those who are told are just those whose confirmation the schedule carries back to her.
   claim every mark in result.told {
-    was_carried(mark.member, latest, roster.secretary, exchange.calls)
+    was_carried(mark.member, exchange.latest, roster.secretary, exchange.calls)
   }
+
+  claim every id in result.to_reach {
+    not was_carried(id, exchange.latest, roster.secretary, exchange.calls)
+  }
+
+  // They're also just those whose confirmation she holds.
+  claim every mark in result.told { hers.holds(mark) }
+  claim every id in result.to_reach { not hers.is_told(id) }
 
   club = exchange.club
   notes = exchange.phones[club.secretary].notes
@@ -44,11 +43,7 @@ pub fn draw_up(exchange: Exchange, latest: NoticeNumber) -> Account {
     }
 
     if id == club.secretary { continue }
-    if notes.confirmations.get(id) is some(mark) and mark.notice == latest {
-      told.push(mark)
-    } else {
-      to_reach.push(id)
-    }
+    if notes.confirmations.get(id) is some(mark) { told.push(mark) } else { to_reach.push(id) }
   }
 
   Account { told, to_reach }

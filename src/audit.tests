@@ -1,17 +1,13 @@
 // Plays out random days, and checks each schedule against the rules in NOTES.md. The checks read
 // only the scenario, the record of calls and the account.
 import random
-import ./account { Account, draw_up }
+import ./account { draw_up }
 import ./club { Id }
 import ./faults { Odds }
 import ./hours { Hours }
 import ./network { Day, play }
 import ./samples { ClubSize, RandomDay, club_of, random_numbers }
 import ./scenario { Absence, Notice, Scenario }
-
-fn account_of(scenario: Scenario, day: Day) -> Account {
-  draw_up(day.exchange, scenario.notices.size)
-}
 
 fn check_calls(scenario: Scenario, day: Day) {
   calls = day.exchange.calls
@@ -68,7 +64,7 @@ fn check_faults(scenario: Scenario, odds: Odds, day: Day) {
 }
 
 fn check_account(scenario: Scenario, day: Day) {
-  account = account_of(scenario, day)
+  account = draw_up(day.exchange)
   secretary = scenario.club.secretary
   listed = account.told.map(mark => mark.member) + account.to_reach + [secretary]
   expect listed.sorted() == List.filled_by(scenario.club.members.size, id => Id(id))
@@ -143,6 +139,6 @@ test "with time and calls to spare, all are told who can be reached through peop
     }
   }
 
-  told = account_of(scenario, play(scenario)).told.map(mark => mark.member)
+  told = draw_up(play(scenario).exchange).told.map(mark => mark.member)
   expect [Id(0)] + told == reachable.keys().sorted()
 }

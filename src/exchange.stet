@@ -58,6 +58,7 @@ pub type Exchange {
   pub readonly phones: List<Phone>,
   pub readonly free_at: List<Minute>,
   pub readonly calls: List<Call> = [],
+  pub readonly latest: NoticeNumber = 0,  // The number of notices that have been issued.
 }
   claim @phones.size == @club.members.size and @free_at.size == @club.members.size
   claim every id, phone in @phones { phone.id == id }
@@ -92,6 +93,16 @@ pub type Exchange {
     }
   }
 
+  // The secretary has the latest notice, and nobody has a later one.
+  claim every phone in @phones {
+    if phone.id == @club.secretary {
+      phone.notes.notice == @latest
+    } else {
+      phone.notes.notice <= @latest
+    }
+  }
+  claim every call in @calls { call.notice <= @latest }
+
   // However far a confirmation has been passed on, it was really given.
   claim every phone in @phones {
     every mark: Confirmation {
@@ -116,8 +127,9 @@ pub fn Exchange.new(club: Club) -> Exchange {
   Exchange { club, phones: List.filled_by(size, id => Phone(id)), free_at: List.filled(size, 0) }
 }
 
-pub fn Exchange.announce(edit self, notice: NoticeNumber) {
-  @phones[@club.secretary].announce(@club, notice)
+pub fn Exchange.announce(edit self) {
+  @latest += 1
+  @phones[@club.secretary].announce(@club, @latest)
 }
 
 pub fn Exchange.reclaim(edit self, id: Id, now: Minute) -> List<Branch> { @phones[id].reclaim(now) }

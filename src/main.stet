@@ -5,6 +5,7 @@ import cli
 import io
 import system
 import ./account
+import ./exchange { was_carried, was_given }
 import ./faults { Odds, Percent }
 import ./network
 import ./printout
@@ -26,11 +27,39 @@ Options is cli.Cli {
   go_silent as "--go-silent PERCENT"
 }
 
+// The account that's printed is of the last notice in the file, and of the schedule printed with
+// it.
+claim before printout.render(notices, day, shown) {
+  last scenario.parse returned given
+    and notices == given.notices
+    and identical(day.exchange.club, given.club)
+    and notices.last() is some(latest)
+    and every mark in shown.told {
+      mark.notice == notices.size
+        and mark.at >= latest.issued_at
+        and was_given(mark, day.exchange.calls)
+    }
+}
+
+// Everyone but the secretary is in it once, and is told just if their confirmation got back to her.
+claim before printout.render(notices, day, shown) {
+  every id in 0..day.exchange.club.members.size {
+    (shown.told.count(mark => mark.member == id), shown.to_reach.count(other => other == id))
+      == if id == day.exchange.club.secretary {
+        (0, 0)
+      } else if was_carried(id, notices.size, day.exchange.club.secretary, day.exchange.calls) {
+        (1, 0)
+      } else {
+        (0, 1)
+      }
+  }
+}
+
 fn run(input: [u8], odds: Odds = Odds {}) -> Text {
   text = input.utf8() else fail Mistake { line_number: none, message: "the input isn't UTF-8" }
   given = scenario.parse(text)
   day = network.play(given, odds)
-  printout.render(given.notices, day, account.draw_up(day.exchange, given.notices.size))
+  printout.render(given.notices, day, account.draw_up(day.exchange))
 }
 
 fn report_error(exit_code: u8, message: Str) -> u8 {

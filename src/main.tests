@@ -62,6 +62,10 @@ test "those who only have an old notice are on the secretary's list" {
   )
 }
 
+test "a correction at midnight still voids every confirmation" {
+  expect run(club + "\nnotice 24:00 It's off.").contains("Told of notice 2: 0 of 4\n")
+}
+
 test "a club of one needs no calls" {
   output = run("secretary A\nmember A 1:00-2:00 limit 1\nnotice 1:00 Hello")
   expect output.ends_with("Told of notice 1: 0 of 0\n  (none)\n\nA must still reach: 0\n  (none)\n")

@@ -1,27 +1,43 @@
 // Plays out the day a minute at a time, giving each phone its turns.
 import ./calling_list { Branch }
 import ./club { Id }
-import ./exchange { Exchange }
+import ./exchange { Call, Exchange }
 import ./faults { Faults, Odds }
 import ./hours { Minute, end_of_day }
-import ./scenario { Absence, Scenario }
+import ./scenario { Absence, Notice, Scenario, are_in_order }
 
 pub data Reclaim { at: Minute, by: Id, branch: Branch }
 
 // How the day ended. The silences are the absences that bad luck added to the scenario's.
 pub data Day { exchange: Exchange, reclaims: List<Reclaim>, silences: List<Absence> }
 
+spec fn none_is_early(calls: [Call], notices: [Notice]) -> Bool {
+  every call in calls {
+    every at, notice in notices {
+      if at < call.notice { notice.issued_at <= call.start }
+    }
+  }
+}
+
 type Network {
+  notices: List<Notice>,
   exchange: Exchange,
   faults: Faults,
   wake_at: List<Minute>,
   holding: List<Id> = [],  // Those who found a line engaged.
   reclaims: List<Reclaim> = [],
 }
+  claim none_is_early(@exchange.calls, @notices)
 
 const asleep = end_of_day + 1
 
 fn Network.take_turn(edit self, id: Id, now: Minute) {
+  proved require every at, notice in @notices {
+    if at < @exchange.latest { notice.issued_at <= now }
+  }
+
+  claim @exchange.latest == old @exchange.latest
+
   if now < @wake_at[id] or not @exchange.is_free(id, now) or @faults.is_away(id, now) { return }
   for branch in @exchange.reclaim(id, now) { @reclaims.push(Reclaim { at: now, by: id, branch }) }
   match @exchange.phones[id].next_step(@exchange.club, now) {
@@ -42,18 +58,29 @@ fn Network.take_turn(edit self, id: Id, now: Minute) {
 }
 
 pub fn play(scenario: Scenario, odds: Odds = Odds {}) -> Day {
+  proved require are_in_order(scenario.notices)
   claim identical(result.exchange.club, scenario.club)
+
+  // Every notice is issued, and none is passed on before its time.
+  claim result.exchange.latest == scenario.notices.size
+  claim none_is_early(result.exchange.calls, scenario.notices)
 
   club = scenario.club
   var network = Network {
+    notices: scenario.notices,
     exchange: Exchange(club),
     faults: Faults(scenario, odds),
     wake_at: List.filled(club.members.size, asleep),
   }
 
-  for now in 0..=end_of_day {
-    if scenario.notices.find_where(notice => notice.issued_at == now) is some(index) {
-      network.exchange.announce(index + 1)
+  for now in 0..end_of_day + 1 {
+    invariant network.exchange.latest <= scenario.notices.size
+    invariant every at, notice in scenario.notices {
+      (at < network.exchange.latest) == (notice.issued_at < now)
+    }
+
+    if scenario.notices.get(network.exchange.latest) is some(next) and next.issued_at == now {
+      network.exchange.announce()
       network.wake_at[club.secretary] = now
     }
 

@@ -1,6 +1,6 @@
 // Reads the file that describes a club and its day. README.md gives the format.
 import ./club { Club, Id, Member }
-import ./hours { Hours, Minute, parse_hours, parse_time }
+import ./hours { Hours, Minute, end_of_day, parse_hours, parse_time }
 
 pub data Notice { issued_at: Minute, text: Text }
 
@@ -9,6 +9,14 @@ pub data Absence { member: Id, hours: Hours }
 
 // The notices are in order of time, and each replaces the one before it.
 pub data Scenario { club: Club, notices: List<Notice>, absences: List<Absence> = [] }
+
+// Whether each notice is on the day, and later than those before it.
+pub spec fn are_in_order(notices: [Notice]) -> Bool {
+  every at, notice in notices {
+    0 <= notice.issued_at <= end_of_day
+      and every earlier in notices[..at] { earlier.issued_at < notice.issued_at }
+  }
+}
 
 pub data Mistake { line_number: Int?, message: Text }
 
@@ -93,6 +101,8 @@ fn read_absence(line: Line, names: Names) -> Absence {
 }
 
 pub fn parse(text: Str) -> Scenario {
+  claim if succeeds { result.notices.size > 0 and are_in_order(result.notices) }
+
   lines = read_lines(text)
   names = Names(lines)
   var members = List<Member>(), notices = List<Notice>(), absences = List<Absence>()
