@@ -22,11 +22,25 @@ pub data Budget { caller: Id, calls: Int, from: Minute, until: Minute }
 
 pub data Proposal { branch: Branch, ready_at: Minute }
 
+pub spec fn share_no_names(proposals: [Proposal]) -> Bool {
+  every id: Id {
+    proposals.count(proposal => proposal.branch.names.has(id)) <= 1
+  }
+}
+
 // How willing the plan is to make a call, from most to least.
 type Preference = ordinary | fallback | missed_before
 
 // Someone whom the rehearsal has reached, with what's left of their budget.
 data Stop { parent: Size, reached_at: Minute, budget: Budget }
+
+fn Stop.member(self) -> Id { @budget.caller }
+
+spec fn reaches_nobody_twice(stops: [Stop]) -> Bool {
+  every at in 1..stops.size {
+    every earlier in 1..at { stops[earlier].member() != stops[at].member() }
+  }
+}
 
 // A call that the stop at `from` could make. The lowest rank is best.
 data Move { from: Size, to: Id, start: Minute, rank: (Int, Int, Minute, Int) }
@@ -54,14 +68,26 @@ fn first_chance(club: Club, notes: Notes, budget: Budget, to: Id) -> Minute? {
 // Finds who is worth calling, and how many calls each is from someone who hasn't been told. Those
 // who have been told can still help, by carrying a list to people whom the caller doesn't know.
 fn distances(club: Club, notes: Notes, names: Set<Id>, caller: Id) -> Map<Id, Int> {
+  claim every id, _ in result { names.has(id) and id != caller }
+
   var distance = Map<Id, Int>(), queue = Deque<Id>(), helpers_of = Map<Id, List<Id>>()
   for id in names {
+    invariant every _, helpers in helpers_of {
+      every helper in helpers { names.has(helper) and helper != caller }
+    }
+
     if id == caller or next_try(club, notes, id) is none { continue }
     if not notes.is_told(id) {
       distance[id] = 0
       queue.push_back(id)
     } else if spare_calls(club, notes, id) > 0 {
-      for known in club.members[id].knows { helpers_of.get_or_insert(known, []).push(id) }
+      for known in club.members[id].knows {
+        invariant every _, helpers in helpers_of {
+          every helper in helpers { names.has(helper) and helper != caller }
+        }
+
+        helpers_of.get_or_insert(known, []).push(id)
+      }
     }
   }
 
@@ -113,6 +139,17 @@ fn best_move(
 
 // Returns a tree in which the caller is first, and every stop comes after its parent.
 fn rehearse(club: Club, notes: Notes, edit unplaced: Map<Id, Int>, budget: Budget) -> List<Stop> {
+  // Each stop takes one name out of `unplaced`, so nobody is reached twice.
+  claim every id: Id {
+    if unplaced.has(id) { (old unplaced).has(id) }
+  }
+
+  claim every at in 1..result.size {
+    (old unplaced).has(result[at].member()) and not unplaced.has(result[at].member())
+  }
+
+  claim reaches_nobody_twice(result)
+
   var moves = Heap<Move>()
   var stops: List<Stop> = [Stop { parent: 0, reached_at: budget.from, budget }]
   if best_move(club, notes, unplaced, 0, budget) is some(first) { moves.push(first, is_better) }
@@ -150,7 +187,7 @@ fn rehearse(club: Club, notes: Notes, edit unplaced: Map<Id, Int>, budget: Budge
 // When each stop's part should be finished, or none for a helper who turned out to lead to nobody.
 fn finish_times(notes: Notes, stops: [Stop]) -> List<Minute?> {
   var times =
-    stops.map(stop => if notes.is_told(stop.budget.caller) { none } else { some(stop.reached_at) })
+    stops.map(stop => if notes.is_told(stop.member()) { none } else { some(stop.reached_at) })
   for at in reverse 1..stops.size {
     reported_at = (times[at] else continue) + time_per_level
     edit parents = times[stops[at].parent]
@@ -162,12 +199,26 @@ fn finish_times(notes: Notes, stops: [Stop]) -> List<Minute?> {
 
 // Makes a branch of each of the caller's own calls in the tree, and all that follows from it.
 fn branches_of(club: Club, notes: Notes, stops: [Stop], budget: Budget) -> List<Proposal> {
+  proved require reaches_nobody_twice(stops)
+  claim share_no_names(result)
+  claim every proposal in result { proposal.branch.names.has(proposal.branch.head) }
+  claim every proposal in result {
+    every id in proposal.branch.names {
+      any at in 1..stops.size { stops[at].member() == id }
+    }
+  }
+
   times = finish_times(notes, stops)
   var proposals = List<Proposal>(), proposal_of = Map<Size, Size>()
   for at in 1..stops.size {
+    invariant every name: Id {
+      proposals.count(proposal => proposal.branch.names.has(name))
+        <= if any done in 1..at { stops[done].member() == name } { 1 } else { 0 }
+    }
+
     finish = times[at] else continue
     stop = stops[at]
-    id = stop.budget.caller
+    id = stop.member()
     if stop.parent == 0 {
       due = min(finish + grace, stop.budget.until + report_time)
       first_try = next_try(club, notes, id) else panic("everyone in the tree has a try left")
@@ -189,6 +240,18 @@ fn branches_of(club: Club, notes: Notes, stops: [Stop], budget: Budget) -> List<
 // Returns branches that share no names, with the longest first. A name that fits in none of them
 // stays with the caller.
 pub fn divide(club: Club, notes: Notes, names: Set<Id>, budget: Budget) -> List<Proposal> {
+  claim share_no_names(result)
+
+  // Each branch has its head, and is made of names that the caller has, other than their own.
+  claim every proposal in result { proposal.branch.names.has(proposal.branch.head) }
+  claim every proposal in result {
+    every id in proposal.branch.names { names.has(id) and id != budget.caller }
+  }
+
+  claim every at, proposal in result {
+    every earlier in result[..at] { earlier.branch.names.size >= proposal.branch.names.size }
+  }
+
   var unplaced = distances(club, notes, names, budget.caller)
   stops = rehearse(club, notes, edit unplaced, budget)
   var proposals = branches_of(club, notes, stops, budget)
@@ -196,11 +259,22 @@ pub fn divide(club: Club, notes: Notes, names: Set<Id>, budget: Budget) -> List<
   // A rehearsal spends calls on helpers who lead to nobody, and time on waiting, which can crowd
   // out a retry. So the calls that are really left go to those whom it missed.
   for id in club.members[budget.caller].knows {
+    invariant every name: Id {
+      proposals.count(proposal => proposal.branch.names.has(name))
+        <= if names.has(name) and name != budget.caller and not unplaced.has(name) { 1 } else { 0 }
+    }
+
+    invariant every name, _ in unplaced { names.has(name) and name != budget.caller }
+    invariant every proposal in proposals {
+      every name in proposal.branch.names { names.has(name) and name != budget.caller }
+    }
+
     if proposals.size >= budget.calls { break }
     if not unplaced.has(id) or notes.is_told(id) { continue }
     ready_at = first_chance(club, notes, budget, id) else continue
     unplaced.swap_remove(id)
     branch = Branch { head: id, names: Set.of([id]), due: ready_at + call_length }
+    prove every name: Id { branch.names.has(name) == (name == id) }
     proposals.push(Proposal { branch, ready_at })
   }
 
