@@ -149,6 +149,12 @@ pub fn Exchange.connect(edit self, caller: Id, dial: Dial, connection: Connectio
   proved require @phones[caller].calls_made < @club.members[caller].limit
   proved require @club.can_talk(caller, now) and @club.can_talk(dial.to, now)
   proved require @is_free(caller, now) and @is_free(dial.to, now)
+  proved require @phones[caller].list_allows(dial)
+
+  // The call is added to the record, and no other part of that changes.
+  claim @calls.size == old @calls.size + 1 and identical(@calls[..old @calls.size], old @calls)
+  claim @calls.last() is some(call)
+    and (call.caller, call.callee, call.start) == (caller, dial.to, now)
 
   message = @phones[caller].place(dial)
   notice = message.notes.notice

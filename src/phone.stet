@@ -39,6 +39,30 @@ pub type Phone {
 }
   claim every method { @notes.keeps_marks_of(old @notes) }
 
+// Whether the name is on this member's list, in their own hands or in a branch that they've lent.
+pub spec fn Phone.answers_for(self, id: Id) -> Bool { @job is some(job) and job.list.has(id) }
+
+spec fn Phone.has_same_names_as(self, earlier: Phone) -> Bool {
+  every id: Id { @answers_for(id) == earlier.answers_for(id) }
+}
+
+spec fn Phone.lent(self) -> [Branch] {
+  if @job is some(job) { job.list.handed_out } else { [] }
+}
+
+spec fn Phone.has_list_until(self, time: Int) -> Bool { @job is some(job) and time <= job.due }
+
+// A report goes to the list's lender, and a branch goes to its head, out of the names in hand.
+pub spec fn Phone.list_allows(self, dial: Dial) -> Bool {
+  job = @job else return false
+  match dial.purpose {
+    :news => job.list.in_hand.has(dial.to)
+    :list(branch) => branch.head == dial.to
+      and every id in branch.names { job.list.in_hand.has(id) }
+    :report => job.report_to == dial.to
+  }
+}
+
 pub fn Phone.new(id: Id) -> Phone { Phone { id } }
 
 // Any list for an older notice is dropped, so that old news stops spreading.
@@ -49,6 +73,9 @@ fn Phone.hear(edit self, notice: NoticeNumber) {
 
 // The secretary starts on a notice, with the whole club as her list.
 pub fn Phone.announce(edit self, club: Club, notice: NoticeNumber) {
+  claim every id: Id { @answers_for(id) == (id < club.members.size) }
+  claim @lent().is_empty()
+
   @hear(notice)
   everyone = Set.of(List.filled_by(club.members.size, id => Id(id)))
   @job = Job { list: CallingList(everyone), report_to: none, due: club.members[@id].hours.to }
@@ -57,6 +84,12 @@ pub fn Phone.announce(edit self, club: Club, notice: NoticeNumber) {
 // Takes back the branches whose reports are overdue, and returns them. A list whose own time is up
 // is dropped, since whoever lent it has taken it back.
 pub fn Phone.reclaim(edit self, now: Minute) -> List<Branch> {
+  claim if (old self).has_list_until(now) {
+    @has_same_names_as(old self)
+      and identical(@lent(), (old self).lent().filter(branch => now < branch.due))
+      and identical(result, (old self).lent().filter(branch => branch.due <= now))
+  }
+
   if @job is some(late) and now > late.due { @job = none }
   edit job = @job else return []
   overdue = job.list.reclaim(now)
@@ -86,6 +119,7 @@ pub fn Phone.next_step(self, club: Club, now: Minute) -> Step {
     @calls_made < club.members[@id].limit
       and club.can_talk(@id, now)
       and club.can_talk(dial.to, now)
+      and @list_allows(dial)
   }
 
   job = @job else return :idle
@@ -113,6 +147,8 @@ pub fn Phone.next_step(self, club: Club, now: Minute) -> Step {
 
 // Counts a call against the limit, and returns what to say if it's answered.
 pub fn Phone.place(edit self, dial: Dial) -> Message {
+  claim identical(@job, old @job)
+
   // A report carries every confirmation that the caller has, and a list those of its own names.
   claim result.notes.notice == @notes.notice
   claim every id: Id {
@@ -176,6 +212,17 @@ pub fn Phone.answer(edit self, club: Club, message: Message, now: Minute) -> Rep
       and every id: Id { job.list.has(id) == branch.names.has(id) }
   }
 
+  // Only a newer notice can take away a list that there's still time to report on.
+  spec is_newer = message.notes.notice > (old @notes).notice
+  claim if (old self).has_list_until(now + call_length) and not is_newer { not result.takes_list }
+  claim is_newer or result.takes_list or @has_same_names_as(old self)
+
+  // A report brings back its own branch, and no other.
+  claim if message.purpose is :report and message.notes.notice == (old @notes).notice {
+    @has_same_names_as(old self)
+      and identical(@lent(), (old self).lent().filter(branch => branch.head != message.from))
+  }
+
   @hear(message.notes.notice)
   @notes.merge(message.notes)
 
@@ -204,26 +251,36 @@ pub fn Phone.answer(edit self, club: Club, message: Message, now: Minute) -> Rep
 
 // Ends a call that was answered. A branch only leaves this phone's hands once it's been accepted.
 pub fn Phone.hang_up(edit self, dial: Dial, reply: Reply) {
+  proved require @list_allows(dial)
   claim @notes.notice == max(old @notes.notice, reply.notes.notice)
   claim every id: Id {
     @notes.is_told(id)
       == ((old @notes).shows_told(id, @notes.notice) or reply.notes.shows_told(id, @notes.notice))
   }
 
+  // The list stays whole until it's reported on, or its notice is replaced.
+  claim if dial.purpose is not :report and reply.notes.notice <= (old @notes).notice {
+    @has_same_names_as(old self)
+      and if dial.purpose is :list(branch) and reply.takes_list {
+        identical(@lent(), (old self).lent() + [branch])
+      } else {
+        identical(@lent(), (old self).lent())
+      }
+  }
+
   @hear(reply.notes.notice)
   @notes.merge(reply.notes)
   match dial.purpose {
     :news => {}
-    :list(branch) => if reply.takes_list and edit @job is some(job) {
-      // allow(slow-guard): checking the names takes less time than planning the branch did.
-      job.list.hand_over(branch)
-    }
+    :list(branch) => if reply.takes_list and edit @job is some(job) { job.list.hand_over(branch) }
     :report => @job = none
   }
 }
 
 // Ends a call that got no reply.
 pub fn Phone.give_up(edit self, dial: Dial, now: Minute) {
+  claim @has_same_names_as(old self) and identical(@lent(), (old self).lent())
+
   if dial.purpose is not :report {
     @notes.note_miss(dial.to, now)
   } else if edit @job is some(job) {
