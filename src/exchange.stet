@@ -58,7 +58,8 @@ pub type Exchange {
   pub readonly phones: List<Phone>,
   pub readonly free_at: List<Minute>,
   pub readonly calls: List<Call> = [],
-  pub readonly latest: NoticeNumber = 0,  // The number of notices that have been issued.
+  pub readonly latest: NoticeNumber = 0,     // The number of notices that have been issued.
+  clock: ProofOnly<Minute> = proof_only(0),  // The latest time that a phone has looked at its list.
 }
   claim @phones.size == @club.members.size and @free_at.size == @club.members.size
   claim every id, phone in @phones { phone.id == id }
@@ -103,6 +104,15 @@ pub type Exchange {
   }
   claim every call in @calls { call.notice <= @latest }
 
+  // From the first notice until her hours are over, the secretary's list is the whole club.
+  claim every id, phone in @phones {
+    if id == @club.secretary and @latest > 0 and @clock <= @club.members[id].hours.to {
+      phone.reports_to_nobody()
+        and phone.has_list_until(@club.members[id].hours.to)
+        and every name: Id { phone.answers_for(name) == (name < @club.members.size) }
+    }
+  }
+
   // However far a confirmation has been passed on, it was really given.
   claim every phone in @phones {
     every mark: Confirmation {
@@ -132,7 +142,10 @@ pub fn Exchange.announce(edit self) {
   @phones[@club.secretary].announce(@club, @latest)
 }
 
-pub fn Exchange.reclaim(edit self, id: Id, now: Minute) -> List<Branch> { @phones[id].reclaim(now) }
+pub fn Exchange.reclaim(edit self, id: Id, now: Minute) -> List<Branch> {
+  @clock = proof_only(max(@clock, now))
+  @phones[id].reclaim(now)
+}
 
 pub fn Exchange.is_free(self, id: Id, now: Minute) -> Bool { @free_at[id] <= now }
 

@@ -50,7 +50,9 @@ spec fn Phone.lent(self) -> [Branch] {
   if @job is some(job) { job.list.handed_out } else { [] }
 }
 
-spec fn Phone.has_list_until(self, time: Int) -> Bool { @job is some(job) and time <= job.due }
+pub spec fn Phone.has_list_until(self, time: Int) -> Bool { @job is some(job) and time <= job.due }
+
+pub spec fn Phone.reports_to_nobody(self) -> Bool { @job is some(job) and job.report_to is none }
 
 // A report goes to the list's lender, and a branch goes to its head, out of the names in hand.
 pub spec fn Phone.list_allows(self, dial: Dial) -> Bool {
