@@ -22,3 +22,7 @@ pub fn Club.name(self, id: Id) -> Str { @members[id].name }
 pub fn Club.can_talk(self, id: Id, start: Minute) -> Bool {
   @members[id].hours.covers(start, start + call_length)
 }
+
+pub spec fn Club.knows(self, id: Id, other: Id) -> Bool {
+  @members.get(id) is some(member) and member.knows.has(other)
+}

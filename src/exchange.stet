@@ -82,6 +82,11 @@ pub type Exchange {
     @calls.count(call => call.caller == id) <= member.limit
   }
 
+  // Except to report, people dial only the numbers that they know.
+  claim every call in @calls {
+    call.purpose is :report or @club.knows(call.caller, call.callee)
+  }
+
   // Nobody is on two calls at once.
   claim every call in @calls {
     call.end <= @free_at[call.caller] and call.end <= @free_at[call.callee]
@@ -163,6 +168,7 @@ pub fn Exchange.connect(edit self, caller: Id, dial: Dial, connection: Connectio
   proved require @club.can_talk(caller, now) and @club.can_talk(dial.to, now)
   proved require @is_free(caller, now) and @is_free(dial.to, now)
   proved require @phones[caller].list_allows(dial)
+  proved require dial.purpose is :report or @club.knows(caller, dial.to)
 
   // The call is added to the record, and no other part of that changes.
   claim @calls.size == old @calls.size + 1 and identical(@calls[..old @calls.size], old @calls)

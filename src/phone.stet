@@ -7,7 +7,7 @@ import ./calling_list { Branch, CallingList }
 import ./club { Club, Id, call_length }
 import ./hours { Minute }
 import ./notes { Confirmation, Notes, NoticeNumber }
-import ./planner { Budget, report_time }
+import ./planner { Budget, has_waited_for, report_time }
 
 // A call gives just the news, or the news and a list, or reports on a list.
 pub type Purpose = news | list(Branch) | report
@@ -122,6 +122,19 @@ pub fn Phone.next_step(self, club: Club, now: Minute) -> Step {
       and club.can_talk(@id, now)
       and club.can_talk(dial.to, now)
       and @list_allows(dial)
+  }
+
+  claim if result is :dial(dial) and dial.purpose is not :report {
+    dial.to != @id and club.knows(@id, dial.to) and has_waited_for(dial.to, @notes, now)
+  }
+
+  // While a branch is out, its lender doesn't report, give up, or wait past the time that it's due.
+  claim every branch in @lent() {
+    match result {
+      :dial(dial) => dial.purpose is not :report
+      :wait_until(time) => time <= branch.due
+      :idle => false
+    }
   }
 
   job = @job else return :idle

@@ -42,6 +42,12 @@ spec fn reaches_nobody_twice(stops: [Stop]) -> Bool {
   }
 }
 
+spec fn starts_with_known_numbers(stops: [Stop], club: Club, caller: Id) -> Bool {
+  every at in 1..stops.size {
+    if stops[at].parent == 0 { club.knows(caller, stops[at].member()) }
+  }
+}
+
 // A call that the stop at `from` could make. The lowest rank is best.
 data Move { from: Size, to: Id, start: Minute, rank: (Int, Int, Minute, Int) }
 
@@ -50,6 +56,14 @@ fn is_better(a: Move, b: Move) -> Bool { (a.rank, a.from) < (b.rank, b.from) }
 // The calls that a member could make for a list, keeping one for the report.
 fn spare_calls(club: Club, notes: Notes, id: Id) -> Int {
   club.members[id].limit - notes.calls_made_by(id) - 1
+}
+
+// A member is left for 15 minutes after a first miss, 45 after a second, and for good after a
+// third.
+pub spec fn has_waited_for(id: Id, notes: Notes, now: Minute) -> Bool {
+  misses = notes.misses_of(id) else return true
+  (misses.count == 1 and now >= misses.last_at + 15)
+    or (misses.count == 2 and now >= misses.last_at + 45)
 }
 
 // When the member may next be tried, or none if they've had all their tries.
@@ -110,6 +124,8 @@ fn best_move(
   from: Size,
   budget: Budget,
 ) -> Move? {
+  claim if result is some(move) { move.from == from and club.knows(budget.caller, move.to) }
+
   if budget.calls <= 0 { return none }
   caller = club.members[budget.caller]
 
@@ -149,11 +165,17 @@ fn rehearse(club: Club, notes: Notes, edit unplaced: Map<Id, Int>, budget: Budge
   }
 
   claim reaches_nobody_twice(result)
+  claim starts_with_known_numbers(result, club, budget.caller)
 
   var moves = Heap<Move>()
   var stops: List<Stop> = [Stop { parent: 0, reached_at: budget.from, budget }]
   if best_move(club, notes, unplaced, 0, budget) is some(first) { moves.push(first, is_better) }
   while moves.pop(is_better) is some(move) {
+    invariant stops.size > 0 and stops[0].member() == budget.caller
+    invariant every queued in moves.items() {
+      if queued.from == 0 { club.knows(budget.caller, queued.to) }
+    }
+
     var to_move: List<Size> = [move.from]
 
     // A better move may have reached the same person since this one was queued.
@@ -200,12 +222,18 @@ fn finish_times(notes: Notes, stops: [Stop]) -> List<Minute?> {
 // Makes a branch of each of the caller's own calls in the tree, and all that follows from it.
 fn branches_of(club: Club, notes: Notes, stops: [Stop], budget: Budget) -> List<Proposal> {
   proved require reaches_nobody_twice(stops)
+  proved require starts_with_known_numbers(stops, club, budget.caller)
   claim share_no_names(result)
   claim every proposal in result { proposal.branch.names.has(proposal.branch.head) }
   claim every proposal in result {
     every id in proposal.branch.names {
       any at in 1..stops.size { stops[at].member() == id }
     }
+  }
+
+  claim every proposal in result {
+    club.knows(budget.caller, proposal.branch.head)
+      and has_waited_for(proposal.branch.head, notes, proposal.ready_at)
   }
 
   times = finish_times(notes, stops)
@@ -250,6 +278,11 @@ pub fn divide(club: Club, notes: Notes, names: Set<Id>, budget: Budget) -> List<
 
   claim every at, proposal in result {
     every earlier in result[..at] { earlier.branch.names.size >= proposal.branch.names.size }
+  }
+
+  claim every proposal in result {
+    club.knows(budget.caller, proposal.branch.head)
+      and has_waited_for(proposal.branch.head, notes, proposal.ready_at)
   }
 
   var unplaced = distances(club, notes, names, budget.caller)
