@@ -1,5 +1,5 @@
 #!/bin/sh
-# Runs a club of 100,000 on a bad network, with a correction, and audits what's printed.
+# Runs a club of 100,000 on a perfect network and on bad ones, with a correction, and audits what's printed.
 set -eu
 
 awk 'BEGIN {
@@ -15,35 +15,49 @@ awk 'BEGIN {
   print "notice 09:30 The picnic has moved again."
 }' > club
 
-"$PROGRAM" club --no-answer 5 --cut-off 1 --go-silent 1 > out
+# Runs the club with these options, and writes the number who were told to the file `told`.
+audit_day() {
+  "$PROGRAM" club "$@" > out
+  awk '
+    function minutes(time) { return substr(time, 1, 2) * 60 + substr(time, 4, 2) }
+    function fail(why) { print why ": " $0; has_failed = 1; exit 1 }
+    function check_line(name, start, end) {
+      if (start < free_at[name] || end > closes[name]) fail(name " is engaged, or outside their hours")
+      free_at[name] = end
+    }
 
-awk '
-  function minutes(time) { return substr(time, 1, 2) * 60 + substr(time, 4, 2) }
-  function fail(why) { print why ": " $0; has_failed = 1; exit 1 }
-  function check_line(name, start, end) {
-    if (start < free_at[name] || end > closes[name]) fail(name " is engaged, or outside their hours")
-    free_at[name] = end
-  }
+    FILENAME == "club" {
+      if ($1 == "member") { free_at[$2] = minutes($3); closes[$2] = minutes(substr($3, 7)); limit[$2] = $5 }
+      next
+    }
+    /^[^ ]/ { section = $1; next }
+    NF == 0 { next }
+    section == "Call" && $3 == "->" {
+      start = minutes($1)
+      end = start + ($7 == "no" ? 1 : 3)
+      check_line($2, start, end)
+      check_line($4, start, end)
+      if (++made[$2] > limit[$2]) fail("over the limit")
+      if ($6 == 2 && $7 ~ /^confirmed/) has_confirmed[$4] = 1
+    }
+    section == "Told" { told++; if (!has_confirmed[$1]) fail("told without a confirmation") }
+    section == "Told" || section == "m0" { listed++; if (seen[$1]++) fail("listed twice") }
+    END {
+      if (has_failed) exit 1
+      print told " told, of " listed " listed"
+      print told + 0 > "told"
+      if (listed != 99999) exit 1
+    }
+  ' club out
+}
 
-  FILENAME == "club" {
-    if ($1 == "member") { free_at[$2] = minutes($3); closes[$2] = minutes(substr($3, 7)); limit[$2] = $5 }
-    next
-  }
-  /^[^ ]/ { section = $1; next }
-  NF == 0 { next }
-  section == "Call" && $3 == "->" {
-    start = minutes($1)
-    end = start + ($7 == "no" ? 1 : 3)
-    check_line($2, start, end)
-    check_line($4, start, end)
-    if (++made[$2] > limit[$2]) fail("over the limit")
-    if ($6 == 2 && $7 ~ /^confirmed/) has_confirmed[$4] = 1
-  }
-  section == "Told" { told++; if (!has_confirmed[$1]) fail("told without a confirmation") }
-  section == "Told" || section == "m0" { listed++; if (seen[$1]++) fail("listed twice") }
-  END {
-    if (has_failed) exit 1
-    print told " told, of " listed " listed"
-    if (listed != 99999 || told < 50000) exit 1
-  }
-' club out
+audit_day
+[ "$(cat told)" -ge 90000 ]
+
+# One lost report can cost half the club, so bad days are judged by their average.
+total=0
+for seed in 1 2 3; do
+  audit_day --no-answer 5 --cut-off 1 --go-silent 1 --seed "$seed"
+  total=$((total + $(cat told)))
+done
+[ $((total / 3)) -ge 50000 ]
