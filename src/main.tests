@@ -47,6 +47,8 @@ test "input that's wrong or missing is refused" with scenarios {
   with_tool(() => {
     expect run_command("", input: "secretary Zed")
       == CommandResult { exit_code: 1, stderr: "phone-tree: line 1: Zed isn't a member\n" }
+    expect run_command("", input: "# Nothing yet.")
+      == CommandResult { exit_code: 1, stderr: "phone-tree: there's no secretary\n" }
     expect run_command("x")
       == CommandResult { exit_code: 2, stderr: "phone-tree: \"x\": no such file or folder\n" }
   })

@@ -44,6 +44,7 @@ table BadLine | text: Str                              | message: Str {
   wordless    | "notice 19:00"                         | "the notice has no text"
   tie         | "notice 18:30 Stay home."              | "a notice has to be later than the one before it"
   vague       | "away Ann"                             | "expected: away NAME FROM-TO"
+  backward    | "away Ann 19:00-18:00"                 | hours_form
   unknown     | "treasurer Ann"                        | "a line can't begin with treasurer"
 }
 
