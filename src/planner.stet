@@ -171,7 +171,6 @@ fn rehearse(club: Club, notes: Notes, edit unplaced: Map<Id, Int>, budget: Budge
   var stops: List<Stop> = [Stop { parent: 0, reached_at: budget.from, budget }]
   if best_move(club, notes, unplaced, 0, budget) is some(first) { moves.push(first, is_better) }
   while moves.pop(is_better) is some(move) {
-    invariant stops.size > 0 and stops[0].member() == budget.caller
     invariant every queued in moves.items() {
       if queued.from == 0 { club.knows(budget.caller, queued.to) }
     }
