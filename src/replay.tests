@@ -32,6 +32,8 @@ data Person {
   calls_left: Int,
   free_at: Minute = 0,
   waits_until: Minute = 0,  // They keep to a plan until then, unless something happens to them.
+  held_at: Minute? = none,  // When they last found a line engaged.
+  rung_at: Minute? = none,
 }
 
 data Replay { club: Club, absences: List<Absence>, people: List<Person> }
@@ -234,6 +236,7 @@ fn Replay.follow_call(edit self, call: Call) {
     @people[id].waits_until = 0
   }
 
+  @people[call.callee].rung_at = call.start
   edit caller = @people[call.caller]
   expect call.notice == caller.notice
   caller.calls_left -= 1
@@ -245,12 +248,24 @@ fn Replay.follow_call(edit self, call: Call) {
   }
 }
 
+// The record doesn't show whether someone was holding when their own phone rang.
+fn Person.may_have_held(self, at: Minute) -> Bool { @held_at == at or @rung_at == at }
+
 // Someone who could act this minute, and didn't, had no call to make or found the line engaged.
-fn Replay.check_nobody_dawdles(edit self, now: Minute) {
+// If they were already holding, no new call took the line ahead of them.
+fn Replay.check_nobody_dawdles(edit self, now: Minute, calls: [Call]) {
+  new_calls = calls.filter(call => not @people[call.caller].may_have_held(now - 1))
   for id in 0..@people.size {
     if now < @people[id].waits_until or not @can_act(id, now) { continue }
     match @next_step(id, now) {
-      :dial(dial) => expect @people[dial.to].free_at > now
+      :dial(dial) => {
+        expect @people[dial.to].free_at > now
+        if @people[id].held_at == now - 1 {
+          expect not new_calls.any(call => call.caller == dial.to or call.callee == dial.to)
+        }
+
+        @people[id].held_at = now
+      }
       :wait_until(time) => @people[id].waits_until = time
       :idle => @people[id].waits_until = Int.max_value()
     }
@@ -281,7 +296,7 @@ fn check_day(scenario: Scenario, day: Day) {
     }
 
     for call in calls { replay.follow_call(call) }
-    replay.check_nobody_dawdles(now)
+    replay.check_nobody_dawdles(now, calls)
   }
 }
 
