@@ -175,6 +175,14 @@ pub fn Exchange.connect(edit self, caller: Id, dial: Dial, connection: Connectio
   claim @calls.last() is some(call)
     and (call.caller, call.callee, call.start) == (caller, dial.to, now)
 
+  // A branch that the record shows as taken has arrived whole, and is still on the caller's list.
+  claim if @calls.last() is some(call) and call.outcome is :took_list {
+    call.purpose is :list(branch) and every id: Id {
+      @phones[dial.to].answers_for(id) == branch.names.has(id)
+        and if branch.names.has(id) { @phones[caller].answers_for(id) }
+    }
+  }
+
   message = @phones[caller].place(dial)
   notice = message.notes.notice
   outcome: Outcome = match connection {
