@@ -31,6 +31,8 @@ The spec is a short brief. These are the readings that were chosen, and the owne
   be called yet.
 - Not answering, being cut off and not reporting are misses. A member is tried again 15 minutes after
   their first miss and 45 after their second, and is left alone for that notice after their third.
+  A caller goes by the misses that they've heard of, so a lost report can mean more tries, or sooner.
+- Calls that a plan leaves over go to untold people on the caller's list whose numbers they know.
 - A member who has been told may be called again, to carry a list to people whom the caller
   doesn't know. So a list can name people who have already confirmed.
 - A member with a list keeps one call for the report, and refuses a list with fewer than two left.
@@ -38,6 +40,8 @@ The spec is a short brief. These are the readings that were chosen, and the owne
 - A report is due 20 minutes after the branch should finish, counting 10 for each level of reports,
   or sooner if either person's hours or the lender's own report require it.
 - A report that isn't answered is tried again halfway to its due time, and never after that time.
+- A lender who is out or on the phone when a report falls due takes the list back as soon as they
+  can. If their own list's time is up by then, they drop it all, for their own lender to take over.
 - Those who haven't heard of a correction go on spreading the old notice. They stop when they speak
   to someone who has, and still have to be called with the new one.
 - The reason beside each name on the secretary's list comes from the whole schedule, so it may be

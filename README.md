@@ -40,28 +40,56 @@ gives the same day. With no file, it reads standard input:
 NOTES.md has the finer rules.
 
 ## What's proved
-These hold for every club and every run of bad luck, in any run that finishes.
+These hold for every club and every run of bad luck, in any run that finishes. The proofs start at
+the club and notices as they were read, and stop at the schedule and account that go to be printed.
 
-- Nobody is marked as told unless they confirmed the latest notice, in a call on the schedule.
+**The account**
+- Nobody is marked as told unless they confirmed the last notice, in a call on the schedule that
+  began once it was issued.
+- Everyone but the secretary is in the account exactly once. They're told just if calls on the
+  schedule carried their confirmation back to her, so none that's delivered is dropped.
+
+**The calls**
 - Nobody is called, or makes a call, outside their hours.
 - Nobody makes more calls than their limit, or is on two calls at once.
-- Handing out a branch, taking it back and reclaiming it never leave anyone off a caller's list,
-  and whoever takes a branch gets all of it.
-- Everyone but the secretary is in the account exactly once, and is told just if she holds their
-  confirmation of the latest notice.
+- Except to report, people dial only the numbers that they know.
+- A caller leaves a member for at least 15 minutes after the first miss in their notes, 45 after the
+  second, and for good after the third. Noting the misses and passing them on is only tested.
+
+**The lists**
+- From the first notice until her hours are over, the secretary's list is the whole club.
+- A caller's branches share no names, come from the names in their hands, and are sorted with the
+  longest first. That they're called in that order is only tested.
+- Whoever takes a branch gets all of it. Each name on a list is in its caller's hands or in just one
+  branch that they've lent.
+- Handing out a branch, missing someone, getting a report and reclaiming never leave anyone off a
+  list. A phone drops its list only when it has reported, its time is up or it hears a newer notice.
+- A lender never reports while a branch is out, or plans to wait past the time that it's due. When
+  they look at their list before its own time is up, they take back just the branches that are due.
+  That the simulation has them look on time is only tested.
 
 ## What's only tested
-- Reading the file, passing the last notice's number to the account, and printing.
-- That the news spreads. With hours and calls to spare, it gets to everyone who can be reached
-  through people who are in. With tight ones, the planner may miss a schedule that reaches more.
-- That the longest branch goes first, and that people dial only numbers that they have.
-- That reports bring their confirmations back, that an overdue list is reclaimed on time, and that
-  no two callers work on the same name for the latest notice.
-- That nothing panics. That a branch is in its caller's hands is checked at each handover.
+Random days, with up to 30 members, three notices and every kind of fault, check these:
 
-A club of 100,000 who each know five numbers takes about 4 seconds and 400 MB.
+- Reading the file, and every line that's printed, with each branch's names and each name's reason.
+- That someone who is away, or has gone silent, neither calls nor answers.
+- That each call is the one that should come next, and is made on time: the longest branch that's
+  ready, a retry or a report. Those who are holding go ahead of new calls.
+- That an overdue list is reclaimed in the first minute that its lender is in and off the phone.
+- How a list is divided and when each report is due, against a plain version of the planner.
+- That no two callers work on the same name for the latest notice.
+- That nothing panics. Indexes and arithmetic that the compiler can't prove are checked at run time.
+
+Other random clubs check that the news spreads. With hours and calls to spare, it gets to everyone
+who can be reached through people who are in. With tight ones, the planner may miss a schedule that
+reaches more. The options, the messages about mistakes and the exit codes have fixed examples.
+
+A club of 100,000 who each know five numbers takes about 4 seconds and 400 MB for one notice.
 
 ## The code
 src/phone.stet has the rules that each member follows, with planner.stet, calling_list.stet and
 notes.stet. exchange.stet connects the phones and holds most of the claims, network.stet and
 faults.stet simulate the day, and account.stet draws up the result.
+
+The random days come from samples.tests. audit.tests and replay.tests check them, with the plain
+versions in plain_plan.tests and plain_output.tests, which must stay apart from the code they check.
