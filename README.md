@@ -63,7 +63,8 @@ the club and notices as they were read, and stop at the schedule and account tha
 - Whoever takes a branch gets all of it. Each name on a list is in its caller's hands or in just one
   branch that they've lent.
 - Handing out a branch, missing someone, getting a report and reclaiming never leave anyone off a
-  list. A phone drops its list only when it has reported, its time is up or it hears a newer notice.
+  list. A phone drops its list only when it has reported, has no time left to report, or hears a
+  newer notice.
 - A lender never reports while a branch is out, or plans to wait past the time that it's due. When
   they look at their list before its own time is up, they take back just the branches that are due.
   That the simulation has them look on time is only tested.
