@@ -78,6 +78,22 @@ test "waiting for someone whose hours start late doesn't use up the time for a r
     == ["10:00 0>1 no_answer", "10:15 0>1 confirmed", "15:00 0>2 confirmed"]
 }
 
+// Member 1 goes out with 4's name. 2 looks like a way to 5, whose hours are over, and 3 knows 4.
+test "a helper who leads to nobody doesn't stop a reclaimed name from going another way" {
+  var club = club_of([[1, 2, 3], [4], [5], [4], [], []], limit: 4)
+  club.members[5].hours = Hours { from: 0, to: 60 }
+  expect play(with_absence(club, 1, 602, 1440)).told() == [1, 2, 3, 4]
+}
+
+// Both 1 and 2 know 3, but 1's hours are over before 3 could call 4.
+test "a helper whose hours end too soon doesn't hide one who has the time" {
+  var club = club_of([[1, 2], [3], [3], [4], []])
+  club.members[1].limit = 20
+  club.members[1].hours.to = 645
+  club.members[4].hours.from = 660
+  expect play(scenario_of(club)).told() == [1, 2, 3, 4]
+}
+
 test "a silent member's list is reclaimed, and the confirmations below them are rescued" {
   day = play(with_absence(club_of([[1, 2], [3], [3], [4], []]), 1, 606, 1440))
   expect day.reclaims.map(reclaim => (reclaim.by, reclaim.branch.head)) == [(0, 1)]
