@@ -1,6 +1,7 @@
+import random
 import ./hours { Hours }
 import ./notes { Confirmation }
-import ./samples { club_of }
+import ./samples { club_of, random_numbers }
 
 // Member 0 divides the whole club at 10:00.
 fn plan(club: Club, notes: Notes = Notes(), calls: Int = 9) -> List<Proposal> {
@@ -65,4 +66,79 @@ test "nobody is given a name that they couldn't report on within their hours" {
   expect shape(plan(club)) == "1:[1, 2]" and plan(club)[0].branch.due == 612
   club.members[1].hours.to = 611
   expect shape(plan(club)) == "1:[1]"
+}
+
+// What member 0 has to plan with, late in a day: most have been told, and hours and calls are
+// short.
+data Endgame { club: Club, notes: Notes, names: Set<Id>, budget: Budget }
+
+fn random_endgame(edit rng: random.Rng) -> Endgame {
+  var club = club_of(random_numbers(edit rng, 9))
+  for edit member in club.members[1..] {
+    member.limit = rng.below(9)
+    from = rng.between(560, 660)
+    member.hours = Hours { from, to: from + rng.between(1, 200) }
+  }
+
+  everyone = List.filled_by(club.members.size, id => Id(id))
+  var notes = told(everyone.filter(_ => rng.chance(0.7)))
+  for id in everyone {
+    notes.note_calls_made(id, rng.below(2))
+    if rng.chance(0.2) {
+      for miss in 0..rng.between(1, 3) { notes.note_miss(id, 590 + miss) }
+    }
+  }
+
+  budget = Budget { caller: 0, calls: rng.below(4), from: 600, until: rng.between(610, 760) }
+  Endgame { club, notes, names: Set.of(everyone.filter(_ => rng.chance(0.9))), budget }
+}
+
+// The first minute at which the member could be rung, for a call that ends by `until`.
+fn Endgame.first_call(self, id: Id, from: Minute, until: Minute) -> Minute? {
+  hours = @club.members[id].hours
+  var start = max(from, hours.from)
+  if @notes.misses_of(id) is some(misses) {
+    if misses.count >= 3 { return none }
+    start = max(start, misses.last_at + if misses.count == 1 { 15 } else { 45 })
+  }
+
+  if start + 3 <= min(until, hours.to) { start } else { none }
+}
+
+// Tries every chain of calls among these names that begins with the member.
+fn Endgame.leads_to_untold(self, id: Id, names: Set<Id>, from: Minute, until: Minute) -> Bool {
+  if not names.has(id) { return false }
+  start = @first_call(id, from, until) else return false
+  if not @notes.is_told(id) { return true }
+  member = @club.members[id]
+  others = names.difference(Set.of([id]))
+  member.limit - @notes.calls_made_by(id) >= 2 and member.knows.any(next => {
+    @leads_to_untold(next, others, start + 3, min(until, member.hours.to) - 6)
+  })
+}
+
+fn Endgame.check_plan(self) {
+  proposals = divide(@club, @notes, @names, @budget)
+  expect proposals.size <= @budget.calls
+  var left = @names.difference(Set.of([0]))
+  for proposal in proposals {
+    branch = proposal.branch
+    expect @leads_to_untold(branch.head, branch.names, proposal.ready_at, branch.due)
+    left.remove_all(branch.names)
+  }
+
+  if proposals.size == @budget.calls { return }
+  for head in @club.members[0].knows {
+    start = @first_call(head, @budget.from, @budget.until) else continue
+    if @leads_to_untold(head, left, start, @budget.until) {
+      expect proposals.any(proposal => proposal.ready_at <= start)
+    }
+  }
+}
+
+test "nobody with a call to spare waits or gives up while they have a way to someone untold" (
+  seed: Int,
+) {
+  var rng = random.new(seed)
+  for _ in 0..50 { random_endgame(edit rng).check_plan() }
 }
