@@ -89,6 +89,41 @@ fn Paper.part_below(self, call: PaperCall) -> (List<Id>, Minute)? {
   ([call.callee] + parts.flat_map(part => part.0), finish)
 }
 
+// Members who each call the next. The last call ends at `end`, and its callee stops at `stops_at`.
+data Chain { names: List<Id>, end: Minute, stops_at: Minute }
+
+fn Paper.longer(self, chain: Chain, next: Id, ruled_out: [Id]) -> Chain? {
+  if chain.names.has(next) or ruled_out.has(next) { return none }
+  end = max(chain.end, try @ready_at(next)) + 3
+  closes = min(chain.stops_at, @club.members[next].hours.to)
+  if end > closes { return none }
+  Chain { names: chain.names + [next], end, stops_at: closes - 6 }
+}
+
+// Tries every chain that begins with `head`, shortest first, until one gets to someone untold.
+fn Paper.chain_from(self, head: Id, ruled_out: [Id]) -> Proposal? {
+  first =
+    try @longer(Chain { names: [], end: @budget.from, stops_at: @budget.until }, head, ruled_out)
+  var chains = Deque<Chain>()
+  chains.push_back(first)
+  while chains.pop_front() is some(chain) {
+    levels = chain.names.size - 1
+    last = chain.names[levels]
+    if not @notes.is_told(last) {
+      due = min(chain.end + 10 * levels + 20, first.stops_at + 6)
+      branch = Branch { head, names: Set.of(chain.names), due }
+      return Proposal { branch, ready_at: first.end - 3 }
+    }
+
+    if @calls_left(last) <= 0 { continue }
+    for next in @club.members[last].knows {
+      if @longer(chain, next, ruled_out) is some(longer) { chains.push_back(longer) }
+    }
+  }
+
+  none
+}
+
 pub fn plain_divide(club: Club, notes: Notes, names: Set<Id>, budget: Budget) -> List<Proposal> {
   var paper = Paper { club, notes, names, budget }
   distances = paper.distances()
@@ -108,6 +143,14 @@ pub fn plain_divide(club: Club, notes: Notes, names: Set<Id>, budget: Budget) ->
     Proposal { branch: Branch { head, names: Set.of([head]), due: ready_at + 3 }, ready_at }
   })
 
-  (planned + missed).first_items(max(budget.calls, 0))
-    .sorted_by(proposal => -proposal.branch.names.size)
+  var proposals = copy (planned + missed).first_items(max(budget.calls, 0))
+  if proposals.size < budget.calls and not proposals.any(other => other.ready_at == budget.from) {
+    paper.calls.clear()
+    ruled_out = proposals.flat_map(other => other.branch.names.keys())
+      + names.keys().filter(id => not distances.has(id))
+    chains = club.members[budget.caller].knows.filter_map(head => paper.chain_from(head, ruled_out))
+    if chains.min_by(chain => chain.ready_at) is some(soonest) { proposals.push(soonest) }
+  }
+
+  proposals.sorted_by(proposal => -proposal.branch.names.size)
 }

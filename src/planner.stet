@@ -58,6 +58,13 @@ fn spare_calls(club: Club, notes: Notes, id: Id) -> Int {
   club.members[id].limit - notes.calls_made_by(id) - 1
 }
 
+// What a member has to work with, once this caller has handed them a list in a call that ends then.
+// Their report has to fit both people's hours, and arrive before the caller's own is made.
+fn Budget.handed_to(self, club: Club, notes: Notes, id: Id, end: Minute) -> Budget {
+  until = min(@until, club.members[id].hours.to) - report_time
+  Budget { caller: id, calls: spare_calls(club, notes, id), from: end, until }
+}
+
 // A member is left for 15 minutes after a first miss, 45 after a second, and for good after a
 // third.
 pub spec fn has_waited_for(id: Id, notes: Notes, now: Minute) -> Bool {
@@ -183,16 +190,9 @@ fn rehearse(club: Club, notes: Notes, edit unplaced: Map<Id, Int>, budget: Budge
       edit spent = stops[move.from].budget
       spent.calls -= 1
       spent.from = end
-
-      // The report has to fit both people's hours, and arrive before the parent's own is made.
-      until = min(spent.until, club.members[move.to].hours.to) - report_time
-      calls = spare_calls(club, notes, move.to)
+      handed = spent.handed_to(club, notes, move.to, end)
       to_move.push(stops.size)
-      stops.push(Stop {
-        parent: move.from,
-        reached_at: end,
-        budget: Budget { caller: move.to, calls, from: end, until },
-      })
+      stops.push(Stop { parent: move.from, reached_at: end, budget: handed })
     }
 
     for at in to_move {
@@ -216,6 +216,11 @@ fn finish_times(notes: Notes, stops: [Stop]) -> List<Minute?> {
   }
 
   times
+}
+
+// When the report on a branch is due, given when it should be finished and its head's budget.
+fn due_time(finish: Minute, head: Budget) -> Minute {
+  min(finish + grace, head.until + report_time)
 }
 
 // Makes a branch of each of the caller's own calls in the tree, and all that follows from it.
@@ -247,7 +252,7 @@ fn branches_of(club: Club, notes: Notes, stops: [Stop], budget: Budget) -> List<
     stop = stops[at]
     id = stop.member()
     if stop.parent == 0 {
-      due = min(finish + grace, stop.budget.until + report_time)
+      due = due_time(finish, stop.budget)
       first_try = next_try(club, notes, id) else panic("everyone in the tree has a try left")
       proposal_of[at] = proposals.size
       proposals.push(Proposal {
@@ -262,6 +267,69 @@ fn branches_of(club: Club, notes: Notes, stops: [Stop], budget: Budget) -> List<
   }
 
   proposals
+}
+
+// A chain of members who each call the next, and what the last of them has to work with.
+data Way { names: List<Id>, last: Budget }
+
+spec fn Way.runs_from(self, head: Id, through: Set<Id>) -> Bool {
+  @names.has(head) and every id in @names { id == head or through.has(id) }
+}
+
+// Finds the shortest way on from `first`, through these names, to someone who hasn't been told.
+// `tried` has how each has been reached before. Reaching them again only helps with other times.
+fn shortest_way(
+  club: Club,
+  notes: Notes,
+  names: Set<Id>,
+  first: Budget,
+  edit tried: Map<Id, List<Budget>>,
+) -> Way? {
+  claim if result is some(way) { way.runs_from(first.caller, names) }
+
+  var queue = Deque<Way>()
+  queue.push_back(Way { names: [first.caller], last: first })
+  while queue.pop_front() is some(way) {
+    invariant every queued in queue.items() { queued.runs_from(first.caller, names) }
+
+    if not notes.is_told(way.last.caller) { return way }
+    if way.last.calls <= 0 { continue }
+    for id in club.members[way.last.caller].knows {
+      invariant every queued in queue.items() { queued.runs_from(first.caller, names) }
+
+      if not names.has(id) { continue }
+      start = first_chance(club, notes, way.last, id) else continue
+      last = way.last.handed_to(club, notes, id, start + call_length)
+      edit earlier = tried.get_or_insert(id, [])
+      if earlier.any(other => other.from <= last.from and last.until <= other.until) { continue }
+      earlier.push(last)
+      queue.push_back(Way { names: way.names + [id], last })
+    }
+  }
+
+  none
+}
+
+// Makes a branch of the way that the caller can start on soonest, if there's one among these names.
+fn soonest_way(club: Club, notes: Notes, names: Set<Id>, budget: Budget) -> Proposal? {
+  claim if result is some(proposal) {
+    proposal.branch.names.has(proposal.branch.head)
+      and club.knows(budget.caller, proposal.branch.head)
+      and has_waited_for(proposal.branch.head, notes, proposal.ready_at)
+      and every id in proposal.branch.names { names.has(id) }
+  }
+
+  var tried = Map<Id, List<Budget>>()
+  heads = club.members[budget.caller].knows.filter(id => names.has(id))
+  for head in heads.sorted_by(id => first_chance(club, notes, budget, id) else budget.until) {
+    ready_at = first_chance(club, notes, budget, head) else continue
+    first = budget.handed_to(club, notes, head, ready_at + call_length)
+    way = shortest_way(club, notes, names, first, edit tried) else continue
+    due = due_time(way.last.from + (way.names.size - 1) * time_per_level, first)
+    return Proposal { branch: Branch { head, names: Set.of(way.names), due }, ready_at }
+  }
+
+  none
 }
 
 // Returns branches that share no names, with the longest first. A name that fits in none of them
@@ -308,6 +376,22 @@ pub fn divide(club: Club, notes: Notes, names: Set<Id>, budget: Budget) -> List<
     branch = Branch { head: id, names: Set.of([id]), due: ready_at + call_length }
     prove every name: Id { branch.names.has(name) == (name == id) }
     proposals.push(Proposal { branch, ready_at })
+  }
+
+  // It can crowd out a way through helpers too. So a caller looks for one before they wait or stop.
+  if proposals.size < budget.calls and proposals.all(proposal => proposal.ready_at > budget.from) {
+    var left = names.difference(Set.of([budget.caller]))
+    for at, proposal in proposals {
+      invariant every name in left {
+        names.has(name)
+          and name != budget.caller
+          and proposals[..at].count(earlier => earlier.branch.names.has(name)) == 0
+      }
+
+      left.remove_all(proposal.branch.names)
+    }
+
+    if soonest_way(club, notes, left, budget) is some(proposal) { proposals.push(proposal) }
   }
 
   proposals.sort_by_int(proposal => -proposal.branch.names.size)

@@ -1,6 +1,7 @@
 import random
 import ./hours { Hours }
 import ./notes { Confirmation }
+import ./plain_plan { plain_divide }
 import ./samples { club_of, random_numbers }
 
 // Member 0 divides the whole club at 10:00.
@@ -119,6 +120,7 @@ fn Endgame.leads_to_untold(self, id: Id, names: Set<Id>, from: Minute, until: Mi
 
 fn Endgame.check_plan(self) {
   proposals = divide(@club, @notes, @names, @budget)
+  expect proposals == plain_divide(@club, @notes, @names, @budget)
   expect proposals.size <= @budget.calls
   var left = @names.difference(Set.of([0]))
   for proposal in proposals {
