@@ -101,6 +101,18 @@ test "a silent member's list is reclaimed, and the confirmations below them are 
   expect day.exchange.phones[0].notes.confirmations[3].caller == 1
 }
 
+// Member 3 is out all day. 1 misses them and goes out without reporting, and then 2 misses them.
+// When 1 is handed the name again, at 10:52, they know of both misses.
+test "misses that different callers have noted add up" {
+  var club = club_of([[1, 2], [3], [3], []])
+  club.members[2].limit = 2
+  club.members[2].hours.from = 645
+  var scenario = with_absence(club, 3, 0, 1440)
+  scenario.absences.push(Absence { member: 1, hours: Hours { from: 604, to: 650 } })
+  expect play(scenario).log().filter(line => line.contains(">3"))
+    == ["10:03 1>3 no_answer", "10:48 2>3 no_answer", "11:33 1>3 no_answer"]
+}
+
 test "nobody is told if every call rings out or is cut off" {
   day = play(
     scenario_of(club_of([[1], [2], []])),
