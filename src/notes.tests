@@ -34,3 +34,30 @@ test "a list goes with the notes on its own names" {
   notes.merge(notes_on(1, 6))
   expect notes.about(Set.of([6, 7])) == notes_on(1, 6)
 }
+
+type Caller = Int where 0 <= it <= 2
+type Event = misses(Caller) | reports(Caller, Caller) | hands_list(Caller, Caller)
+
+test "a caller counts each miss that they've heard of once, however it got to them" (
+  events: List<Event>,
+) {
+  var notes = List.filled(3, Notes()), heard_of = List.filled(3, Set<Minute>())
+  for now, event in events {
+    match event {
+      :misses(caller) => {
+        notes[caller].note_miss(5, now)
+        heard_of[caller].add(now)
+      }
+      :reports(from, to) | :hands_list(from, to) => {
+        said = if event is :reports(..) { copy notes[from] } else { notes[from].about(Set.of([5])) }
+        notes[to].merge(said)
+        heard_of[to].add_all(copy heard_of[from])
+      }
+    }
+
+    for caller, times in heard_of {
+      expect notes[caller].misses_of(5)
+        == times.keys().max().map(last_at => Misses { count: times.size, last_at })
+    }
+  }
+}

@@ -6,7 +6,7 @@ import ./club { Club, Id }
 import ./exchange { Call }
 import ./hours { Hours, Minute }
 import ./network { Day, play }
-import ./notes { Confirmation, Misses, Notes }
+import ./notes { Confirmation, Notes }
 import ./phone { Dial, Step }
 import ./plain_plan { plain_divide }
 import ./planner { Budget, divide }
@@ -23,7 +23,7 @@ data Duty {
 }
 
 // What one member has heard about another.
-data Hearsay { is_told: Bool = false, misses: Misses? = none, calls_made: Size = 0 }
+data Hearsay { is_told: Bool = false, missed_at: Set<Minute> = Set(), calls_made: Size = 0 }
 
 data Person {
   notice: Size = 0,
@@ -59,7 +59,7 @@ fn Person.learn_from(edit self, speaker: Person, about: [Id]) {
     known.calls_made = max(known.calls_made, said.calls_made)
     if speaker.notice < @notice { continue }
     if said.is_told { known.is_told = true }
-    if (said.misses?.count else 0) > (known.misses?.count else 0) { known.misses = said.misses }
+    known.missed_at.add_all(said.missed_at)
   }
 }
 
@@ -72,21 +72,16 @@ fn Person.notes(self) -> Notes {
       notes.mark_told(Confirmation { member: id, notice: 0, caller: 0, at: 0 })
     }
 
-    misses = hearsay.misses else continue
-    for _ in 0..misses.count { notes.note_miss(id, misses.last_at) }
+    for time in hearsay.missed_at { notes.note_miss(id, time) }
   }
 
   notes
 }
 
-fn Hearsay.add_miss(edit self, now: Minute) {
-  @misses = Misses { count: (@misses?.count else 0) + 1, last_at: now }
-}
-
 fn Hearsay.next_try(self) -> Minute {
-  misses = @misses else return 0
-  expect misses.count < 3
-  misses.last_at + if misses.count == 1 { 15 } else { 45 }
+  latest = @missed_at.keys().max() else return 0
+  expect @missed_at.size < 3
+  latest + if @missed_at.size == 1 { 15 } else { 45 }
 }
 
 fn Replay.everyone(self) -> List<Id> { List.filled_by(@people.size, id => Id(id)) }
@@ -119,7 +114,7 @@ fn Replay.check_reclaims(edit self, id: Id, now: Minute, taken: [Branch], is_cal
   expect taken == duty.lent.filter(branch => branch.due <= now)
   for branch in taken { duty.take_back(branch) }
   for branch in taken {
-    @people[id].heard[branch.head].add_miss(now)
+    @people[id].heard[branch.head].missed_at.add(now)
     @people[id].waits_until = 0
   }
 }
@@ -173,7 +168,7 @@ fn Replay.next_step(self, id: Id, now: Minute) -> Step {
 fn Replay.follow_miss(edit self, call: Call) {
   edit caller = @people[call.caller]
   if call.purpose is not :report {
-    caller.heard[call.callee].add_miss(call.start)
+    caller.heard[call.callee].missed_at.add(call.start)
   } else if edit caller.duty is some(duty) {
     duty.report_missed_at = call.start
   }
