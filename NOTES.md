@@ -32,6 +32,7 @@ The spec is a short brief. These are the readings that were chosen, and the owne
 - Not answering, being cut off and not reporting are misses. A member is tried again 15 minutes after
   their first miss and 45 after their second, and is left alone for that notice after their third.
   A caller goes by the misses that they've heard of, so a lost report can mean more tries, or sooner.
+  Two misses of one member in the same minute count as one.
 - Calls that a plan leaves over go to untold people on the caller's list whose numbers they know.
   With a call still over, a caller doesn't wait or stop while a chain of others could reach someone.
 - A member who has been told may be called again, to carry a list to people whom the caller

@@ -15,7 +15,8 @@ pub data Misses { count: Size, last_at: Minute }
 pub type Notes {
   pub readonly notice: NoticeNumber = 0,
   pub readonly confirmations: Map<Id, Confirmation> = Map(),
-  misses: Map<Id, Misses> = Map(),
+  // Each miss is known by its time, so it counts once however often it's passed on.
+  missed_at: Map<Id, List<Minute>> = Map(),
   // Limits are for the whole day, so these counts outlast a notice. The true ones may be higher.
   calls_made: Map<Id, Size> = Map(),
 }
@@ -45,8 +46,12 @@ pub spec fn Notes.shows_told(self, id: Id, notice: NoticeNumber) -> Bool {
 pub fn Notes.new() -> Notes { Notes {} }
 
 pub fn Notes.is_told(self, id: Id) -> Bool { @confirmations.has(id) }
-pub fn Notes.misses_of(self, id: Id) -> Misses? { @misses.get(id) }
 pub fn Notes.calls_made_by(self, id: Id) -> Size { @calls_made.get(id) else 0 }
+
+pub fn Notes.misses_of(self, id: Id) -> Misses? {
+  times = try @missed_at.get(id)
+  Misses { count: times.size, last_at: try times.max() }
+}
 
 // A newer notice means that everyone has to be told again.
 pub fn Notes.hear(edit self, notice: NoticeNumber) {
@@ -68,8 +73,8 @@ pub fn Notes.mark_told(edit self, confirmation: Confirmation) {
   }
 }
 
-pub fn Notes.note_miss(edit self, id: Id, now: Minute) {
-  @misses[id] = Misses { count: (@misses_of(id)?.count else 0) + 1, last_at: now }
+pub fn Notes.note_miss(edit self, id: Id, at: Minute) {
+  @missed_at.get_or_insert(id, []).push_unique(at)
 }
 
 pub fn Notes.note_calls_made(edit self, id: Id, count: Size) {
@@ -91,8 +96,8 @@ pub fn Notes.merge(edit self, other: Notes) {
   for id, count in other.calls_made { @note_calls_made(id, count) }
   if other.notice < @notice { return }
   for _, confirmation in other.confirmations { @mark_told(confirmation) }
-  for id, misses in other.misses {
-    if misses.count > (@misses_of(id)?.count else 0) { @misses[id] = misses }
+  for id, times in other.missed_at {
+    for at in times { @note_miss(id, at) }
   }
 }
 
@@ -107,7 +112,7 @@ pub fn Notes.about(self, names: Set<Id>) -> Notes {
   var part = Notes { notice: @notice }
   for id in names {
     if @confirmations.get(id) is some(confirmation) { part.mark_told(confirmation) }
-    if @misses_of(id) is some(misses) { part.misses[id] = misses }
+    if @missed_at.get(id) is some(times) { part.missed_at[id] = times }
     if @calls_made.get(id) is some(count) { part.calls_made[id] = count }
   }
 

@@ -43,8 +43,8 @@ test "the branch of someone who didn't answer goes another way, if there is one"
 
 test "a member is tried again after 15 minutes, then after 45, and then no more" {
   var notes = Notes()
-  for ready_at in [some(615), some(645), none] {
-    notes.note_miss(1, 600)
+  for (missed_at, ready_at) in [(600, some(615)), (615, some(660)), (660, none)] {
+    notes.note_miss(1, missed_at)
     expect plan(club_of([[1], []]), notes).first()?.ready_at == ready_at
   }
 }
