@@ -113,6 +113,15 @@ test "misses that different callers have noted add up" {
     == ["10:03 1>3 no_answer", "10:48 2>3 no_answer", "11:33 1>3 no_answer"]
 }
 
+test "a lender who is out until midnight doesn't come back to reclaim a list" {
+  var club = club_of([[1], [2], [3], []])
+  for edit member in club.members { member.hours.to = end_of_day }
+  hours = Hours { from: 1416, to: end_of_day }
+  var scenario = scenario_of(club, [1410])
+  scenario.absences = [Absence { member: 1, hours }, Absence { member: 2, hours }]
+  expect play(scenario).reclaims.map(reclaim => (reclaim.at, reclaim.by)) == [(end_of_day, 0)]
+}
+
 test "nobody is told if every call rings out or is cut off" {
   day = play(
     scenario_of(club_of([[1], [2], []])),
