@@ -94,10 +94,11 @@ fn Replay.announce(edit self, notice: Size) {
   secretary.duty = Duty { lender: none, due: @club.members[@club.secretary].hours.to, in_hand }
 }
 
-// Whether the member is in, and off the phone.
+// Whether the member is in, and off the phone. Someone who is out until 24:00 doesn't come back.
 fn Replay.can_act(self, id: Id, now: Minute) -> Bool {
-  @people[id].free_at <= now
-    and not @absences.any(away => away.member == id and away.hours.from <= now < away.hours.to)
+  @people[id].free_at <= now and not @absences.any(away => {
+    away.member == id and away.hours.from <= now and (now < away.hours.to or away.hours.to == 1440)
+  })
 }
 
 // An overdue branch is taken back in the first minute that its lender can act, unless their own

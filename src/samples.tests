@@ -2,7 +2,7 @@
 import random
 import ./club { Club, Id, Member }
 import ./faults { Odds }
-import ./hours { Hours, format_time }
+import ./hours { Hours, Minute, format_time }
 import ./scenario { Absence, Notice, Scenario }
 
 // Member i knows those in `knows[i]`. All have the same limit, and take calls from 10:00 to 20:00.
@@ -48,6 +48,20 @@ fn random_scenario(seed: Int, size: ClubSize) -> Scenario {
   Scenario { club, notices, absences }
 }
 
+// Moves a time on so far that the last notice may be at midnight, where it's cut off.
+fn late_time(time: Minute) -> Minute { min(time + 730, 1440) }
+
+fn late_hours(hours: Hours) -> Hours {
+  Hours { from: late_time(hours.from), to: late_time(hours.to) }
+}
+
+fn late_at_night(take scenario: Scenario) -> Scenario {
+  for edit member in scenario.club.members { member.hours = late_hours(member.hours) }
+  for edit notice in scenario.notices { notice.issued_at = late_time(notice.issued_at) }
+  for edit absence in scenario.absences { absence.hours = late_hours(absence.hours) }
+  scenario
+}
+
 // What a test takes as its parameter, to be run on random days.
 pub data RandomDay {
   seed: Int,
@@ -55,9 +69,13 @@ pub data RandomDay {
   no_answer: Chance,
   cut_off: Chance,
   go_silent: Chance?,
+  is_late: Bool,
 }
 
-pub fn RandomDay.scenario(self) -> Scenario { random_scenario(@seed, @size) }
+pub fn RandomDay.scenario(self) -> Scenario {
+  scenario = random_scenario(@seed, @size)
+  if @is_late { late_at_night(scenario) } else { scenario }
+}
 
 pub fn RandomDay.odds(self) -> Odds {
   Odds { no_answer: @no_answer, cut_off: @cut_off, go_silent: @go_silent else 0, seed: @seed }
