@@ -32,8 +32,9 @@ pub fn Faults.new(scenario: Scenario, odds: Odds) -> Faults {
 
 fn Faults.happens(edit self, chance: Percent) -> Bool { @rng.below(100) < chance }
 
+// Someone who is away until 24:00 doesn't come back for the day's last turn.
 pub fn Faults.is_away(self, id: Id, now: Minute) -> Bool {
-  @away[id].any(hours => hours.covers(now, now + 1))
+  @away[id].any(hours => hours.covers(now, min(now + 1, end_of_day)))
 }
 
 pub fn Faults.connection_to(edit self, id: Id, now: Minute) -> Connection {
