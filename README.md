@@ -45,7 +45,7 @@ the club and notices as they were read, and stop at the schedule and account tha
 
 **The account**
 - Nobody is marked as told unless they confirmed the last notice, in a call on the schedule that
-  began once it was issued.
+  began once it was issued, and that didn't ring out or get cut off.
 - Everyone but the secretary is in the account exactly once. They're told just if calls on the
   schedule carried their confirmation back to her, so none that's delivered is dropped.
 

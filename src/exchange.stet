@@ -175,6 +175,11 @@ pub fn Exchange.connect(edit self, caller: Id, dial: Dial, connection: Connectio
   claim @calls.last() is some(call)
     and (call.caller, call.callee, call.start) == (caller, dial.to, now)
 
+  // A call that rings out or is cut off is recorded as that, so it can confirm nothing.
+  claim @calls.last() is some(call)
+    and (call.outcome is :no_answer) == (connection is :no_answer)
+    and (call.outcome is :cut_off) == (connection is :cut_off)
+
   // A branch that the record shows as taken has arrived whole, and is still on the caller's list.
   claim if @calls.last() is some(call) and call.outcome is :took_list {
     call.purpose is :list(branch) and every id: Id {
