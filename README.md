@@ -62,6 +62,8 @@ the club and notices as they were read, and stop at the schedule and account tha
   longest first. That they're called in that order is only tested.
 - Whoever takes a branch gets all of it. Each name on a list is in its caller's hands or in just one
   branch that they've lent.
+- A branch is taken with the due time that its lender set. A phone only reports to that lender, in a
+  call that ends by then.
 - Handing out a branch, missing someone, getting a report and reclaiming never leave anyone off a
   list. A phone drops its list only when it has reported, has no time left to report, or hears a
   newer notice.

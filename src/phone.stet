@@ -128,6 +128,9 @@ pub fn Phone.next_step(self, club: Club, now: Minute) -> Step {
     dial.to != @id and club.knows(@id, dial.to) and has_waited_for(dial.to, @notes, now)
   }
 
+  // A report ends by the time that it's due, so it's never on a list that's been reclaimed.
+  claim if result is :dial(dial) and dial.purpose is :report { @has_list_until(now + call_length) }
+
   // While a branch is out, its lender doesn't report, give up, or wait past the time that it's due.
   claim every branch in @lent() {
     match result {
@@ -220,10 +223,12 @@ pub fn Phone.answer(edit self, club: Club, message: Message, now: Minute) -> Rep
     result.notes.is_told(id) == (is_confirming and @notes.is_told(id))
   }
 
-  // Whoever takes a list gets all of it, and nothing else.
+  // Whoever takes a list gets all of it and nothing else, and owes it to the caller when it's due.
   claim if result.takes_list {
     message.purpose is :list(branch)
       and @job is some(job)
+      and job.report_to == message.from
+      and job.due == branch.due
       and every id: Id { job.list.has(id) == branch.names.has(id) }
   }
 
