@@ -43,12 +43,20 @@ pub spec fn Notes.shows_told(self, id: Id, notice: NoticeNumber) -> Bool {
   @notice == notice and @confirmations.has(id)
 }
 
+pub spec fn Notes.has_miss(self, id: Id, at: Minute) -> Bool {
+  @missed_at.get(id) is some(times) and times.has(at)
+}
+
 pub fn Notes.new() -> Notes { Notes {} }
 
 pub fn Notes.is_told(self, id: Id) -> Bool { @confirmations.has(id) }
 pub fn Notes.calls_made_by(self, id: Id) -> Size { @calls_made.get(id) else 0 }
 
 pub fn Notes.misses_of(self, id: Id) -> Misses? {
+  claim every at: Minute {
+    if @has_miss(id, at) { result is some(misses) and at <= misses.last_at }
+  }
+
   times = try @missed_at.get(id)
   Misses { count: times.size, last_at: try times.max() }
 }
@@ -74,7 +82,23 @@ pub fn Notes.mark_told(edit self, confirmation: Confirmation) {
 }
 
 pub fn Notes.note_miss(edit self, id: Id, at: Minute) {
+  claim every other: Id {
+    every time: Minute {
+      @has_miss(other, time) == ((old self).has_miss(other, time) or (other, time) == (id, at))
+    }
+  }
+
   @missed_at.get_or_insert(id, []).push_unique(at)
+}
+
+fn Notes.note_misses(edit self, id: Id, times: [Minute]) {
+  claim every other: Id {
+    every at: Minute {
+      @has_miss(other, at) == ((old self).has_miss(other, at) or (other == id and times.has(at)))
+    }
+  }
+
+  for at in times { @note_miss(id, at) }
 }
 
 pub fn Notes.note_calls_made(edit self, id: Id, count: Size) {
@@ -92,12 +116,29 @@ pub fn Notes.merge(edit self, other: Notes) {
     @is_told(id) == ((old self).shows_told(id, @notice) or other.shows_told(id, @notice))
   }
 
+  // Nor are their misses.
+  claim every id: Id {
+    every at: Minute {
+      @has_miss(id, at)
+        == ((old @notice == @notice and (old self).has_miss(id, at))
+          or (other.notice == @notice and other.has_miss(id, at)))
+    }
+  }
+
   @hear(other.notice)
   for id, count in other.calls_made { @note_calls_made(id, count) }
   if other.notice < @notice { return }
   for _, confirmation in other.confirmations { @mark_told(confirmation) }
-  for id, times in other.missed_at {
-    for at in times { @note_miss(id, at) }
+  spec before = self
+  for member, times in other.missed_at {
+    invariant every id: Id {
+      every at: Minute {
+        @has_miss(id, at)
+          == (before.has_miss(id, at) or (other.has_miss(id, at) and not _rest.has(id)))
+      }
+    }
+
+    @note_misses(member, times)
   }
 }
 

@@ -92,6 +92,8 @@ pub fn Phone.reclaim(edit self, now: Minute) -> List<Branch> {
       and identical(result, (old self).lent().filter(branch => branch.due <= now))
   }
 
+  claim every branch in result { @notes.has_miss(branch.head, now) }
+
   if @job is some(late) and now > late.due { @job = none }
   edit job = @job else return []
   overdue = job.list.reclaim(now)
@@ -300,6 +302,7 @@ pub fn Phone.hang_up(edit self, dial: Dial, reply: Reply) {
 // Ends a call that got no reply.
 pub fn Phone.give_up(edit self, dial: Dial, now: Minute) {
   claim @has_same_names_as(old self) and identical(@lent(), (old self).lent())
+  claim dial.purpose is :report or @notes.has_miss(dial.to, now)
 
   if dial.purpose is not :report {
     @notes.note_miss(dial.to, now)
