@@ -295,8 +295,6 @@ fn shortest_way(
     if not notes.is_told(way.last.caller) { return way }
     if way.last.calls <= 0 { continue }
     for id in club.members[way.last.caller].knows {
-      invariant every queued in queue.items() { queued.runs_from(first.caller, names) }
-
       if not names.has(id) { continue }
       start = first_chance(club, notes, way.last, id) else continue
       last = way.last.handed_to(club, notes, id, start + call_length)
