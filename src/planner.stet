@@ -350,7 +350,8 @@ pub fn divide(club: Club, notes: Notes, names: Set<Id>, budget: Budget) -> List<
       and has_waited_for(proposal.branch.head, notes, proposal.ready_at)
   }
 
-  var unplaced = distances(club, notes, names, budget.caller)
+  worth_calling = distances(club, notes, names, budget.caller)
+  var unplaced = copy worth_calling
   stops = rehearse(club, notes, edit unplaced, budget)
   var proposals = branches_of(club, notes, stops, budget)
 
@@ -378,7 +379,7 @@ pub fn divide(club: Club, notes: Notes, names: Set<Id>, budget: Budget) -> List<
 
   // It can crowd out a way through helpers too. So a caller looks for one before they wait or stop.
   if proposals.size < budget.calls and proposals.all(proposal => proposal.ready_at > budget.from) {
-    var left = names.difference(Set.of([budget.caller]))
+    var left = Set.of(worth_calling.keys())
     for at, proposal in proposals {
       invariant every name in left {
         names.has(name)
