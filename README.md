@@ -37,7 +37,7 @@ gives the same day. With no file, it reads standard input:
 
 `#` starts a comment, except in a notice. The exit code is 0 even if some people weren't reached,
 1 for a mistake in the club, 2 for a wrong option or an unreadable file, and 3 for lost output.
-NOTES.md has the finer rules.
+A closed pipe, as with `| head`, ends it quietly with 141. NOTES.md has the finer rules.
 
 ## What's proved
 These hold for every club and every run of bad luck, in any run that finishes. The proofs start at

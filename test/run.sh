@@ -40,5 +40,10 @@ if [ -c /dev/full ]; then
   expect_text err 'the output is incomplete'
 fi
 
+# This prints more than a pipe can hold.
+{ cat club; seq -f 'member m%g 17:00-21:00 limit 0' 50000; } > crowd
+{ "$PROGRAM" crowd || echo $? > code; } | head -n 1 > out
+expect_text code 141
+
 expect_exit 0 "$PROGRAM" --help
 expect_text out usage
