@@ -12,6 +12,13 @@ The spec is a short brief. These are the readings that were chosen, and the owne
   voids all earlier confirmations.
 - **Who marks someone as told?** The secretary, once the confirmation has got back to her. Someone
   whose confirmation was lost on the way is still on her list.
+- **Should a plan reach as many people as possible?** Taken as no. It favors those who can be called
+  soonest and have the most calls, without looking ahead. So a last call can go to someone who knows
+  nobody, and someone whose hours are ending gets no priority. Looking ahead would reach more, but
+  would change most schedules, and wouldn't always call the longest branch first.
+- **How many calls should be kept for a report?** Taken as one. If it rings out, or the line stays
+  engaged until it's due, a branch's confirmations are lost unless someone who has them is called
+  again. Keeping two would make bad days less uneven, but reaches fewer people where limits are low.
 
 ## Rules that must always hold
 1. Nobody is marked as told unless they confirmed the latest notice.
@@ -23,7 +30,8 @@ The spec is a short brief. These are the readings that were chosen, and the owne
 7. A list whose report doesn't come back is taken over by whoever handed it out.
 
 ## Other rules that a user would notice
-- Everything happens on one day, and hours are one span that can't cross midnight.
+- Everything happens on one day, and hours are one span that can't cross midnight. Someone who is
+  away until 24:00 doesn't come back.
 - A call takes 3 minutes, or 1 if it rings out. A call that has begun isn't ended by an absence.
 - A call that's cut off confirms nothing and hands over no list.
 - Someone who finds a line engaged holds, and goes ahead of new calls when it's free.

@@ -81,6 +81,8 @@ Random days, with up to 30 members, three notices and every kind of fault, check
   ready, a retry or a report. Those who are holding go ahead of new calls.
 - That an overdue list is reclaimed in the first minute that its lender is in and off the phone.
 - How a list is divided and when each report is due, against a plain version of the planner.
+- That a caller with a call to spare doesn't wait or give up while their notes show a way to someone
+  untold, through names that their plan left out. This tries every chain of calls in clubs of nine.
 - That no two callers work on the same name for the latest notice.
 - That nothing panics. Indexes and arithmetic that the compiler can't prove are checked at run time.
 
@@ -89,6 +91,7 @@ who can be reached through people who are in. With tight ones, the planner may m
 reaches more. The options, the messages about mistakes and the exit codes have fixed examples.
 
 A club of 100,000 who each know five numbers takes about 4 seconds and 400 MB for one notice.
+A secretary who knows all 100,000 and has to ring each herself takes about a minute.
 
 ## The code
 src/phone.stet has the rules that each member follows, with planner.stet, calling_list.stet and
