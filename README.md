@@ -54,8 +54,8 @@ the club and notices as they were read, and stop at the schedule and account tha
 - Nobody makes more calls than their limit, or is on two calls at once.
 - Except to report, people dial only the numbers that they know.
 - A caller leaves a member for at least 15 minutes after the first miss in their notes, 45 after the
-  second, and for good after the third. They note each miss of their own, and merging notes loses
-  none. Counting the misses, and sending them with lists and reports, is only tested.
+  second, and for good after the third. They note each miss of their own, and merging notes on the
+  same notice loses none. Counting the misses, and sending them in calls, is only tested.
 
 **The lists**
 - From the first notice until her hours are over, the secretary's list is the whole club.
