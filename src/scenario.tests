@@ -53,6 +53,17 @@ test "a mistake is reported with its line" {
   expect parse("{sample}\n{bad.text}") fails Mistake { line_number: 8, message: bad.message }
 }
 
+test "the first of two member lines with no name is refused for its form" {
+  text = """
+    secretary Ann
+    member Ann 17:00-21:00 limit 1
+    member
+    member
+    notice 18:00 The picnic has moved.
+    """
+  expect parse(text) fails Mistake { line_number: 3, message: member_form }
+}
+
 expect parse("") fails Mistake { line_number: none, message: "there's no secretary" }
 
 expect parse("secretary A\nmember A 1:00-2:00 limit 1") fails Mistake {
