@@ -64,6 +64,21 @@ test "the first of two member lines with no name is refused for its form" {
   expect parse(text) fails Mistake { line_number: 3, message: member_form }
 }
 
+table Slip | text: Str                            | message: Str {
+  bare     | "member"                             | member_form
+  comment  | "member  # Cy"                       | member_form
+  nameless | "member 1:00-2:00 limit 1"           | member_form
+  friendly | "member 1:00-2:00 limit 1 knows Ann" | member_form
+  vague    | "away"                               | "expected: away NAME FROM-TO"
+  vacant   | "secretary"                          | "expected: secretary NAME"
+}
+
+test "of any lines that lack a name, the first is refused for its form" (slips: List<Slip>) {
+  first = slips.first() else return
+  text = "{sample}\n{slips.map(slip => slip.text).join("\n")}"
+  expect parse(text) fails Mistake { line_number: 8, message: first.message }
+}
+
 expect parse("") fails Mistake { line_number: none, message: "there's no secretary" }
 
 expect parse("secretary A\nmember A 1:00-2:00 limit 1") fails Mistake {
