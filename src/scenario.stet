@@ -43,6 +43,13 @@ fn read_lines(text: Str) -> List<Line> {
   lines
 }
 
+// A member line whose name was left out gives none. It's refused later, when it's read in its turn.
+fn name_on(line: Line) -> Str? {
+  (word, rest) = first_word(line.rest)
+  starts_with_hours = parse_hours(word) is not none and first_word(rest).0 == "limit"
+  if word == "" or starts_with_hours { none } else { word }
+}
+
 // Names are collected first, so that any line can mention a member who is listed further down.
 type Names { ids: Map<Text, Id> }
 
@@ -50,7 +57,7 @@ fn Names.new(lines: [Line]) -> Names {
   var ids = Map<Text, Id>()
   for line in lines {
     if line.keyword != "member" { continue }
-    name = first_word(line.rest).0
+    name = name_on(line) else continue
     if ids.has(name) { fail line.mistake("{name} is listed twice") }
     id = ids.size
     ids[name] = id
