@@ -28,6 +28,19 @@ test "branches are called at the same time, and a report gets in between a calle
   expect day.told() == [1, 2, 3, 4, 5] and day.reclaims.is_empty()
 }
 
+test "someone whose hours are ending is called ahead of someone who can wait" {
+  var club = club_of([[1, 2], [], []])
+  club.members[2].hours.to = 604
+  expect play(scenario_of(club)).log() == ["10:00 0>2 confirmed", "10:03 0>1 confirmed"]
+}
+
+test "a longer branch goes ahead of one whose head's hours end sooner" {
+  var club = club_of([[2, 1], [3], [], []])
+  club.members[2].hours.to = 660
+  expect play(scenario_of(club)).log()
+    == ["10:00 0>1 took_list", "10:03 0>2 confirmed", "10:03 1>3 confirmed", "10:06 1>0 reported"]
+}
+
 test "a correction is spread afresh, with the calls that are left" {
   club = club_of([[1], [2], []], limit: each(3, 4))
   day = play(scenario_of(club, [600, 700]))
