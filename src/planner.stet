@@ -345,6 +345,15 @@ pub fn divide(club: Club, notes: Notes, names: Set<Id>, budget: Budget) -> List<
     every earlier in result[..at] { earlier.branch.names.size >= proposal.branch.names.size }
   }
 
+  // Of two that are as long, the one whose head's hours end sooner is first.
+  claim every at, proposal in result {
+    every earlier in result[..at] {
+      if earlier.branch.names.size == proposal.branch.names.size {
+        club.members[earlier.branch.head].hours.to <= club.members[proposal.branch.head].hours.to
+      }
+    }
+  }
+
   claim every proposal in result {
     club.knows(budget.caller, proposal.branch.head)
       and has_waited_for(proposal.branch.head, notes, proposal.ready_at)

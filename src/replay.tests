@@ -125,8 +125,8 @@ fn Replay.fits_hours(self, id: Id, now: Minute) -> Bool {
   hours.from <= now and now + 3 <= hours.to
 }
 
-// The member calls the longest branch whose head can be called, and reports once there's nothing
-// left to do or to wait for.
+// The member calls the longest branch whose head can be called, or of several the one whose head's
+// hours end soonest. They report once there's nothing left to do or to wait for.
 fn Replay.next_step(self, id: Id, now: Minute) -> Step {
   person = @people[id]
   duty = person.duty else return :idle
@@ -144,7 +144,11 @@ fn Replay.next_step(self, id: Id, now: Minute) -> Step {
     (max(max(from, @club.members[head].hours.from), person.heard[head].next_try()), proposal.branch)
   })
 
-  if choices.min_by(((start, branch)) => (start, -branch.names.size)) is some((start, branch)) {
+  first = choices.min_by(((start, branch)) => {
+    (start, -branch.names.size, @club.members[branch.head].hours.to)
+  })
+
+  if first is some((start, branch)) {
     if now < start { return :wait_until(start) }
     return :dial(Dial {
       to: branch.head,
