@@ -36,7 +36,7 @@ The spec is a short brief. These are the readings that were chosen, and the owne
 - A call that's cut off confirms nothing and hands over no list.
 - Someone who finds a line engaged holds, and goes ahead of new calls when it's free.
 - A branch's length is its number of names. A shorter one goes first if the longer one's head can't
-  be called yet.
+  be called yet. Of two that are as long, the one whose head's hours end sooner goes first.
 - Not answering, being cut off and not reporting are misses. A member is tried again 15 minutes after
   their first miss and 45 after their second, and is left alone for that notice after their third.
   A caller goes by the misses that they've heard of, so a lost report can mean more tries, or sooner.

@@ -60,7 +60,8 @@ the club and notices as they were read, and stop at the schedule and account tha
 **The lists**
 - From the first notice until her hours are over, the secretary's list is the whole club.
 - A caller's branches share no names, come from the names in their hands, and are sorted with the
-  longest first. That they're called in that order is only tested.
+  longest first, and then by whose head's hours end soonest. That they're called in that order is
+  only tested.
 - Whoever takes a branch gets all of it. Each name on a list is in its caller's hands or in just one
   branch that they've lent.
 - A branch is taken with the due time that its lender set. A phone only reports to that lender, in a

@@ -152,5 +152,7 @@ pub fn plain_divide(club: Club, notes: Notes, names: Set<Id>, budget: Budget) ->
     if chains.min_by(chain => chain.ready_at) is some(soonest) { proposals.push(soonest) }
   }
 
-  proposals.sorted_by(proposal => -proposal.branch.names.size)
+  proposals
+    .sorted_by(proposal => club.members[proposal.branch.head].hours.to)
+    .sorted_by(proposal => -proposal.branch.names.size)
 }

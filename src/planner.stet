@@ -402,6 +402,9 @@ pub fn divide(club: Club, notes: Notes, names: Set<Id>, budget: Budget) -> List<
     if soonest_way(club, notes, left, budget) is some(proposal) { proposals.push(proposal) }
   }
 
-  proposals.sort_by_int(proposal => -proposal.branch.names.size)
+  proposals.sort_by(proposal => {
+    (-proposal.branch.names.size, club.members[proposal.branch.head].hours.to)
+  })
+
   proposals
 }
