@@ -89,32 +89,26 @@ fn Paper.part_below(self, call: PaperCall) -> (List<Id>, Minute)? {
   ([call.callee] + parts.flat_map(part => part.0), finish)
 }
 
-// Members who each call the next. The last call ends at `end`, and its callee stops at `stops_at`.
-data Chain { names: List<Id>, end: Minute, stops_at: Minute }
+// Calls that each lead to the next. The last one's callee stops at `stops_at`.
+data Chain { calls: List<PaperCall>, stops_at: Minute }
 
-fn Paper.longer(self, chain: Chain, next: Id, ruled_out: [Id]) -> Chain? {
-  if chain.names.has(next) or ruled_out.has(next) { return none }
-  end = max(chain.end, try @ready_at(next)) + 3
-  closes = min(chain.stops_at, @club.members[next].hours.to)
+fn Paper.longer(self, chain: Chain, callee: Id, ruled_out: [Id]) -> Chain? {
+  if chain.calls.any(call => call.callee == callee) or ruled_out.has(callee) { return none }
+  last = chain.calls.last()
+  end = max(last?.end else 0, try @ready_at(callee)) + 3
+  closes = min(chain.stops_at, @club.members[callee].hours.to)
   if end > closes { return none }
-  Chain { names: chain.names + [next], end, stops_at: closes - 6 }
+  call = PaperCall { caller: last?.callee else @budget.caller, callee, end }
+  Chain { calls: chain.calls + [call], stops_at: closes - 6 }
 }
 
 // Tries every chain that begins with `head`, shortest first, until one gets to someone untold.
-fn Paper.chain_from(self, head: Id, ruled_out: [Id]) -> Proposal? {
-  first =
-    try @longer(Chain { names: [], end: @budget.from, stops_at: @budget.until }, head, ruled_out)
+fn Paper.chain_from(self, head: Id, ruled_out: [Id]) -> Chain? {
   var chains = Deque<Chain>()
-  chains.push_back(first)
+  chains.push_back(try @longer(Chain { calls: [], stops_at: @budget.until }, head, ruled_out))
   while chains.pop_front() is some(chain) {
-    levels = chain.names.size - 1
-    last = chain.names[levels]
-    if not @notes.is_told(last) {
-      due = min(chain.end + 10 * levels + 20, first.stops_at + 6)
-      branch = Branch { head, names: Set.of(chain.names), due }
-      return Proposal { branch, ready_at: first.end - 3 }
-    }
-
+    last = chain.calls[chain.calls.size - 1].callee
+    if not @notes.is_told(last) { return chain }
     if @calls_left(last) <= 0 { continue }
     for next in @club.members[last].knows {
       if @longer(chain, next, ruled_out) is some(longer) { chains.push_back(longer) }
@@ -124,33 +118,41 @@ fn Paper.chain_from(self, head: Id, ruled_out: [Id]) -> Proposal? {
   none
 }
 
+fn Paper.has_reached(self, id: Id) -> Bool { @calls.any(call => call.callee == id) }
+
+fn Paper.drop_dead_ends(edit self) {
+  @calls = @calls.filter(call => @part_below(call) is not none)
+}
+
+fn Paper.use_spare_calls(edit self, distances: Map<Id, Int>) {
+  caller = @budget.caller
+  for callee in copy @club.members[caller].knows {
+    if @calls_left(caller) <= 0 or @notes.is_told(callee) or @has_reached(callee) { continue }
+    end = (@ready_at(callee) else continue) + 3
+    if end > min(@budget.until, @club.members[callee].hours.to) { continue }
+    @calls.push(PaperCall { caller, callee, end })
+  }
+
+  is_ready = @calls_by(caller).any(call => @ready_at(call.callee) == @budget.from)
+  if @calls_left(caller) <= 0 or is_ready { return }
+  ruled_out = @names.keys().filter(id => @has_reached(id) or not distances.has(id))
+  chains = @club.members[caller].knows.filter_map(head => @chain_from(head, ruled_out))
+  if chains.min_by(chain => chain.calls[0].end) is some(soonest) { @calls.extend(soonest.calls) }
+}
+
 pub fn plain_divide(club: Club, notes: Notes, names: Set<Id>, budget: Budget) -> List<Proposal> {
   var paper = Paper { club, notes, names, budget }
   distances = paper.distances()
   while paper.best_call(distances) is some(call) { paper.calls.push(call) }
+  paper.drop_dead_ends()
+  paper.use_spare_calls(distances)
 
-  planned = paper.calls_by(budget.caller).filter_map(call => {
+  proposals = paper.calls_by(budget.caller).filter_map(call => {
     (below, finish) = try paper.part_below(call)
     due = min(finish + 20, min(budget.until, club.members[call.callee].hours.to))
     branch = Branch { head: call.callee, names: Set.of(below), due }
     Proposal { branch, ready_at: try paper.ready_at(call.callee) }
   })
-
-  missed = club.members[budget.caller].knows.filter_map(head => {
-    if notes.is_told(head) or paper.calls.any(call => call.callee == head) { return none }
-    ready_at = try paper.ready_at(head)
-    if ready_at + 3 > min(budget.until, club.members[head].hours.to) { return none }
-    Proposal { branch: Branch { head, names: Set.of([head]), due: ready_at + 3 }, ready_at }
-  })
-
-  var proposals = copy (planned + missed).first_items(max(budget.calls, 0))
-  if proposals.size < budget.calls and not proposals.any(other => other.ready_at == budget.from) {
-    paper.calls.clear()
-    ruled_out = proposals.flat_map(other => other.branch.names.keys())
-      + names.keys().filter(id => not distances.has(id))
-    chains = club.members[budget.caller].knows.filter_map(head => paper.chain_from(head, ruled_out))
-    if chains.min_by(chain => chain.ready_at) is some(soonest) { proposals.push(soonest) }
-  }
 
   proposals
     .sorted_by(proposal => club.members[proposal.branch.head].hours.to)

@@ -35,6 +35,7 @@ type Preference = ordinary | fallback | missed_before
 data Stop { parent: Size, reached_at: Minute, budget: Budget }
 
 fn Stop.member(self) -> Id { @budget.caller }
+fn Stop.budget_from(self, from: Minute) -> Budget { Budget { ..@budget, from } }
 
 spec fn reaches_nobody_twice(stops: [Stop]) -> Bool {
   every at in 1..stops.size {
@@ -160,59 +161,101 @@ fn best_move(
     .min_by(move => move.rank)
 }
 
-// Returns a tree in which the caller is first, and every stop comes after its parent.
-fn rehearse(club: Club, notes: Notes, edit unplaced: Map<Id, Int>, budget: Budget) -> List<Stop> {
-  // Each stop takes one name out of `unplaced`, so nobody is reached twice.
-  claim every id: Id {
-    if unplaced.has(id) { (old unplaced).has(id) }
+// A tree of calls in which the caller is first, and every stop comes after its parent.
+type Plan {
+  club: read Club,
+  notes: read Notes,
+  budget: Budget,
+  worth_calling: read Map<Id, Int>,
+  unplaced: Map<Id, Int>,
+  stops: List<Stop>,
+}
+  claim @stops.size > 0 and @stops[0].member() == @budget.caller
+  claim reaches_nobody_twice(@stops)
+  claim starts_with_known_numbers(@stops, @club, @budget.caller)
+  claim every id, _ in @unplaced { @worth_calling.has(id) }
+  claim every at in 1..@stops.size {
+    @worth_calling.has(@stops[at].member()) and not @unplaced.has(@stops[at].member())
   }
 
-  claim every at in 1..result.size {
-    (old unplaced).has(result[at].member()) and not unplaced.has(result[at].member())
-  }
-
-  claim reaches_nobody_twice(result)
-  claim starts_with_known_numbers(result, club, budget.caller)
-
-  var moves = Heap<Move>()
-  var stops: List<Stop> = [Stop { parent: 0, reached_at: budget.from, budget }]
-  if best_move(club, notes, unplaced, 0, budget) is some(first) { moves.push(first, is_better) }
-  while moves.pop(is_better) is some(move) {
-    invariant every queued in moves.items() {
-      if queued.from == 0 { club.knows(budget.caller, queued.to) }
-    }
-
-    var to_move: List<Size> = [move.from]
-
-    // A better move may have reached the same person since this one was queued.
-    if unplaced.swap_remove(move.to) is not none {
-      end = move.start + call_length
-      edit spent = stops[move.from].budget
-      spent.calls -= 1
-      spent.from = end
-      handed = spent.handed_to(club, notes, move.to, end)
-      to_move.push(stops.size)
-      stops.push(Stop { parent: move.from, reached_at: end, budget: handed })
-    }
-
-    for at in to_move {
-      if best_move(club, notes, unplaced, at, stops[at].budget) is some(next) {
-        moves.push(next, is_better)
-      }
-    }
-  }
-
-  stops
+fn Plan.new(club: Club, notes: Notes, worth_calling: Map<Id, Int>, budget: Budget) -> Plan {
+  stops: List<Stop> = [Stop { parent: 0, reached_at: budget.from, budget }]
+  Plan { club, notes, budget, worth_calling, unplaced: copy worth_calling, stops }
 }
 
-// When each stop's part should be finished, or none for a helper who turned out to lead to nobody.
-fn finish_times(notes: Notes, stops: [Stop]) -> List<Minute?> {
-  var times =
-    stops.map(stop => if notes.is_told(stop.member()) { none } else { some(stop.reached_at) })
+// Writes down a call by the stop at `from`, and returns the stop that it reaches.
+fn Plan.add_call(edit self, from: Size, to: Id, start: Minute) -> Size {
+  proved require @unplaced.has(to)
+  proved require if from == 0 { @club.knows(@budget.caller, to) }
+
+  @unplaced.swap_remove(to)
+  end = start + call_length
+  edit spent = @stops[from].budget
+  spent.calls -= 1
+  spent.from = max(spent.from, end)
+  handed = spent.handed_to(@club, @notes, to, end)
+  @stops.push(Stop { parent: from, reached_at: end, budget: handed })
+  @stops.size - 1
+}
+
+fn Plan.queue_move(self, at: Size, edit moves: Heap<Move>) {
+  if best_move(@club, @notes, @unplaced, at, @stops[at].budget) is some(move) {
+    moves.push(move, is_better)
+  }
+}
+
+// Spreads the news as far as it will go.
+fn Plan.rehearse(edit self) {
+  var moves = Heap<Move>()
+  @queue_move(0, edit moves)
+  while moves.pop(is_better) is some(move) {
+    invariant every queued in moves.items() {
+      if queued.from == 0 { @club.knows(@budget.caller, queued.to) }
+    }
+
+    // A better move may have reached the same person since this one was queued.
+    if @unplaced.has(move.to) {
+      @queue_move(@add_call(move.from, move.to, move.start), edit moves)
+    }
+
+    @queue_move(move.from, edit moves)
+  }
+}
+
+// How many people are told through each stop, counting its own member.
+fn Plan.told_through(self) -> List<Int> {
+  var counts = @stops.map(stop => if @notes.is_told(stop.member()) { 0 } else { 1 })
+  for at in reverse 1..@stops.size { counts[@stops[at].parent] += counts[at] }
+  counts
+}
+
+// Strikes out the helpers who turned out to lead to nobody. Their callers get the calls and the
+// time back.
+fn Plan.strike_out(edit self) {
+  counts = @told_through()
+  var kept = List<Stop>(), moved_to = List<Size?>()
+  for at, stop in @stops {
+    parent: Size? = if at == 0 { 0 } else { moved_to[stop.parent] }
+    if parent is some(caller) and (at == 0 or counts[at] > 0) {
+      moved_to.push(kept.size)
+      kept.push(Stop { ..stop, parent: caller, budget: stop.budget_from(stop.reached_at) })
+      kept[caller].budget.from = max(kept[caller].budget.from, stop.reached_at)
+    } else {
+      moved_to.push(none)
+      @unplaced[stop.member()] = @worth_calling[stop.member()]
+      if parent is some(caller) { kept[caller].budget.calls += 1 }
+    }
+  }
+
+  @stops = kept
+}
+
+// When each stop's part should be finished.
+fn finish_times(stops: [Stop]) -> List<Minute> {
+  var times = stops.map(stop => stop.reached_at)
   for at in reverse 1..stops.size {
-    reported_at = (times[at] else continue) + time_per_level
-    edit parents = times[stops[at].parent]
-    parents = max(parents else reported_at, reported_at)
+    parent = stops[at].parent
+    times[parent] = max(times[parent], times[at] + time_per_level)
   }
 
   times
@@ -240,7 +283,7 @@ fn branches_of(club: Club, notes: Notes, stops: [Stop], budget: Budget) -> List<
       and has_waited_for(proposal.branch.head, notes, proposal.ready_at)
   }
 
-  times = finish_times(notes, stops)
+  times = finish_times(stops)
   var proposals = List<Proposal>(), proposal_of = Map<Size, Size>()
   for at in 1..stops.size {
     invariant every name: Id {
@@ -248,11 +291,10 @@ fn branches_of(club: Club, notes: Notes, stops: [Stop], budget: Budget) -> List<
         <= if any done in 1..at { stops[done].member() == name } { 1 } else { 0 }
     }
 
-    finish = times[at] else continue
     stop = stops[at]
     id = stop.member()
     if stop.parent == 0 {
-      due = due_time(finish, stop.budget)
+      due = due_time(times[at], stop.budget)
       first_try = next_try(club, notes, id) else panic("everyone in the tree has a try left")
       proposal_of[at] = proposals.size
       proposals.push(Proposal {
@@ -308,30 +350,50 @@ fn shortest_way(
   none
 }
 
-// Makes a branch of the way that the caller can start on soonest, if there's one among these names.
-fn soonest_way(club: Club, notes: Notes, names: Set<Id>, budget: Budget) -> Proposal? {
-  claim if result is some(proposal) {
-    proposal.branch.names.has(proposal.branch.head)
-      and club.knows(budget.caller, proposal.branch.head)
-      and has_waited_for(proposal.branch.head, notes, proposal.ready_at)
-      and every id in proposal.branch.names { names.has(id) }
-  }
-
+// Finds the way that the caller can start on soonest, if there's one among these names.
+fn soonest_way(club: Club, notes: Notes, names: Set<Id>, budget: Budget) -> Way? {
   var tried = Map<Id, List<Budget>>()
   heads = club.members[budget.caller].knows.filter(id => names.has(id))
   for head in heads.sorted_by(id => first_chance(club, notes, budget, id) else budget.until) {
     ready_at = first_chance(club, notes, budget, head) else continue
     first = budget.handed_to(club, notes, head, ready_at + call_length)
-    way = shortest_way(club, notes, names, first, edit tried) else continue
-    due = due_time(way.last.from + (way.names.size - 1) * time_per_level, first)
-    return Proposal { branch: Branch { head, names: Set.of(way.names), due }, ready_at }
+    if shortest_way(club, notes, names, first, edit tried) is some(way) { return way }
   }
 
   none
 }
 
-// Returns branches that share no names, with the longest first. A name that fits in none of them
-// stays with the caller.
+// A rehearsal spends calls on helpers who lead to nobody, and time on waiting, which can crowd out
+// a retry. So the calls that are really left go to those whom it missed.
+fn Plan.call_the_missed(edit self) {
+  for id in @club.members[@budget.caller].knows {
+    if @stops[0].budget.calls <= 0 { break }
+    if not @unplaced.has(id) or @notes.is_told(id) { continue }
+    start = first_chance(@club, @notes, @budget, id) else continue
+    _ = @add_call(0, id, start)
+  }
+}
+
+fn Plan.has_call_ready(self) -> Bool {
+  @stops[1..].any(stop => {
+    stop.parent == 0 and first_chance(@club, @notes, @budget, stop.member()) == @budget.from
+  })
+}
+
+// It can crowd out a way through helpers too. So a caller looks for one before they wait or stop.
+fn Plan.look_for_way(edit self) {
+  if @stops[0].budget.calls <= 0 or @has_call_ready() { return }
+  way = soonest_way(@club, @notes, Set.of(@unplaced.keys()), @budget) else return
+  var at: Size = 0
+  for id in way.names {
+    budget = @stops[at].budget_from(@stops[at].reached_at)
+    start = first_chance(@club, @notes, budget, id) else panic("a way has time for each call")
+    at = @add_call(at, id, start)
+  }
+}
+
+// Returns branches that share no names, in the order to call those that are ready. A name that fits
+// in none of them stays with the caller.
 pub fn divide(club: Club, notes: Notes, names: Set<Id>, budget: Budget) -> List<Proposal> {
   claim share_no_names(result)
 
@@ -360,48 +422,12 @@ pub fn divide(club: Club, notes: Notes, names: Set<Id>, budget: Budget) -> List<
   }
 
   worth_calling = distances(club, notes, names, budget.caller)
-  var unplaced = copy worth_calling
-  stops = rehearse(club, notes, edit unplaced, budget)
-  var proposals = branches_of(club, notes, stops, budget)
-
-  // A rehearsal spends calls on helpers who lead to nobody, and time on waiting, which can crowd
-  // out a retry. So the calls that are really left go to those whom it missed.
-  for id in club.members[budget.caller].knows {
-    invariant every name: Id {
-      proposals.count(proposal => proposal.branch.names.has(name))
-        <= if names.has(name) and name != budget.caller and not unplaced.has(name) { 1 } else { 0 }
-    }
-
-    invariant every name, _ in unplaced { names.has(name) and name != budget.caller }
-    invariant every proposal in proposals {
-      every name in proposal.branch.names { names.has(name) and name != budget.caller }
-    }
-
-    if proposals.size >= budget.calls { break }
-    if not unplaced.has(id) or notes.is_told(id) { continue }
-    ready_at = first_chance(club, notes, budget, id) else continue
-    unplaced.swap_remove(id)
-    branch = Branch { head: id, names: Set.of([id]), due: ready_at + call_length }
-    prove every name: Id { branch.names.has(name) == (name == id) }
-    proposals.push(Proposal { branch, ready_at })
-  }
-
-  // It can crowd out a way through helpers too. So a caller looks for one before they wait or stop.
-  if proposals.size < budget.calls and proposals.all(proposal => proposal.ready_at > budget.from) {
-    var left = Set.of(worth_calling.keys())
-    for at, proposal in proposals {
-      invariant every name in left {
-        names.has(name)
-          and name != budget.caller
-          and proposals[..at].count(earlier => earlier.branch.names.has(name)) == 0
-      }
-
-      left.remove_all(proposal.branch.names)
-    }
-
-    if soonest_way(club, notes, left, budget) is some(proposal) { proposals.push(proposal) }
-  }
-
+  var plan = Plan(club, notes, worth_calling, budget)
+  plan.rehearse()
+  plan.strike_out()
+  plan.call_the_missed()
+  plan.look_for_way()
+  var proposals = branches_of(club, notes, plan.stops, budget)
   proposals.sort_by(proposal => {
     (-proposal.branch.names.size, club.members[proposal.branch.head].hours.to)
   })
