@@ -41,6 +41,43 @@ test "a longer branch goes ahead of one whose head's hours end sooner" {
     == ["10:00 0>1 took_list", "10:03 0>2 confirmed", "10:03 1>3 confirmed", "10:06 1>0 reported"]
 }
 
+fn with_limits(take club: Club, limits: [Size]) -> Club {
+  for id, limit in limits { club.members[id].limit = limit }
+  club
+}
+
+test "a last call goes to someone who can pass the news on" {
+  day = play(scenario_of(with_limits(club_of([[1, 2], [], [3, 4], [], []]), [1, 5, 4, 0, 0])))
+  expect day.log()
+    == ["10:00 0>2 took_list", "10:03 2>3 confirmed", "10:06 2>4 confirmed", "10:09 2>0 reported"]
+  expect day.told() == [2, 3, 4]
+}
+
+test "so does the last call of someone further down" {
+  day = play(scenario_of(with_limits(club_of([[1], [2, 3], [], [4], []]), [1, 2, 9, 2, 0])))
+  expect day.exchange.calls[0].purpose
+    == :list(Branch { head: 1, names: Set.of([1, 3, 4]), due: 649 })
+  expect day.told() == [1, 3, 4]
+}
+
+test "a last call waits for someone who can pass the news on" {
+  var club = with_limits(club_of([[1, 2], [], [3], []]), [1, 5, 2, 0])
+  club.members[2].hours.from = 630
+  expect play(scenario_of(club)).log()
+    == ["10:30 0>2 took_list", "10:33 2>3 confirmed", "10:36 2>0 reported"]
+}
+
+test "nobody is passed over for someone who lacks the calls to pass the news on" {
+  club = with_limits(club_of([[1, 2], [], [3, 4], [], []]), [1, 5, 1, 0, 0])
+  expect play(scenario_of(club)).log() == ["10:00 0>1 confirmed"]
+}
+
+test "nobody is passed over for someone who only knows people whose hours are over" {
+  var club = with_limits(club_of([[1, 2], [], [3], []]), [1, 5, 4, 0])
+  club.members[3].hours = Hours { from: 60, to: 240 }
+  expect play(scenario_of(club)).log() == ["10:00 0>1 confirmed"]
+}
+
 test "a correction is spread afresh, with the calls that are left" {
   club = club_of([[1], [2], []], limit: each(3, 4))
   day = play(scenario_of(club, [600, 700]))
