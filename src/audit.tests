@@ -2,7 +2,7 @@
 // only the scenario, the record of calls and the account.
 import random
 import ./account { draw_up }
-import ./club { Id }
+import ./club { Club, Id }
 import ./faults { Odds }
 import ./hours { Hours }
 import ./network { Day, play }
@@ -141,4 +141,38 @@ test "with time and calls to spare, all are told who can be reached through peop
 
   told = draw_up(play(scenario).exchange).told.map(mark => mark.member)
   expect [Id(0)] + told == reachable.keys().sorted()
+}
+
+// Calls are scarce, and there's time for all but those whose hours are over. Each number is known
+// to one member, so whatever a later caller does, they can't reach someone whom an earlier plan
+// left out.
+fn thin_club(seed: Int, size: ClubSize) -> Club {
+  var rng = random.new(seed)
+  var club = club_of(List.filled(size, List<Id>()))
+  for id in 1..size { club.members[rng.below(id / 2 + 1)].knows.push(id) }
+  for edit member in club.members { member.limit = rng.between(1, 4) }
+  for edit member in club.members[1..] {
+    if rng.chance(0.3) { member.hours.from = rng.between(600, 700) }
+    if rng.chance(0.1) { member.hours = Hours { from: 0, to: 60 } }
+  }
+
+  club
+}
+
+test "no call tells one person alone, where it could have told two who were never called" (
+  seed: Int,
+  size: ClubSize,
+) {
+  club = thin_club(seed, size)
+  calls =
+    play(Scenario { club, notices: [Notice { issued_at: 600, text: "Moved." }] }).exchange.calls
+  left_out = List
+    .filled_by(size, id => Id(id))
+    .filter(id => club.members[id].hours.to > 600 and not calls.any(call => call.callee == id))
+  for call in calls.filter(call => call.outcome is :confirmed) {
+    for other in club.members[call.caller].knows.filter(id => left_out.has(id)) {
+      member = club.members[other]
+      expect member.limit < 2 or not member.knows.any(id => left_out.has(id))
+    }
+  }
 }
