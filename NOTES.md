@@ -1,24 +1,7 @@
 # Notes
 
 ## Open questions about the spec
-The spec is a short brief. These are the readings that were chosen, and the owner may want others.
-
-- **Does a list carry phone numbers?** Taken as no. Everyone has the roster of hours, limits and who
-  knows whom, but dials only the numbers they know, and whoever handed them a list.
-- **What counts toward a call limit?** Every call that a member places that day, for any notice:
-  reports, calls that ring out and calls that are cut off too. Waiting on an engaged line doesn't.
-- **Do hours bind the caller too?** Taken as yes. The whole call has to fit both people's hours.
-- **What is "the latest notice"?** The secretary may issue corrections during the day. Each one
-  voids all earlier confirmations.
-- **Who marks someone as told?** The secretary, once the confirmation has got back to her. Someone
-  whose confirmation was lost on the way is still on her list.
-- **Should a plan reach as many people as possible?** Taken as no. It favors those who can be called
-  soonest and have the most calls, without looking ahead. So a last call can go to someone who knows
-  nobody, and someone whose hours are ending gets no priority. Looking ahead would reach more, but
-  would change most schedules, and wouldn't always call the longest branch first.
-- **How many calls should be kept for a report?** Taken as one. If it rings out, or the line stays
-  engaged until it's due, a branch's confirmations are lost unless someone who has them is called
-  again. Keeping two would make bad days less uneven, but reaches fewer people where limits are low.
+None.
 
 ## Rules that must always hold
 1. Nobody is marked as told unless they confirmed the latest notice.
@@ -28,8 +11,18 @@ The spec is a short brief. These are the readings that were chosen, and the owne
 5. Dividing a list never leaves anyone off it.
 6. The account is exact: every member is either told or on the secretary's list, and never both.
 7. A list whose report doesn't come back is taken over by whoever handed it out.
+8. No plan spends a call on one person when that call could tell two whom it leaves out, neither of
+   whom has had a miss. This goes for every caller in the plan.
 
 ## Other rules that a user would notice
+- A list carries no phone numbers. Everyone has the roster of hours, limits and who knows whom, but
+  dials only the numbers they know, and whoever handed them a list.
+- Every call that a member places that day counts toward their limit, for any notice: reports, calls
+  that ring out and calls that are cut off too. Waiting on an engaged line doesn't.
+- The whole call has to fit both people's hours.
+- The secretary may issue corrections during the day. Each one voids all earlier confirmations.
+- The secretary marks someone as told once the confirmation has got back to her. Someone whose
+  confirmation was lost on the way is still on her list.
 - Everything happens on one day, and hours are one span that can't cross midnight. Someone who is
   away until 24:00 doesn't come back.
 - A call takes 3 minutes, or 1 if it rings out. A call that has begun isn't ended by an absence.
@@ -43,6 +36,10 @@ The spec is a short brief. These are the readings that were chosen, and the owne
   Two misses of one member in the same minute count as one.
 - Calls that a plan leaves over go to untold people on the caller's list whose numbers they know.
   With a call still over, a caller doesn't wait or stop while a chain of others could reach someone.
+- A plan favors those who can be called soonest and have the most calls, and then trades calls to
+  keep rule 8, a caller's last ones first. It goes by its own times: the traded call is made when it
+  was planned, or in the caller's first three free minutes once the other person's hours start.
+  Whoever is passed over stays on the list, and is reached another way if there is one.
 - A member who has been told may be called again, to carry a list to people whom the caller
   doesn't know. So a list can name people who have already confirmed.
 - A member with a list keeps one call for the report, and refuses a list with fewer than two left.

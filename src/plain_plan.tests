@@ -52,12 +52,15 @@ fn Paper.distances(self) -> Map<Id, Int> {
   distances
 }
 
-// Tries every call that anyone reached so far could make.
-fn Paper.best_call(self, distances: Map<Id, Int>) -> PaperCall? {
+fn Paper.reached(self) -> List<Id> { [@budget.caller] + @calls.map(call => call.callee) }
+
+// Tries every call that could be made by anyone reached so far, leaving out the first few.
+fn Paper.best_call(self, distances: Map<Id, Int>, first: Size) -> PaperCall? {
   var choices = List<((Int, Int, Minute, Int), PaperCall)>()
-  reached = [@budget.caller] + @calls.map(call => call.callee)
-  for caller in reached.filter(id => @calls_left(id) > 0) {
-    busy = @calls.last_where(call => call.caller == caller or call.callee == caller)
+  reached = @reached()
+  for caller in reached[first..].filter(id => @calls_left(id) > 0) {
+    busy =
+      @calls.filter(call => call.caller == caller or call.callee == caller).max_by(call => call.end)
     is_reserve = @calls_left(caller) <= @club.members[caller].limit / 3
     for callee in @club.members[caller].knows.filter(id => not reached.has(id)) {
       distance = distances.get(callee) else continue
@@ -78,6 +81,10 @@ fn Paper.best_call(self, distances: Map<Id, Int>) -> PaperCall? {
   }
 
   choices.min_by(choice => choice.0).map(choice => choice.1)
+}
+
+fn Paper.spread(edit self, distances: Map<Id, Int>, first: Size) {
+  while @best_call(distances, first) is some(call) { @calls.push(call) }
 }
 
 // The names that are worth reaching through this call, and when the last of their reports should be
@@ -140,12 +147,77 @@ fn Paper.use_spare_calls(edit self, distances: Map<Id, Int>) {
   if chains.min_by(chain => chain.calls[0].end) is some(soonest) { @calls.extend(soonest.calls) }
 }
 
+fn Paper.is_left_out(self, id: Id) -> Bool {
+  @ready_at(id) is not none
+    and not @has_reached(id)
+    and not @notes.is_told(id)
+    and @notes.misses_of(id) is none
+}
+
+// Tries every minute at which this call could go to `head` instead, and everyone they could tell.
+fn Paper.instead_of(self, call: PaperCall, head: Id) -> PaperCall? {
+  if not @is_left_out(head) or @calls_left(head) < 1 { return none }
+  member = @club.members[head]
+  later = @calls_by(call.caller).filter(other => other.end >= call.end + 3)
+  stops_at = min(@stops_at(call.caller), member.hours.to) - 6
+  for end in max(call.end, member.hours.from + 3)..stops_at {
+    if later.any(other => end - 3 < other.end < end + 3) { continue }
+    for second in member.knows.filter(id => id != head and @is_left_out(id)) {
+      hours = @club.members[second].hours
+      if max(end, hours.from) + 3 <= min(stops_at, hours.to) {
+        return PaperCall { caller: call.caller, callee: head, end }
+      }
+    }
+  }
+
+  none
+}
+
+// Returns the names that are passed over. Each caller looks at their last call first.
+fn Paper.trade(edit self, distances: Map<Id, Int>) -> List<Id> {
+  lone = @calls.filter(call => {
+    @part_below(call) is some((names, _)) and names.count(id => not @notes.is_told(id)) == 1
+  })
+
+  var traded = List<PaperCall>()
+  for caller in @reached() {
+    reached_at = @calls.first_where(call => call.callee == caller)?.end else @budget.from
+    heads = @club.members[caller].knows.filter(id => @is_left_out(id)).sorted_by(id => {
+      (max(reached_at, @club.members[id].hours.from), -@calls_left(id))
+    })
+
+    for end in Set.of(@calls_by(caller).reversed().map(call => call.end)) {
+      for head in heads {
+        call = lone.last_where(
+          call => call.caller == caller and call.end == end and not traded.has(call)
+        ) else break
+        @calls.push(@instead_of(call, head) else continue)
+        @spread(distances, @calls.size)
+        traded.push(call)
+      }
+    }
+  }
+
+  traded.map(call => call.callee)
+}
+
+fn Paper.pass_over(edit self, id: Id) {
+  for call in @calls_by(id) { @pass_over(call.callee) }
+  @calls.retain(call => call.callee != id)
+}
+
 pub fn plain_divide(club: Club, notes: Notes, names: Set<Id>, budget: Budget) -> List<Proposal> {
   var paper = Paper { club, notes, names, budget }
   distances = paper.distances()
-  while paper.best_call(distances) is some(call) { paper.calls.push(call) }
-  paper.drop_dead_ends()
-  paper.use_spare_calls(distances)
+  loop {
+    paper.spread(distances, 0)
+    paper.drop_dead_ends()
+    paper.use_spare_calls(distances)
+    passed_over = paper.trade(distances)
+    if passed_over.is_empty() { break }
+    paper.drop_dead_ends()
+    for id in passed_over { paper.pass_over(id) }
+  }
 
   proposals = paper.calls_by(budget.caller).filter_map(call => {
     (below, finish) = try paper.part_below(call)

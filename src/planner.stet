@@ -1,5 +1,6 @@
 // How a caller divides the names in their hands into branches. They rehearse the spread of the news
-// on paper, always writing down the best call that anyone reached so far could make next.
+// on paper, always writing down the best call that anyone reached so far could make next. Then they
+// trade each call that tells one person alone for one that tells two, wherever they can.
 //
 // This is a heuristic, and it only proposes. The rules about hours and limits are in phone.stet.
 import ./calling_list { Branch }
@@ -35,6 +36,7 @@ type Preference = ordinary | fallback | missed_before
 data Stop { parent: Size, reached_at: Minute, budget: Budget }
 
 fn Stop.member(self) -> Id { @budget.caller }
+fn Stop.called_at(self) -> Minute { @reached_at - call_length }
 fn Stop.budget_from(self, from: Minute) -> Budget { Budget { ..@budget, from } }
 
 spec fn reaches_nobody_twice(stops: [Stop]) -> Bool {
@@ -204,10 +206,10 @@ fn Plan.queue_move(self, at: Size, edit moves: Heap<Move>) {
   }
 }
 
-// Spreads the news as far as it will go.
-fn Plan.rehearse(edit self) {
+// Spreads the news as far as it will go, from the stop at `first` and those after it.
+fn Plan.rehearse(edit self, first: Size) {
   var moves = Heap<Move>()
-  @queue_move(0, edit moves)
+  for at in first..@stops.size { @queue_move(at, edit moves) }
   while moves.pop(is_better) is some(move) {
     invariant every queued in moves.items() {
       if queued.from == 0 { @club.knows(@budget.caller, queued.to) }
@@ -229,14 +231,14 @@ fn Plan.told_through(self) -> List<Int> {
   counts
 }
 
-// Strikes out the helpers who turned out to lead to nobody. Their callers get the calls and the
-// time back.
-fn Plan.strike_out(edit self) {
+// Strikes out the calls to these stops, with all that follows from them, and the helpers who turned
+// out to lead to nobody. Their callers get the calls and the time back.
+fn Plan.strike_out(edit self, passed_over: Set<Size>) {
   counts = @told_through()
   var kept = List<Stop>(), moved_to = List<Size?>()
   for at, stop in @stops {
     parent: Size? = if at == 0 { 0 } else { moved_to[stop.parent] }
-    if parent is some(caller) and (at == 0 or counts[at] > 0) {
+    if parent is some(caller) and (at == 0 or (counts[at] > 0 and not passed_over.has(at))) {
       moved_to.push(kept.size)
       kept.push(Stop { ..stop, parent: caller, budget: stop.budget_from(stop.reached_at) })
       kept[caller].budget.from = max(kept[caller].budget.from, stop.reached_at)
@@ -392,6 +394,94 @@ fn Plan.look_for_way(edit self) {
   }
 }
 
+// No call is traded for the sake of someone who has had a miss.
+fn Plan.deserves_call(self, id: Id) -> Bool {
+  @unplaced.has(id) and not @notes.is_told(id) and @notes.misses_of(id) is none
+}
+
+// Whether a call to `head` that starts then would tell them, and someone else through them.
+fn Plan.would_tell_two(self, caller: Budget, head: Id, start: Minute) -> Bool {
+  handed = caller.handed_to(@club, @notes, head, start + call_length)
+  @deserves_call(head) and handed.calls > 0 and @club.members[head].knows.any(id => {
+    id != head and @deserves_call(id) and first_chance(@club, @notes, handed, id) is not none
+  })
+}
+
+// When a call that's planned for `start` could be made to someone whose hours begin at `opens`. If
+// it has to wait, it fits in around its caller's later calls, whose starts are in order in `busy`.
+fn put_off(start: Minute, opens: Minute, busy: [Minute]) -> Minute {
+  if opens <= start { return start }
+  var time = opens
+  for other in busy {
+    if other >= start + call_length and (other - time).abs() < call_length {
+      time = other + call_length
+    }
+  }
+
+  time
+}
+
+// Those whom the stop might ring in a trade, with the soonest first, and then by their calls.
+fn Plan.prospects_of(self, stop: Stop) -> List<Id> {
+  @club.members[stop.member()].knows
+    .filter(id => @deserves_call(id) and not @club.members[id].knows.is_empty())
+    .sorted_by(id => {
+      (max(stop.reached_at, @club.members[id].hours.from), -spare_calls(@club, @notes, id))
+    })
+}
+
+// Wherever a call tells one person alone, and could tell two who are left out, writes that call
+// down beside it. Returns the stops that are to be passed over.
+fn Plan.trade_calls(edit self) -> Set<Size> {
+  var passed_over = Set<Size>()
+  if @unplaced.is_empty() { return passed_over }
+  counts = @told_through()
+  var callees = List.filled(@stops.size, List<Size>())
+  for at in 1..@stops.size { callees[@stops[at].parent].push(at) }
+  for caller, called in callees {
+    if called.is_empty() { continue }
+    heads = @prospects_of(@stops[caller])
+    if heads.is_empty() { continue }
+
+    // Leftover calls can share a minute by the thousand, so each minute takes one pass through the
+    // heads. The last calls go first, as the rehearsal wanted them least.
+    by_minute = called.reversed().group_by(at => @stops[at].called_at())
+    var busy = by_minute.keys().sorted()
+    for planned, calls in by_minute {
+      var lone = calls.filter(at => counts[at] == 1).reversed()
+      for head in heads {
+        if lone.is_empty() { break }
+        start = put_off(planned, @club.members[head].hours.from, busy)
+        if not @would_tell_two(@stops[caller].budget, head, start) { continue }
+        passed_over.add(lone.remove(lone.size - 1))
+        if start != planned {
+          busy.insert(busy.partition_point(other => other < start), start)
+        }
+
+        @rehearse(@add_call(caller, head, start))
+      }
+    }
+  }
+
+  passed_over
+}
+
+// Each round of trades tells more people than the last, so they come to an end.
+fn make_plan(club: Club, notes: Notes, worth_calling: Map<Id, Int>, budget: Budget) -> Plan {
+  var plan = Plan(club, notes, worth_calling, budget)
+  loop {
+    plan.rehearse(0)
+    plan.strike_out(Set())
+    plan.call_the_missed()
+    plan.look_for_way()
+    passed_over = plan.trade_calls()
+    if passed_over.is_empty() { return plan }
+
+    // The next round may find another way to them.
+    plan.strike_out(passed_over)
+  }
+}
+
 // Returns branches that share no names, in the order to call those that are ready. A name that fits
 // in none of them stays with the caller.
 pub fn divide(club: Club, notes: Notes, names: Set<Id>, budget: Budget) -> List<Proposal> {
@@ -422,11 +512,7 @@ pub fn divide(club: Club, notes: Notes, names: Set<Id>, budget: Budget) -> List<
   }
 
   worth_calling = distances(club, notes, names, budget.caller)
-  var plan = Plan(club, notes, worth_calling, budget)
-  plan.rehearse()
-  plan.strike_out()
-  plan.call_the_missed()
-  plan.look_for_way()
+  plan = make_plan(club, notes, worth_calling, budget)
   var proposals = branches_of(club, notes, plan.stops, budget)
   proposals.sort_by(proposal => {
     (-proposal.branch.names.size, club.members[proposal.branch.head].hours.to)

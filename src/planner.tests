@@ -69,11 +69,40 @@ test "nobody is given a name that they couldn't report on within their hours" {
   expect shape(plan(club)) == "1:[1]"
 }
 
-// What member 0 has to plan with, late in a day: most have been told, and hours and calls are
-// short.
-data Endgame { club: Club, notes: Notes, names: Set<Id>, budget: Budget }
+// Member 1 knows nobody, and has the most calls, so the rehearsal rings them first.
+fn with_dead_end(knows: [List<Size>]) -> Club {
+  var club = club_of(knows, limit: 3)
+  club.members[1].limit = 9
+  club
+}
 
-fn random_endgame(edit rng: random.Rng) -> Endgame {
+test "someone who is passed over is reached another way, if there is one" {
+  expect shape(plan(with_dead_end([[1, 2], [], [1, 3], []]), calls: 1)) == "2:[1, 2, 3]"
+}
+
+test "a call is only traded for two who are both left out" {
+  expect shape(plan(with_dead_end([[1, 2], [], [1, 2]]), calls: 1)) == "1:[1]"
+}
+
+test "no call is traded for someone who has had a miss" {
+  var notes = Notes()
+  notes.note_miss(each(2, 3), 500)
+  expect shape(plan(with_dead_end([[1, 2], [], [3], []]), notes, calls: 1)) == "1:[1]"
+}
+
+test "two calls that wait aren't put off to the same minute" {
+  var club = with_dead_end([[1, 2, 3, 4], [], [], [5], [6], [], []])
+  closes = each(644, 645)
+  for id in [3, 4] { club.members[id].hours = Hours { from: 630, to: closes } }
+  expect shape(plan(club, calls: 2))
+    == if closes == 645 { "3:[3, 5] 4:[4, 6]" } else { "3:[3, 5] 1:[1]" }
+}
+
+// What member 0 has to plan with.
+data Situation { club: Club, notes: Notes, names: Set<Id>, budget: Budget }
+
+// Most have been told, and hours and calls are short.
+fn random_endgame(edit rng: random.Rng) -> Situation {
   var club = club_of(random_numbers(edit rng, 9))
   for edit member in club.members[1..] {
     member.limit = rng.below(9)
@@ -91,11 +120,11 @@ fn random_endgame(edit rng: random.Rng) -> Endgame {
   }
 
   budget = Budget { caller: 0, calls: rng.below(4), from: 600, until: rng.between(610, 760) }
-  Endgame { club, notes, names: Set.of(everyone.filter(_ => rng.chance(0.9))), budget }
+  Situation { club, notes, names: Set.of(everyone.filter(_ => rng.chance(0.9))), budget }
 }
 
 // The first minute at which the member could be rung, for a call that ends by `until`.
-fn Endgame.first_call(self, id: Id, from: Minute, until: Minute) -> Minute? {
+fn Situation.first_call(self, id: Id, from: Minute, until: Minute) -> Minute? {
   hours = @club.members[id].hours
   var start = max(from, hours.from)
   if @notes.misses_of(id) is some(misses) {
@@ -107,7 +136,7 @@ fn Endgame.first_call(self, id: Id, from: Minute, until: Minute) -> Minute? {
 }
 
 // Tries every chain of calls among these names that begins with the member.
-fn Endgame.leads_to_untold(self, id: Id, names: Set<Id>, from: Minute, until: Minute) -> Bool {
+fn Situation.leads_to_untold(self, id: Id, names: Set<Id>, from: Minute, until: Minute) -> Bool {
   if not names.has(id) { return false }
   start = @first_call(id, from, until) else return false
   if not @notes.is_told(id) { return true }
@@ -118,7 +147,7 @@ fn Endgame.leads_to_untold(self, id: Id, names: Set<Id>, from: Minute, until: Mi
   })
 }
 
-fn Endgame.check_plan(self) {
+fn Situation.check_plan(self) {
   proposals = divide(@club, @notes, @names, @budget)
   expect proposals == plain_divide(@club, @notes, @names, @budget)
   expect proposals.size <= @budget.calls
@@ -143,4 +172,82 @@ test "nobody with a call to spare waits or gives up while they have a way to som
 ) {
   var rng = random.new(seed)
   for _ in 0..50 { random_endgame(edit rng).check_plan() }
+}
+
+// Many are still untold, and hours and calls are short.
+fn random_midgame(edit rng: random.Rng) -> Situation {
+  var club = club_of(random_numbers(edit rng, 12))
+  everyone = List.filled_by(club.members.size, id => Id(id))
+  for edit member in club.members {
+    member.limit = rng.below(5)
+    member.knows = rng.sample(everyone, rng.below(7))
+    if rng.chance(0.4) { member.hours.from = rng.between(601, 620) }
+    if rng.chance(0.4) { member.hours.to = member.hours.from + rng.between(1, 30) }
+  }
+
+  share_told = rng.float() * 0.6
+  var notes = told(everyone.filter(_ => rng.chance(share_told)))
+  for id in everyone.filter(_ => rng.chance(0.1)) { notes.note_miss(id, rng.between(580, 599)) }
+  budget = Budget { caller: 0, calls: rng.between(1, 5), from: 600, until: rng.between(610, 700) }
+  Situation { club, notes, names: Set.of(everyone), budget }
+}
+
+fn told_below(stops: [Stop], notes: Notes, at: Size) -> Int {
+  var count = if notes.is_told(stops[at].member()) { 0 } else { 1 }
+  for next in at + 1..stops.size {
+    if stops[next].parent == at { count += told_below(stops, notes, next) }
+  }
+
+  count
+}
+
+fn Situation.stops_calling_at(self, stops: [Stop], at: Size) -> Minute {
+  if at == 0 { return @budget.until }
+  min(@stops_calling_at(stops, stops[at].parent), @club.members[stops[at].member()].hours.to) - 6
+}
+
+// Every call in the plan can be made, and none that tells one person could go to any pair at any
+// later minute that its caller has free.
+fn Situation.check_calls(self) {
+  worth_calling = distances(@club, @notes, @names, 0)
+  stops = make_plan(@club, @notes, worth_calling, @budget).stops
+  left_out = @names.keys().filter(id => {
+    not @notes.is_told(id)
+      and @notes.misses_of(id) is none
+      and not stops.any(stop => stop.member() == id)
+  })
+
+  for at in 1..stops.size {
+    stop = stops[at]
+    caller = @club.members[stops[stop.parent].member()]
+    planned = stop.reached_at - 3
+    until = @stops_calling_at(stops, stop.parent)
+    calls = stops[1..].filter(other => other.parent == stop.parent)
+    expect caller.knows.has(stop.member()) and stops[stop.parent].reached_at <= planned
+    expect @first_call(stop.member(), planned, until) == planned
+    expect calls.size <= if stop.parent == 0 { @budget.calls } else { caller.limit - 1 }
+    expect told_below(stops, @notes, at) >= 1
+    if told_below(stops, @notes, at) > 1 { continue }
+    for head in caller.knows.filter(id => left_out.has(id) and @club.members[id].limit >= 2) {
+      member = @club.members[head]
+      for start in max(planned, member.hours.from)..until {
+        is_busy = calls.any(
+          other => other.reached_at >= planned + 6 and start < other.reached_at < start + 6
+        )
+        if start > planned and is_busy { continue }
+        for second in member.knows.filter(id => id != head and left_out.has(id)) {
+          expect @first_call(second, start + 3, min(until, member.hours.to) - 6) is none
+        }
+      }
+    }
+  }
+}
+
+test "no plan spends a call on one person that could tell two whom it leaves out" (seed: Int) {
+  var rng = random.new(seed)
+  for _ in 0..50 {
+    game = random_midgame(edit rng)
+    game.check_calls()
+    game.check_plan()
+  }
 }
