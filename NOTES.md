@@ -40,6 +40,8 @@ None.
   keep rule 8, a caller's last ones first. It goes by its own times: the traded call is made when it
   was planned, or in the caller's first three free minutes once the other person's hours start.
   Whoever is passed over stays on the list, and is reached another way if there is one.
+- Whoever takes a list plans it afresh. If it's from a plan with a trade, they also trade a lone call
+  for one that tells the same person through someone who is left out, so that the gain isn't lost.
 - A member who has been told may be called again, to carry a list to people whom the caller
   doesn't know. So a list can name people who have already confirmed.
 - A member with a list keeps one call for the report, and refuses a list with fewer than two left.

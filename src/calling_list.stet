@@ -4,7 +4,12 @@ import ./club { Id }
 import ./hours { Minute }
 
 // Part of a list. Its head, who is one of the names, has to report on it by `due`.
-pub data Branch { head: Id, names: Set<Id>, due: Minute }
+pub data Branch {
+  head: Id,
+  names: Set<Id>,
+  due: Minute,
+  is_traded: Bool = false,  // Whether the plan that it's from passed someone over.
+}
 
 pub type CallingList { pub readonly in_hand: Set<Id>, pub readonly handed_out: List<Branch> = [] }
   // No name is in two places.

@@ -56,8 +56,14 @@ test "a last call goes to someone who can pass the news on" {
 test "so does the last call of someone further down" {
   day = play(scenario_of(with_limits(club_of([[1], [2, 3], [], [4], []]), [1, 2, 9, 2, 0])))
   expect day.exchange.calls[0].purpose
-    == :list(Branch { head: 1, names: Set.of([1, 3, 4]), due: 649 })
+    == :list(Branch { head: 1, names: Set.of([1, 3, 4]), due: 649, is_traded: true })
   expect day.told() == [1, 3, 4]
+}
+
+// Member 1 is handed 3 and 4 in place of 2. They know both, and 4 has the more calls.
+test "whoever takes a list doesn't undo the trade that it was made for" {
+  club = with_limits(club_of([[1], [2, 3, 4], [], [4], []]), [1, 2, 9, 2, 5])
+  expect play(scenario_of(club)).told() == [1, 3, 4]
 }
 
 test "a last call waits for someone who can pass the news on" {

@@ -29,7 +29,13 @@ pub data Message { from: Id, purpose: Purpose, notes: Notes }
 pub data Reply { takes_list: Bool, notes: Notes }
 
 // A list to work through. Only the secretary's has nobody to report to.
-data Job { list: CallingList, report_to: Id?, due: Minute, next_report_at: Minute = 0 }
+data Job {
+  list: CallingList,
+  report_to: Id?,
+  due: Minute,
+  is_traded: Bool = false,
+  next_report_at: Minute = 0,
+}
 
 pub type Phone {
   pub readonly id: Id,
@@ -143,7 +149,7 @@ pub fn Phone.next_step(self, club: Club, now: Minute) -> Step {
   }
 
   job = @job else return :idle
-  proposals = planner.divide(club, @notes, job.list.in_hand, @budget(club, job, now))
+  proposals = planner.divide(club, @notes, job.list.in_hand, @budget(club, job, now), job.is_traded)
   for proposal in proposals {
     branch = proposal.branch
     if proposal.ready_at <= now and @may_call(club, branch.head, now) {
@@ -262,7 +268,13 @@ pub fn Phone.answer(edit self, club: Club, message: Message, now: Minute) -> Rep
   @notes.mark_told(Confirmation { member: @id, notice, caller: message.from, at: now })
   var takes_list = false
   if message.purpose is :list(branch) and @can_take_list(club, now) {
-    @job = Job { list: CallingList(branch.names), report_to: message.from, due: branch.due }
+    @job = Job {
+      list: CallingList(branch.names),
+      report_to: message.from,
+      due: branch.due,
+      is_traded: branch.is_traded,
+    }
+
     takes_list = true
   }
 

@@ -8,7 +8,14 @@ import ./planner { Budget, Proposal }
 
 data PaperCall { caller: Id, callee: Id, end: Minute }
 
-data Paper { club: Club, notes: Notes, names: Set<Id>, budget: Budget, calls: List<PaperCall> = [] }
+data Paper {
+  club: Club,
+  notes: Notes,
+  names: Set<Id>,
+  budget: Budget,
+  is_traded: Bool,
+  calls: List<PaperCall> = [],
+}
 
 fn Paper.calls_by(self, id: Id) -> List<PaperCall> { @calls.filter(call => call.caller == id) }
 
@@ -147,12 +154,11 @@ fn Paper.use_spare_calls(edit self, distances: Map<Id, Int>) {
   if chains.min_by(chain => chain.calls[0].end) is some(soonest) { @calls.extend(soonest.calls) }
 }
 
-fn Paper.is_left_out(self, id: Id) -> Bool {
-  @ready_at(id) is not none
-    and not @has_reached(id)
-    and not @notes.is_told(id)
-    and @notes.misses_of(id) is none
+fn Paper.is_fresh(self, id: Id) -> Bool {
+  @ready_at(id) is not none and not @notes.is_told(id) and @notes.misses_of(id) is none
 }
+
+fn Paper.is_left_out(self, id: Id) -> Bool { @is_fresh(id) and not @has_reached(id) }
 
 // Tries every minute at which this call could go to `head` instead, and everyone they could tell.
 fn Paper.instead_of(self, call: PaperCall, head: Id) -> PaperCall? {
@@ -162,7 +168,9 @@ fn Paper.instead_of(self, call: PaperCall, head: Id) -> PaperCall? {
   stops_at = min(@stops_at(call.caller), member.hours.to) - 6
   for end in max(call.end, member.hours.from + 3)..stops_at {
     if later.any(other => end - 3 < other.end < end + 3) { continue }
-    for second in member.knows.filter(id => id != head and @is_left_out(id)) {
+    for second in member.knows.filter(id => id != head) {
+      is_freed = @is_traded and second == call.callee and @is_fresh(second)
+      if not is_freed and not @is_left_out(second) { continue }
       hours = @club.members[second].hours
       if max(end, hours.from) + 3 <= min(stops_at, hours.to) {
         return PaperCall { caller: call.caller, callee: head, end }
@@ -206,8 +214,14 @@ fn Paper.pass_over(edit self, id: Id) {
   @calls.retain(call => call.callee != id)
 }
 
-pub fn plain_divide(club: Club, notes: Notes, names: Set<Id>, budget: Budget) -> List<Proposal> {
-  var paper = Paper { club, notes, names, budget }
+pub fn plain_divide(
+  club: Club,
+  notes: Notes,
+  names: Set<Id>,
+  budget: Budget,
+  is_traded: Bool,
+) -> List<Proposal> {
+  var paper = Paper { club, notes, names, budget, is_traded }, has_traded = false
   distances = paper.distances()
   loop {
     paper.spread(distances, 0)
@@ -215,6 +229,7 @@ pub fn plain_divide(club: Club, notes: Notes, names: Set<Id>, budget: Budget) ->
     paper.use_spare_calls(distances)
     passed_over = paper.trade(distances)
     if passed_over.is_empty() { break }
+    has_traded = true
     paper.drop_dead_ends()
     for id in passed_over { paper.pass_over(id) }
   }
@@ -222,7 +237,7 @@ pub fn plain_divide(club: Club, notes: Notes, names: Set<Id>, budget: Budget) ->
   proposals = paper.calls_by(budget.caller).filter_map(call => {
     (below, finish) = try paper.part_below(call)
     due = min(finish + 20, min(budget.until, club.members[call.callee].hours.to))
-    branch = Branch { head: call.callee, names: Set.of(below), due }
+    branch = Branch { head: call.callee, names: Set.of(below), due, is_traded: has_traded }
     Proposal { branch, ready_at: try paper.ready_at(call.callee) }
   })
 

@@ -171,6 +171,7 @@ type Plan {
   worth_calling: read Map<Id, Int>,
   unplaced: Map<Id, Int>,
   stops: List<Stop>,
+  has_traded: Bool = false,
 }
   claim @stops.size > 0 and @stops[0].member() == @budget.caller
   claim reaches_nobody_twice(@stops)
@@ -269,7 +270,13 @@ fn due_time(finish: Minute, head: Budget) -> Minute {
 }
 
 // Makes a branch of each of the caller's own calls in the tree, and all that follows from it.
-fn branches_of(club: Club, notes: Notes, stops: [Stop], budget: Budget) -> List<Proposal> {
+fn branches_of(
+  club: Club,
+  notes: Notes,
+  stops: [Stop],
+  budget: Budget,
+  is_traded: Bool,
+) -> List<Proposal> {
   proved require reaches_nobody_twice(stops)
   proved require starts_with_known_numbers(stops, club, budget.caller)
   claim share_no_names(result)
@@ -300,7 +307,7 @@ fn branches_of(club: Club, notes: Notes, stops: [Stop], budget: Budget) -> List<
       first_try = next_try(club, notes, id) else panic("everyone in the tree has a try left")
       proposal_of[at] = proposals.size
       proposals.push(Proposal {
-        branch: Branch { head: id, names: Set(), due },
+        branch: Branch { head: id, names: Set(), due, is_traded },
         ready_at: max(budget.from, first_try),
       })
     } else {
@@ -396,14 +403,19 @@ fn Plan.look_for_way(edit self) {
 
 // No call is traded for the sake of someone who has had a miss.
 fn Plan.deserves_call(self, id: Id) -> Bool {
-  @unplaced.has(id) and not @notes.is_told(id) and @notes.misses_of(id) is none
+  not @notes.is_told(id) and @notes.misses_of(id) is none
 }
 
-// Whether a call to `head` that starts then would tell them, and someone else through them.
-fn Plan.would_tell_two(self, caller: Budget, head: Id, start: Minute) -> Bool {
+// Whether a call to `head` that starts then would tell them, and someone else through them. Both
+// have to be left out of the plan, unless the second is `freed` by the trade itself.
+fn Plan.would_tell_two(self, caller: Budget, head: Id, start: Minute, freed: Id?) -> Bool {
+  if not @unplaced.has(head) or not @deserves_call(head) { return false }
   handed = caller.handed_to(@club, @notes, head, start + call_length)
-  @deserves_call(head) and handed.calls > 0 and @club.members[head].knows.any(id => {
-    id != head and @deserves_call(id) and first_chance(@club, @notes, handed, id) is not none
+  handed.calls > 0 and @club.members[head].knows.any(id => {
+    id != head
+      and (@unplaced.has(id) or freed == id)
+      and @deserves_call(id)
+      and first_chance(@club, @notes, handed, id) is not none
   })
 }
 
@@ -424,7 +436,7 @@ fn put_off(start: Minute, opens: Minute, busy: [Minute]) -> Minute {
 // Those whom the stop might ring in a trade, with the soonest first, and then by their calls.
 fn Plan.prospects_of(self, stop: Stop) -> List<Id> {
   @club.members[stop.member()].knows
-    .filter(id => @deserves_call(id) and not @club.members[id].knows.is_empty())
+    .filter(id => @unplaced.has(id) and not @club.members[id].knows.is_empty())
     .sorted_by(id => {
       (max(stop.reached_at, @club.members[id].hours.from), -spare_calls(@club, @notes, id))
     })
@@ -432,7 +444,11 @@ fn Plan.prospects_of(self, stop: Stop) -> List<Id> {
 
 // Wherever a call tells one person alone, and could tell two who are left out, writes that call
 // down beside it. Returns the stops that are to be passed over.
-fn Plan.trade_calls(edit self) -> Set<Size> {
+//
+// A list from a plan with a trade lacks the name that was passed over, so the lone call here may be
+// to the second of the two. On such a list that's traded too, or the lender's trade would be
+// undone.
+fn Plan.trade_calls(edit self, is_traded: Bool) -> Set<Size> {
   var passed_over = Set<Size>()
   if @unplaced.is_empty() { return passed_over }
   counts = @told_through()
@@ -450,10 +466,12 @@ fn Plan.trade_calls(edit self) -> Set<Size> {
     for planned, calls in by_minute {
       var lone = calls.filter(at => counts[at] == 1).reversed()
       for head in heads {
-        if lone.is_empty() { break }
+        at = lone.last() else break
+        freed: Id? = if is_traded { @stops[at].member() } else { none }
         start = put_off(planned, @club.members[head].hours.from, busy)
-        if not @would_tell_two(@stops[caller].budget, head, start) { continue }
-        passed_over.add(lone.remove(lone.size - 1))
+        if not @would_tell_two(@stops[caller].budget, head, start, freed) { continue }
+        lone.truncate(lone.size - 1)
+        passed_over.add(at)
         if start != planned {
           busy.insert(busy.partition_point(other => other < start), start)
         }
@@ -467,24 +485,37 @@ fn Plan.trade_calls(edit self) -> Set<Size> {
 }
 
 // Each round of trades tells more people than the last, so they come to an end.
-fn make_plan(club: Club, notes: Notes, worth_calling: Map<Id, Int>, budget: Budget) -> Plan {
+fn make_plan(
+  club: Club,
+  notes: Notes,
+  worth_calling: Map<Id, Int>,
+  budget: Budget,
+  is_traded: Bool,
+) -> Plan {
   var plan = Plan(club, notes, worth_calling, budget)
   loop {
     plan.rehearse(0)
     plan.strike_out(Set())
     plan.call_the_missed()
     plan.look_for_way()
-    passed_over = plan.trade_calls()
+    passed_over = plan.trade_calls(is_traded)
     if passed_over.is_empty() { return plan }
 
     // The next round may find another way to them.
     plan.strike_out(passed_over)
+    plan.has_traded = true
   }
 }
 
 // Returns branches that share no names, in the order to call those that are ready. A name that fits
 // in none of them stays with the caller.
-pub fn divide(club: Club, notes: Notes, names: Set<Id>, budget: Budget) -> List<Proposal> {
+pub fn divide(
+  club: Club,
+  notes: Notes,
+  names: Set<Id>,
+  budget: Budget,
+  is_traded: Bool = false,
+) -> List<Proposal> {
   claim share_no_names(result)
 
   // Each branch has its head, and is made of names that the caller has, other than their own.
@@ -512,8 +543,8 @@ pub fn divide(club: Club, notes: Notes, names: Set<Id>, budget: Budget) -> List<
   }
 
   worth_calling = distances(club, notes, names, budget.caller)
-  plan = make_plan(club, notes, worth_calling, budget)
-  var proposals = branches_of(club, notes, plan.stops, budget)
+  plan = make_plan(club, notes, worth_calling, budget, is_traded)
+  var proposals = branches_of(club, notes, plan.stops, budget, plan.has_traded)
   proposals.sort_by(proposal => {
     (-proposal.branch.names.size, club.members[proposal.branch.head].hours.to)
   })

@@ -99,7 +99,7 @@ test "two calls that wait aren't put off to the same minute" {
 }
 
 // What member 0 has to plan with.
-data Situation { club: Club, notes: Notes, names: Set<Id>, budget: Budget }
+data Situation { club: Club, notes: Notes, names: Set<Id>, budget: Budget, is_traded: Bool = false }
 
 // Most have been told, and hours and calls are short.
 fn random_endgame(edit rng: random.Rng) -> Situation {
@@ -148,8 +148,8 @@ fn Situation.leads_to_untold(self, id: Id, names: Set<Id>, from: Minute, until: 
 }
 
 fn Situation.check_plan(self) {
-  proposals = divide(@club, @notes, @names, @budget)
-  expect proposals == plain_divide(@club, @notes, @names, @budget)
+  proposals = divide(@club, @notes, @names, @budget, @is_traded)
+  expect proposals == plain_divide(@club, @notes, @names, @budget, @is_traded)
   expect proposals.size <= @budget.calls
   var left = @names.difference(Set.of([0]))
   for proposal in proposals {
@@ -189,7 +189,7 @@ fn random_midgame(edit rng: random.Rng) -> Situation {
   var notes = told(everyone.filter(_ => rng.chance(share_told)))
   for id in everyone.filter(_ => rng.chance(0.1)) { notes.note_miss(id, rng.between(580, 599)) }
   budget = Budget { caller: 0, calls: rng.between(1, 5), from: 600, until: rng.between(610, 700) }
-  Situation { club, notes, names: Set.of(everyone), budget }
+  Situation { club, notes, names: Set.of(everyone), budget, is_traded: rng.chance(0.3) }
 }
 
 fn told_below(stops: [Stop], notes: Notes, at: Size) -> Int {
@@ -210,7 +210,7 @@ fn Situation.stops_calling_at(self, stops: [Stop], at: Size) -> Minute {
 // later minute that its caller has free.
 fn Situation.check_calls(self) {
   worth_calling = distances(@club, @notes, @names, 0)
-  stops = make_plan(@club, @notes, worth_calling, @budget).stops
+  stops = make_plan(@club, @notes, worth_calling, @budget, @is_traded).stops
   left_out = @names.keys().filter(id => {
     not @notes.is_told(id)
       and @notes.misses_of(id) is none

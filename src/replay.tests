@@ -18,6 +18,7 @@ data Duty {
   lender: Id?,
   due: Minute,
   in_hand: Set<Id>,
+  is_traded: Bool = false,
   lent: List<Branch> = [],
   report_missed_at: Minute? = none,
 }
@@ -137,8 +138,8 @@ fn Replay.next_step(self, id: Id, now: Minute) -> Step {
     Budget { caller: id, calls: person.calls_left - 1, from, until: duty.due - 6 }
   }
 
-  proposals = plain_divide(@club, person.notes(), duty.in_hand, budget)
-  expect divide(@club, person.notes(), duty.in_hand, budget) == proposals
+  proposals = plain_divide(@club, person.notes(), duty.in_hand, budget, duty.is_traded)
+  expect divide(@club, person.notes(), duty.in_hand, budget, duty.is_traded) == proposals
   choices = proposals.map(proposal => {
     head = proposal.branch.head
     (max(max(from, @club.members[head].hours.from), person.heard[head].next_try()), proposal.branch)
@@ -197,7 +198,13 @@ fn Replay.follow_offer(edit self, call: Call, branch: Branch) {
   }
 
   expect call.outcome is :took_list
-  callee.duty = Duty { lender: call.caller, due: branch.due, in_hand: branch.names }
+  callee.duty = Duty {
+    lender: call.caller,
+    due: branch.due,
+    in_hand: branch.names,
+    is_traded: branch.is_traded,
+  }
+
   edit duty = @people[call.caller].duty else panic("a branch came from someone with no list")
   expect duty.in_hand.has_all(branch.names)
   duty.in_hand.remove_all(branch.names)
