@@ -238,6 +238,18 @@ fn Plan.strike_out(edit self, passed_over: Set<Size>) {
   counts = @told_through()
   var kept = List<Stop>(), moved_to = List<Size?>()
   for at, stop in @stops {
+    invariant moved_to.size == at and (kept.size == 0) == (at == 0)
+    invariant if at > 0 { kept[0].member() == @budget.caller }
+    invariant every done in 1..at { moved_to[done] != 0 }
+    invariant reaches_nobody_twice(kept) and starts_with_known_numbers(kept, @club, @budget.caller)
+    invariant every id, _ in @unplaced { @worth_calling.has(id) }
+    invariant every later in max(at, 1)..@stops.size { not @unplaced.has(@stops[later].member()) }
+    invariant every index in 1..kept.size {
+      @worth_calling.has(kept[index].member())
+        and not @unplaced.has(kept[index].member())
+        and every later in at..@stops.size { @stops[later].member() != kept[index].member() }
+    }
+
     parent: Size? = if at == 0 { 0 } else { moved_to[stop.parent] }
     if parent is some(caller) and (at == 0 or (counts[at] > 0 and not passed_over.has(at))) {
       moved_to.push(kept.size)
@@ -324,7 +336,8 @@ fn branches_of(
 data Way { names: List<Id>, last: Budget }
 
 spec fn Way.runs_from(self, head: Id, through: Set<Id>) -> Bool {
-  @names.has(head) and every id in @names { id == head or through.has(id) }
+  @names.first() == head
+    and every at, id in @names { (id == head or through.has(id)) and not @names[..at].has(id) }
 }
 
 // Finds the shortest way on from `first`, through these names, to someone who hasn't been told.
@@ -346,7 +359,7 @@ fn shortest_way(
     if not notes.is_told(way.last.caller) { return way }
     if way.last.calls <= 0 { continue }
     for id in club.members[way.last.caller].knows {
-      if not names.has(id) { continue }
+      if not names.has(id) or way.names.has(id) { continue }
       start = first_chance(club, notes, way.last, id) else continue
       last = way.last.handed_to(club, notes, id, start + call_length)
       edit earlier = tried.get_or_insert(id, [])
@@ -361,6 +374,13 @@ fn shortest_way(
 
 // Finds the way that the caller can start on soonest, if there's one among these names.
 fn soonest_way(club: Club, notes: Notes, names: Set<Id>, budget: Budget) -> Way? {
+  claim if result is some(way) {
+    way.names.first() is some(head)
+      and club.knows(budget.caller, head)
+      and names.has(head)
+      and way.runs_from(head, names)
+  }
+
   var tried = Map<Id, List<Budget>>()
   heads = club.members[budget.caller].knows.filter(id => names.has(id))
   for head in heads.sorted_by(id => first_chance(club, notes, budget, id) else budget.until) {
@@ -394,7 +414,10 @@ fn Plan.look_for_way(edit self) {
   if @stops[0].budget.calls <= 0 or @has_call_ready() { return }
   way = soonest_way(@club, @notes, Set.of(@unplaced.keys()), @budget) else return
   var at: Size = 0
-  for id in way.names {
+  for done, id in way.names {
+    invariant (at == 0) == (done == 0)
+    invariant every later in done..way.names.size { @unplaced.has(way.names[later]) }
+
     budget = @stops[at].budget_from(@stops[at].reached_at)
     start = first_chance(@club, @notes, budget, id) else panic("a way has time for each call")
     at = @add_call(at, id, start)
