@@ -194,7 +194,7 @@ fn Paper.trade(edit self, distances: Map<Id, Int>) -> List<Id> {
       (max(reached_at, @club.members[id].hours.from), -@calls_left(id))
     })
 
-    for end in Set.of(@calls_by(caller).reversed().map(call => call.end)) {
+    for end in Set.of(@calls_by(caller).map(call => call.end).sorted().reversed()) {
       for head in heads {
         call = lone.last_where(
           call => call.caller == caller and call.end == end and not traded.has(call)

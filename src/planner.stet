@@ -45,6 +45,10 @@ spec fn reaches_nobody_twice(stops: [Stop]) -> Bool {
   }
 }
 
+spec fn has_stop_for(stops: [Stop], id: Id) -> Bool {
+  any at in 1..stops.size { stops[at].member() == id }
+}
+
 spec fn starts_with_known_numbers(stops: [Stop], club: Club, caller: Id) -> Bool {
   every at in 1..stops.size {
     if stops[at].parent == 0 { club.knows(caller, stops[at].member()) }
@@ -89,15 +93,26 @@ fn first_chance(club: Club, notes: Notes, budget: Budget, to: Id) -> Minute? {
   if start + call_length <= budget.until and club.can_talk(to, start) { start } else { none }
 }
 
+spec fn is_fresh(notes: Notes, id: Id) -> Bool {
+  not notes.is_told(id) and notes.misses_of(id) is none
+}
+
 // Finds who is worth calling, and how many calls each is from someone who hasn't been told. Those
 // who have been told can still help, by carrying a list to people whom the caller doesn't know.
 fn distances(club: Club, notes: Notes, names: Set<Id>, caller: Id) -> Map<Id, Int> {
   claim every id, _ in result { names.has(id) and id != caller }
+  claim every id in names {
+    if id != caller and is_fresh(notes, id) { result.has(id) }
+  }
 
   var distance = Map<Id, Int>(), queue = Deque<Id>(), helpers_of = Map<Id, List<Id>>()
   for id in names {
     invariant every _, helpers in helpers_of {
       every helper in helpers { names.has(helper) and helper != caller }
+    }
+
+    invariant every done in names {
+      if not _rest.has(done) and done != caller and is_fresh(notes, done) { distance.has(done) }
     }
 
     if id == caller or next_try(club, notes, id) is none { continue }
@@ -115,9 +130,14 @@ fn distances(club: Club, notes: Notes, names: Set<Id>, caller: Id) -> Map<Id, In
     }
   }
 
+  spec untold = distance
   while queue.pop_front() is some(id) {
+    invariant every name, _ in untold { distance.has(name) }
+
     helpers = helpers_of.get(id) else continue
     for helper in helpers {
+      invariant every name, _ in untold { distance.has(name) }
+
       if distance.has(helper) { continue }
       distance[helper] = distance[id] + 1
       queue.push_back(helper)
@@ -168,6 +188,7 @@ type Plan {
   club: read Club,
   notes: read Notes,
   budget: Budget,
+  is_list_traded: Bool,  // Whether the caller's own list is from a plan with a trade.
   worth_calling: read Map<Id, Int>,
   unplaced: Map<Id, Int>,
   stops: List<Stop>,
@@ -176,14 +197,22 @@ type Plan {
   claim @stops.size > 0 and @stops[0].member() == @budget.caller
   claim reaches_nobody_twice(@stops)
   claim starts_with_known_numbers(@stops, @club, @budget.caller)
+  claim every at in 1..@stops.size { @stops[at].parent < at }
   claim every id, _ in @unplaced { @worth_calling.has(id) }
+  claim every id, _ in @worth_calling { @unplaced.has(id) or has_stop_for(@stops, id) }
   claim every at in 1..@stops.size {
     @worth_calling.has(@stops[at].member()) and not @unplaced.has(@stops[at].member())
   }
 
-fn Plan.new(club: Club, notes: Notes, worth_calling: Map<Id, Int>, budget: Budget) -> Plan {
+fn Plan.new(
+  club: Club,
+  notes: Notes,
+  worth_calling: Map<Id, Int>,
+  budget: Budget,
+  is_list_traded: Bool,
+) -> Plan {
   stops: List<Stop> = [Stop { parent: 0, reached_at: budget.from, budget }]
-  Plan { club, notes, budget, worth_calling, unplaced: copy worth_calling, stops }
+  Plan { club, notes, budget, is_list_traded, worth_calling, unplaced: copy worth_calling, stops }
 }
 
 // Writes down a call by the stop at `from`, and returns the stop that it reaches.
@@ -225,8 +254,20 @@ fn Plan.rehearse(edit self, first: Size) {
   }
 }
 
+// Whether the call to this stop tells its member, who then calls nobody.
+spec fn Plan.is_lone(self, at: Int) -> Bool {
+  @stops.get(at) is some(stop)
+    and not @notes.is_told(stop.member())
+    and every other in 1..@stops.size { @stops[other].parent != at }
+}
+
 // How many people are told through each stop, counting its own member.
 fn Plan.told_through(self) -> List<Int> {
+  claim result.size == @stops.size
+  claim every at in 1..@stops.size {
+    if @is_lone(at) { result[at] == 1 }
+  }
+
   var counts = @stops.map(stop => if @notes.is_told(stop.member()) { 0 } else { 1 })
   for at in reverse 1..@stops.size { counts[@stops[at].parent] += counts[at] }
   counts
@@ -241,8 +282,18 @@ fn Plan.strike_out(edit self, passed_over: Set<Size>) {
     invariant moved_to.size == at and (kept.size == 0) == (at == 0)
     invariant if at > 0 { kept[0].member() == @budget.caller }
     invariant every done in 1..at { moved_to[done] != 0 }
+    invariant every moved in moved_to {
+      if moved is some(index) { index < kept.size }
+    }
+
     invariant reaches_nobody_twice(kept) and starts_with_known_numbers(kept, @club, @budget.caller)
+    invariant every index in 1..kept.size { kept[index].parent < index }
     invariant every id, _ in @unplaced { @worth_calling.has(id) }
+    invariant every id, _ in old @unplaced { @unplaced.has(id) }
+    invariant every done in 1..at {
+      @unplaced.has(@stops[done].member()) or has_stop_for(kept, @stops[done].member())
+    }
+
     invariant every later in max(at, 1)..@stops.size { not @unplaced.has(@stops[later].member()) }
     invariant every index in 1..kept.size {
       @worth_calling.has(kept[index].member())
@@ -424,6 +475,51 @@ fn Plan.look_for_way(edit self) {
   }
 }
 
+// Whether the caller could ring `head` at that time, who could then ring someone else and report,
+// and the plan leaves both of them out.
+spec fn Plan.has_pair(self, caller: Budget, head: Id, start: Minute) -> Bool {
+  first = @club.members.get(head) else return false
+  @club.knows(caller.caller, head)
+    and @unplaced.has(head)
+    and is_fresh(@notes, head)
+    and first.hours.from <= start
+    and first.limit - @notes.calls_made_by(head) >= 2
+    and any id in first.knows {
+      id != head
+        and @unplaced.has(id)
+        and is_fresh(@notes, id)
+        and @club.members.get(id) is some(second)
+        and max(start + 3, second.hours.from) + 3
+          <= min(second.hours.to, min(caller.until, first.hours.to) - 6)
+    }
+}
+
+// Whether the call to this stop could be made then: as planned, or later if its caller is free.
+spec fn Plan.can_move(self, stop: Stop, start: Minute) -> Bool {
+  start == stop.reached_at - 3
+    or (start > stop.reached_at - 3 and every at in 1..@stops.size {
+      if @stops[at].parent == stop.parent and @stops[at].reached_at >= stop.reached_at + 3 {
+        not start < @stops[at].reached_at < start + 6
+      }
+    })
+}
+
+spec fn Plan.has_no_better_call(self, at: Int) -> Bool {
+  stop = @stops.get(at) else return true
+  caller = @stops.get(stop.parent) else return true
+  every head: Id {
+    every start: Minute {
+      not (@can_move(stop, start) and @has_pair(caller.budget, head, start))
+    }
+  }
+}
+
+spec fn Plan.wastes_no_call(self) -> Bool {
+  every at in 1..@stops.size {
+    if @is_lone(at) { @has_no_better_call(at) }
+  }
+}
+
 // No call is traded for the sake of someone who has had a miss.
 fn Plan.deserves_call(self, id: Id) -> Bool {
   not @notes.is_told(id) and @notes.misses_of(id) is none
@@ -432,6 +528,10 @@ fn Plan.deserves_call(self, id: Id) -> Bool {
 // Whether a call to `head` that starts then would tell them, and someone else through them. Both
 // have to be left out of the plan, unless the second is `freed` by the trade itself.
 fn Plan.would_tell_two(self, caller: Budget, head: Id, start: Minute, freed: Id?) -> Bool {
+  claim every later: Minute {
+    if later >= start and @has_pair(caller, head, later) { result }
+  }
+
   if not @unplaced.has(head) or not @deserves_call(head) { return false }
   handed = caller.handed_to(@club, @notes, head, start + call_length)
   handed.calls > 0 and @club.members[head].knows.any(id => {
@@ -442,22 +542,39 @@ fn Plan.would_tell_two(self, caller: Budget, head: Id, start: Minute, freed: Id?
   })
 }
 
+spec fn is_open(planned: Minute, time: Minute, busy: [Minute]) -> Bool {
+  time == planned
+    or (time > planned
+      and every other in busy { other < planned + 3 or not other - 3 < time < other + 3 })
+}
+
 // When a call that's planned for `start` could be made to someone whose hours begin at `opens`. If
 // it has to wait, it fits in around its caller's later calls, whose starts are in order in `busy`.
 fn put_off(start: Minute, opens: Minute, busy: [Minute]) -> Minute {
+  claim every time: Minute {
+    if opens <= time and is_open(start, time, busy) { result <= time }
+  }
+
   if opens <= start { return start }
-  var time = opens
+  var gap = opens
   for other in busy {
-    if other >= start + call_length and (other - time).abs() < call_length {
-      time = other + call_length
+    if other >= start + call_length and (other - gap).abs() < call_length {
+      gap = other + call_length
     }
   }
 
-  time
+  gap
 }
 
 // Those whom the stop might ring in a trade, with the soonest first, and then by their calls.
 fn Plan.prospects_of(self, stop: Stop) -> List<Id> {
+  claim every id in result { @club.knows(stop.member(), id) }
+  claim every head: Id {
+    every start: Minute {
+      if @has_pair(stop.budget, head, start) { result.has(head) }
+    }
+  }
+
   @club.members[stop.member()].knows
     .filter(id => @unplaced.has(id) and not @club.members[id].knows.is_empty())
     .sorted_by(id => {
@@ -465,43 +582,143 @@ fn Plan.prospects_of(self, stop: Stop) -> List<Id> {
     })
 }
 
-// Wherever a call tells one person alone, and could tell two who are left out, writes that call
-// down beside it. Returns the stops that are to be passed over.
+// The stops that each stop calls.
+fn callees_of(stops: [Stop]) -> List<List<Size>> {
+  claim result.size == stops.size
+  claim every caller, called in result {
+    every at: Size {
+      called.has(at) == (1 <= at < stops.size and stops[at].parent == caller)
+    }
+  }
+
+  var callees = List.filled(stops.size, List<Size>())
+  for next in 1..stops.size {
+    invariant every caller, called in callees {
+      every at: Size {
+        called.has(at) == (1 <= at < next and stops[at].parent == caller)
+      }
+    }
+
+    callees[stops[next].parent].push(next)
+  }
+
+  callees
+}
+
+// Trades what it can of the lone calls that a caller has planned for one minute, from the last to
+// the first. Leftover calls can share a minute by the thousand, so they share one pass through the
+// heads.
 //
 // A list from a plan with a trade lacks the name that was passed over, so the lone call here may be
 // to the second of the two. On such a list that's traded too, or the lender's trade would be
 // undone.
-fn Plan.trade_calls(edit self, is_traded: Bool) -> Set<Size> {
-  var passed_over = Set<Size>()
-  if @unplaced.is_empty() { return passed_over }
-  counts = @told_through()
-  var callees = List.filled(@stops.size, List<Size>())
-  for at in 1..@stops.size { callees[@stops[at].parent].push(at) }
-  for caller, called in callees {
-    if called.is_empty() { continue }
-    heads = @prospects_of(@stops[caller])
-    if heads.is_empty() { continue }
+fn Plan.trade_minute(
+  edit self,
+  caller: Size,
+  planned: Minute,
+  lone: [Size],
+  heads: [Id],
+  edit busy: List<Minute>,
+) -> List<Size> {
+  proved require if caller == 0 {
+    every head in heads { @club.knows(@budget.caller, head) }
+  }
 
-    // Leftover calls can share a minute by the thousand, so each minute takes one pass through the
-    // heads. The last calls go first, as the rehearsal wanted them least.
-    by_minute = called.reversed().group_by(at => @stops[at].called_at())
-    var busy = by_minute.keys().sorted()
-    for planned, calls in by_minute {
-      var lone = calls.filter(at => counts[at] == 1).reversed()
-      for head in heads {
-        at = lone.last() else break
-        freed: Id? = if is_traded { @stops[at].member() } else { none }
-        start = put_off(planned, @club.members[head].hours.from, busy)
-        if not @would_tell_two(@stops[caller].budget, head, start, freed) { continue }
-        lone.truncate(lone.size - 1)
-        passed_over.add(at)
-        if start != planned {
-          busy.insert(busy.partition_point(other => other < start), start)
-        }
-
-        @rehearse(@add_call(caller, head, start))
+  claim if result.is_empty() { identical(self, old self) and identical(busy, old busy) }
+  claim if result.is_empty() and not lone.is_empty() {
+    every head in heads {
+      every start: Minute {
+        not (is_open(planned, start, busy) and @has_pair(@stops[caller].budget, head, start))
       }
     }
+  }
+
+  var passed_over = List<Size>()
+  for done, head in heads {
+    invariant if passed_over.is_empty() { identical(self, old self) and identical(busy, old busy) }
+    invariant if passed_over.is_empty() {
+      every tried in heads[..done] {
+        every start: Minute {
+          not (is_open(planned, start, busy) and @has_pair(@stops[caller].budget, tried, start))
+        }
+      }
+    }
+
+    if passed_over.size == lone.size { break }
+    at = lone[lone.size - 1 - passed_over.size]
+    freed: Id? = if @is_list_traded { @stops[at].member() } else { none }
+    gap = put_off(planned, @club.members[head].hours.from, busy)
+    if not @would_tell_two(@stops[caller].budget, head, gap, freed) { continue }
+    passed_over.push(at)
+    if gap != planned { busy.insert(busy.partition_point(other => other < gap), gap) }
+    @rehearse(@add_call(caller, head, gap))
+  }
+
+  passed_over
+}
+
+spec fn Plan.are_called_by(self, called: [Size], caller: Size) -> Bool {
+  every at in called { 1 <= at < @stops.size and @stops[at].parent == caller }
+}
+
+// Trades what it can of one caller's calls. The last go first, as the rehearsal wanted them least.
+fn Plan.trade_calls_of(edit self, caller: Size, called: [Size], counts: [Int]) -> List<Size> {
+  claim if result.is_empty() { identical(self, old self) }
+  claim if result.is_empty() and @are_called_by(called, caller) {
+    every at in called {
+      if counts.get(at) == 1 { @has_no_better_call(at) }
+    }
+  }
+
+  var passed_over = List<Size>()
+  if called.is_empty() { return passed_over }
+  heads = @prospects_of(@stops[caller])
+  if heads.is_empty() { return passed_over }
+  minutes = Set.of(called.map(at => @stops[at].called_at())).keys().sorted()
+  var busy = copy minutes
+  prove if @are_called_by(called, caller) {
+    every at in called {
+      minutes.has(@stops[at].reached_at - 3) and every start: Minute {
+        if @can_move(@stops[at], start) { is_open(@stops[at].reached_at - 3, start, minutes) }
+      }
+    }
+  }
+
+  for index, planned in reverse minutes {
+    invariant if passed_over.is_empty() { identical(self, old self) and identical(busy, minutes) }
+    invariant if passed_over.is_empty() and @are_called_by(called, caller) {
+      every at in called {
+        if counts.get(at) == 1 and minutes[index..].has(@stops[at].reached_at - 3) {
+          @has_no_better_call(at)
+        }
+      }
+    }
+
+    lone = called.filter(at => counts[at] == 1 and @stops[at].called_at() == planned)
+    passed_over += @trade_minute(caller, planned, lone, heads, edit busy)
+  }
+
+  passed_over
+}
+
+// Wherever a call tells one person alone, and could tell two who are left out, writes that call
+// down beside it. Returns the stops that are to be passed over.
+fn Plan.trade_calls(edit self) -> List<Size> {
+  claim if result.is_empty() { @wastes_no_call() }
+
+  var passed_over = List<Size>()
+  if @unplaced.is_empty() { return passed_over }
+  counts = @told_through()
+  callees = callees_of(@stops)
+  for caller, called in callees {
+    invariant if passed_over.is_empty() { identical(self, old self) }
+    invariant if passed_over.is_empty() {
+      every at in 1..@stops.size {
+        if @stops[at].parent < caller and counts[at] == 1 { @has_no_better_call(at) }
+      }
+    }
+
+    passed_over += @trade_calls_of(caller, called, counts)
   }
 
   passed_over
@@ -515,17 +732,20 @@ fn make_plan(
   budget: Budget,
   is_traded: Bool,
 ) -> Plan {
-  var plan = Plan(club, notes, worth_calling, budget)
+  // No call is spent on one person that could tell two whom the plan leaves out.
+  claim result.wastes_no_call()
+
+  var plan = Plan(club, notes, worth_calling, budget, is_traded)
   loop {
     plan.rehearse(0)
     plan.strike_out(Set())
     plan.call_the_missed()
     plan.look_for_way()
-    passed_over = plan.trade_calls(is_traded)
+    passed_over = plan.trade_calls()
     if passed_over.is_empty() { return plan }
 
     // The next round may find another way to them.
-    plan.strike_out(passed_over)
+    plan.strike_out(Set.of(passed_over))
     plan.has_traded = true
   }
 }
