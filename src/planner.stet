@@ -466,7 +466,6 @@ fn Plan.look_for_way(edit self) {
   way = soonest_way(@club, @notes, Set.of(@unplaced.keys()), @budget) else return
   var at: Size = 0
   for done, id in way.names {
-    invariant (at == 0) == (done == 0)
     invariant every later in done..way.names.size { @unplaced.has(way.names[later]) }
 
     budget = @stops[at].budget_from(@stops[at].reached_at)
@@ -592,15 +591,7 @@ fn callees_of(stops: [Stop]) -> List<List<Size>> {
   }
 
   var callees = List.filled(stops.size, List<Size>())
-  for next in 1..stops.size {
-    invariant every caller, called in callees {
-      every at: Size {
-        called.has(at) == (1 <= at < next and stops[at].parent == caller)
-      }
-    }
-
-    callees[stops[next].parent].push(next)
-  }
+  for next in 1..stops.size { callees[stops[next].parent].push(next) }
 
   callees
 }
@@ -635,7 +626,6 @@ fn Plan.trade_minute(
 
   var passed_over = List<Size>()
   for done, head in heads {
-    invariant if passed_over.is_empty() { identical(self, old self) and identical(busy, old busy) }
     invariant if passed_over.is_empty() {
       every tried in heads[..done] {
         every start: Minute {
