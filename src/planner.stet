@@ -3,6 +3,8 @@
 // trade each call that tells one person alone for one that tells two, wherever they can.
 //
 // This is a heuristic, and it only proposes. The rules about hours and limits are in phone.stet.
+part trades
+
 import ./calling_list { Branch }
 import ./club { Club, Id, call_length }
 import ./hours { Minute }
@@ -472,246 +474,6 @@ fn Plan.look_for_way(edit self) {
     start = first_chance(@club, @notes, budget, id) else panic("a way has time for each call")
     at = @add_call(at, id, start)
   }
-}
-
-// Whether the caller could ring `head` at that time, who could then ring someone else and report,
-// and the plan leaves both of them out.
-spec fn Plan.has_pair(self, caller: Budget, head: Id, start: Minute) -> Bool {
-  first = @club.members.get(head) else return false
-  @club.knows(caller.caller, head)
-    and @unplaced.has(head)
-    and is_fresh(@notes, head)
-    and first.hours.from <= start
-    and first.limit - @notes.calls_made_by(head) >= 2
-    and any id in first.knows {
-      id != head
-        and @unplaced.has(id)
-        and is_fresh(@notes, id)
-        and @club.members.get(id) is some(second)
-        and max(start + 3, second.hours.from) + 3
-          <= min(second.hours.to, min(caller.until, first.hours.to) - 6)
-    }
-}
-
-// Whether the call to this stop could be made then: as planned, or later if its caller is free.
-spec fn Plan.can_move(self, stop: Stop, start: Minute) -> Bool {
-  start == stop.reached_at - 3
-    or (start > stop.reached_at - 3 and every at in 1..@stops.size {
-      if @stops[at].parent == stop.parent and @stops[at].reached_at >= stop.reached_at + 3 {
-        not start < @stops[at].reached_at < start + 6
-      }
-    })
-}
-
-spec fn Plan.has_no_better_call(self, at: Int) -> Bool {
-  stop = @stops.get(at) else return true
-  caller = @stops.get(stop.parent) else return true
-  every head: Id {
-    every start: Minute {
-      not (@can_move(stop, start) and @has_pair(caller.budget, head, start))
-    }
-  }
-}
-
-spec fn Plan.wastes_no_call(self) -> Bool {
-  every at in 1..@stops.size {
-    if @is_lone(at) { @has_no_better_call(at) }
-  }
-}
-
-// No call is traded for the sake of someone who has had a miss.
-fn Plan.deserves_call(self, id: Id) -> Bool {
-  not @notes.is_told(id) and @notes.misses_of(id) is none
-}
-
-// Whether a call to `head` that starts then would tell them, and someone else through them. Both
-// have to be left out of the plan, unless the second is `freed` by the trade itself.
-fn Plan.would_tell_two(self, caller: Budget, head: Id, start: Minute, freed: Id?) -> Bool {
-  claim every later: Minute {
-    if later >= start and @has_pair(caller, head, later) { result }
-  }
-
-  if not @unplaced.has(head) or not @deserves_call(head) { return false }
-  handed = caller.handed_to(@club, @notes, head, start + call_length)
-  handed.calls > 0 and @club.members[head].knows.any(id => {
-    id != head
-      and (@unplaced.has(id) or freed == id)
-      and @deserves_call(id)
-      and first_chance(@club, @notes, handed, id) is not none
-  })
-}
-
-spec fn is_open(planned: Minute, time: Minute, busy: [Minute]) -> Bool {
-  time == planned
-    or (time > planned
-      and every other in busy { other < planned + 3 or not other - 3 < time < other + 3 })
-}
-
-// When a call that's planned for `start` could be made to someone whose hours begin at `opens`. If
-// it has to wait, it fits in around its caller's later calls, whose starts are in order in `busy`.
-fn put_off(start: Minute, opens: Minute, busy: [Minute]) -> Minute {
-  claim every time: Minute {
-    if opens <= time and is_open(start, time, busy) { result <= time }
-  }
-
-  if opens <= start { return start }
-  var gap = opens
-  for other in busy {
-    if other >= start + call_length and (other - gap).abs() < call_length {
-      gap = other + call_length
-    }
-  }
-
-  gap
-}
-
-// Those whom the stop might ring in a trade, with the soonest first, and then by their calls.
-fn Plan.prospects_of(self, stop: Stop) -> List<Id> {
-  claim every id in result { @club.knows(stop.member(), id) }
-  claim every head: Id {
-    every start: Minute {
-      if @has_pair(stop.budget, head, start) { result.has(head) }
-    }
-  }
-
-  @club.members[stop.member()].knows
-    .filter(id => @unplaced.has(id) and not @club.members[id].knows.is_empty())
-    .sorted_by(id => {
-      (max(stop.reached_at, @club.members[id].hours.from), -spare_calls(@club, @notes, id))
-    })
-}
-
-// The stops that each stop calls.
-fn callees_of(stops: [Stop]) -> List<List<Size>> {
-  claim result.size == stops.size
-  claim every caller, called in result {
-    every at: Size {
-      called.has(at) == (1 <= at < stops.size and stops[at].parent == caller)
-    }
-  }
-
-  var callees = List.filled(stops.size, List<Size>())
-  for next in 1..stops.size { callees[stops[next].parent].push(next) }
-
-  callees
-}
-
-// Trades what it can of the lone calls that a caller has planned for one minute, from the last to
-// the first. Leftover calls can share a minute by the thousand, so they share one pass through the
-// heads.
-//
-// A list from a plan with a trade lacks the name that was passed over, so the lone call here may be
-// to the second of the two. On such a list that's traded too, or the lender's trade would be
-// undone.
-fn Plan.trade_minute(
-  edit self,
-  caller: Size,
-  planned: Minute,
-  lone: [Size],
-  heads: [Id],
-  edit busy: List<Minute>,
-) -> List<Size> {
-  proved require if caller == 0 {
-    every head in heads { @club.knows(@budget.caller, head) }
-  }
-
-  claim if result.is_empty() { identical(self, old self) and identical(busy, old busy) }
-  claim if result.is_empty() and not lone.is_empty() {
-    every head in heads {
-      every start: Minute {
-        not (is_open(planned, start, busy) and @has_pair(@stops[caller].budget, head, start))
-      }
-    }
-  }
-
-  var passed_over = List<Size>()
-  for done, head in heads {
-    invariant if passed_over.is_empty() {
-      every tried in heads[..done] {
-        every start: Minute {
-          not (is_open(planned, start, busy) and @has_pair(@stops[caller].budget, tried, start))
-        }
-      }
-    }
-
-    if passed_over.size == lone.size { break }
-    at = lone[lone.size - 1 - passed_over.size]
-    freed: Id? = if @is_list_traded { @stops[at].member() } else { none }
-    gap = put_off(planned, @club.members[head].hours.from, busy)
-    if not @would_tell_two(@stops[caller].budget, head, gap, freed) { continue }
-    passed_over.push(at)
-    if gap != planned { busy.insert(busy.partition_point(other => other < gap), gap) }
-    @rehearse(@add_call(caller, head, gap))
-  }
-
-  passed_over
-}
-
-spec fn Plan.are_called_by(self, called: [Size], caller: Size) -> Bool {
-  every at in called { 1 <= at < @stops.size and @stops[at].parent == caller }
-}
-
-// Trades what it can of one caller's calls. The last go first, as the rehearsal wanted them least.
-fn Plan.trade_calls_of(edit self, caller: Size, called: [Size], counts: [Int]) -> List<Size> {
-  claim if result.is_empty() { identical(self, old self) }
-  claim if result.is_empty() and @are_called_by(called, caller) {
-    every at in called {
-      if counts.get(at) == 1 { @has_no_better_call(at) }
-    }
-  }
-
-  var passed_over = List<Size>()
-  if called.is_empty() { return passed_over }
-  heads = @prospects_of(@stops[caller])
-  if heads.is_empty() { return passed_over }
-  minutes = Set.of(called.map(at => @stops[at].called_at())).keys().sorted()
-  var busy = copy minutes
-  prove if @are_called_by(called, caller) {
-    every at in called {
-      minutes.has(@stops[at].reached_at - 3) and every start: Minute {
-        if @can_move(@stops[at], start) { is_open(@stops[at].reached_at - 3, start, minutes) }
-      }
-    }
-  }
-
-  for index, planned in reverse minutes {
-    invariant if passed_over.is_empty() { identical(self, old self) and identical(busy, minutes) }
-    invariant if passed_over.is_empty() and @are_called_by(called, caller) {
-      every at in called {
-        if counts.get(at) == 1 and minutes[index..].has(@stops[at].reached_at - 3) {
-          @has_no_better_call(at)
-        }
-      }
-    }
-
-    lone = called.filter(at => counts[at] == 1 and @stops[at].called_at() == planned)
-    passed_over += @trade_minute(caller, planned, lone, heads, edit busy)
-  }
-
-  passed_over
-}
-
-// Wherever a call tells one person alone, and could tell two who are left out, writes that call
-// down beside it. Returns the stops that are to be passed over.
-fn Plan.trade_calls(edit self) -> List<Size> {
-  claim if result.is_empty() { @wastes_no_call() }
-
-  var passed_over = List<Size>()
-  if @unplaced.is_empty() { return passed_over }
-  counts = @told_through()
-  callees = callees_of(@stops)
-  for caller, called in callees {
-    invariant if passed_over.is_empty() { identical(self, old self) }
-    invariant if passed_over.is_empty() {
-      every at in 1..@stops.size {
-        if @stops[at].parent < caller and counts[at] == 1 { @has_no_better_call(at) }
-      }
-    }
-
-    passed_over += @trade_calls_of(caller, called, counts)
-  }
-
-  passed_over
 }
 
 // Each round of trades tells more people than the last, so they come to an end.
