@@ -54,10 +54,12 @@ audit_day() {
 audit_day
 [ "$(cat told)" -ge 90000 ]
 
-# One lost report can cost half the club, so bad days are judged by their average.
+# One lost report can cost half the club, so bad days are judged by their average. The first also
+# has a floor of its own, so that the others can't hide its ruin.
 total=0
 for seed in 1 2 3; do
   audit_day --no-answer 5 --cut-off 1 --go-silent 1 --seed "$seed"
+  if [ "$seed" = 1 ]; then [ "$(cat told)" -ge 50000 ]; fi
   total=$((total + $(cat told)))
 done
 [ $((total / 3)) -ge 50000 ]
