@@ -30,18 +30,19 @@ None.
 - Someone who finds a line engaged holds, and goes ahead of new calls when it's free.
 - A branch's length is its number of names. A shorter one goes first if the longer one's head can't
   be called yet. Of two that are as long, the one whose head's hours end sooner goes first.
-- Not answering, being cut off and not reporting are misses. A member is tried again 15 minutes after
-  their first miss and 45 after their second, and is left alone for that notice after their third.
-  A caller goes by the misses that they've heard of, so a lost report can mean more tries, or sooner.
-  Two misses of one member in the same minute count as one.
+- Not answering, being cut off and not reporting are misses. A member is tried again 15 minutes
+  after their first miss and 45 after their second, and is left alone for that notice after their
+  third. A caller goes by the misses that they've heard of, so a lost report can mean more tries, or
+  sooner. Two misses of one member in the same minute count as one.
 - Calls that a plan leaves over go to untold people on the caller's list whose numbers they know.
   With a call still over, a caller doesn't wait or stop while a chain of others could reach someone.
 - A plan favors those who can be called soonest and have the most calls, and then trades calls to
   keep rule 8, a caller's last ones first. It goes by its own times: the traded call is made when it
   was planned, or in the caller's first three free minutes once the other person's hours start.
   Whoever is passed over stays on the list, and is reached another way if there is one.
-- Whoever takes a list plans it afresh. If it's from a plan with a trade, they also trade a lone call
-  for one that tells the same person through someone who is left out, so that the gain isn't lost.
+- Whoever takes a list plans it afresh. If it's from a plan with a trade, they also trade a lone
+  call for one that tells the same person through someone who is left out, so that the gain isn't
+  lost.
 - A member who has been told may be called again, to carry a list to people whom the caller
   doesn't know. So a list can name people who have already confirmed.
 - A member with a list keeps one call for the report, and refuses a list with fewer than two left.

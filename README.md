@@ -8,6 +8,18 @@ Each caller divides their list along the numbers that people know, calls the lon
 and hands that branch to whoever answers, with a time to report back by. If someone doesn't answer,
 or their report doesn't come, the caller takes the names back and looks for another way to them.
 
+A plan looks ahead in just two ways, and may miss a schedule that reaches more:
+
+- It doesn't spend a call on one person alone, if that call could tell two whom it leaves out:
+  someone whose number the caller has, and someone whom they could then tell and report on. It goes
+  by its own times, and doesn't look for longer chains or favor anyone who has had a miss.
+- Of branches that are as long, and ready, the one whose head's hours end soonest is called first.
+  That only orders a caller's branches, and doesn't change who is in them.
+
+Each caller plans afresh from the names that they were handed, so now and then a day's schedule
+still shows a lone call that an earlier plan, with other times or names, could have put to better
+use.
+
 ## Running it
 
     stet build -o tmp/phone-tree
@@ -62,6 +74,10 @@ the club and notices as they were read, and stop at the schedule and account tha
 - A caller's branches share no names, come from the names in their hands, and are sorted with the
   longest first, and then by whose head's hours end soonest. That they're called in that order is
   only tested.
+- In a finished plan, no caller rings an untold member who then calls nobody, if that call could
+  tell two whom the plan leaves out and who have had no miss, at its planned time or at a later one
+  that the caller has free. That the plan's times are right, that it's what the branches are made
+  of, and the same rule for a call that tells one person through helpers, are only tested.
 - Whoever takes a branch gets all of it. Each name on a list is in its caller's hands or in just one
   branch that they've lent.
 - A branch is taken with the due time that its lender set. A phone only reports to that lender, in a
@@ -88,16 +104,18 @@ Random days, with up to 30 members, three notices and every kind of fault, check
 - That nothing panics. Indexes and arithmetic that the compiler can't prove are checked at run time.
 
 Other random clubs check that the news spreads. With hours and calls to spare, it gets to everyone
-who can be reached through people who are in. With tight ones, the planner may miss a schedule that
-reaches more. The options, the messages about mistakes and the exit codes have fixed examples.
+who can be reached through people who are in. Where calls are scarce, and each number is known to
+one member, no call on the schedule tells one person where it could have told two. Drawn plans with
+tight hours check that each planned call can be made, and try every pair in place of each lone one.
+The options, the messages about mistakes and the exit codes have fixed examples.
 
 A club of 100,000 who each know five numbers takes about 4 seconds and 400 MB for one notice.
 A secretary who knows all 100,000 and has to ring each herself takes about a minute.
 
 ## The code
-src/phone.stet has the rules that each member follows, with planner.stet, calling_list.stet and
-notes.stet. exchange.stet connects the phones and holds most of the claims, network.stet and
-faults.stet simulate the day, and account.stet draws up the result.
+src/phone.stet has the rules that each member follows, with planner.stet, trades.stet,
+calling_list.stet and notes.stet. exchange.stet connects the phones and holds most of the claims,
+network.stet and faults.stet simulate the day, and account.stet draws up the result.
 
 The random days come from samples.tests. audit.tests and replay.tests check them, with the plain
 versions in plain_plan.tests and plain_output.tests, which must stay apart from the code they check.

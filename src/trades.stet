@@ -119,7 +119,6 @@ fn callees_of(stops: [Stop]) -> List<List<Size>> {
 
   var callees = List.filled(stops.size, List<Size>())
   for next in 1..stops.size { callees[stops[next].parent].push(next) }
-
   callees
 }
 
