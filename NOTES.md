@@ -1,7 +1,12 @@
 # Notes
 
 ## Open questions about the spec
-None.
+- With `--follow-up`, when can a report "no longer be made by its due time"? We take it as the first
+  minute in which a call would end too late. So if a report that's due at 18:36 rings out on the
+  secretary at 18:32, the direct report is at 18:34, and not at 18:33 when a report would still fit.
+- Should the secretary chase someone whose direct report reached her after she took their list back,
+  while she was holding for another chase? The ticket only spares a list that has all confirmed, so
+  she does.
 
 ## Rules that must always hold
 1. Nobody is marked as told unless they confirmed the latest notice.
@@ -13,10 +18,14 @@ None.
 7. A list whose report doesn't come back is taken over by whoever handed it out.
 8. No plan spends a call on one person when that call could tell two whom it leaves out, neither of
    whom has had a miss. This goes for every caller in the plan.
+9. With `--follow-up`, nobody gives up on a report while they still have a call, a try and the hours
+   to ring the secretary.
+10. A list that's lent is chased at most once, and never before it's taken back.
 
 ## Other rules that a user would notice
 - A list carries no phone numbers. Everyone has the roster of hours, limits and who knows whom, but
-  dials only the numbers they know, and whoever handed them a list.
+  dials only the numbers they know, whoever handed them a list, and the secretary for a direct
+  report.
 - Every call that a member places that day counts toward their limit, for any notice: reports, calls
   that ring out and calls that are cut off too. Waiting on an engaged line doesn't.
 - The whole call has to fit both people's hours.
@@ -50,9 +59,32 @@ None.
 - A report is due 20 minutes after the branch should finish, counting 10 for each level of reports,
   or sooner if either person's hours or the lender's own report require it.
 - A report that isn't answered is tried again halfway to its due time, and never after that time.
+  With `--follow-up`, that only goes for a report that's owed to the secretary.
 - A lender who is out or on the phone when a report falls due takes the list back as soon as they
   can. If their own list's time is up by then, they drop it all, for their own lender to take over.
 - Those who haven't heard of a correction go on spreading the old notice. They stop when they speak
   to someone who has, and still have to be called with the new one.
 - The reason beside each name on the secretary's list comes from the whole schedule, so it may be
   more than she could know.
+
+### With `--follow-up`
+- A member rings the secretary at once, with a direct report, if their report to any other lender
+  rings out or is cut off. So does anyone whose report is undelivered and can no longer be made by
+  its due time, whoever the lender is, even on coming back from an absence.
+- A direct report carries all that a report would. It moves no names between lists, except that it
+  counts as the report on a list that the secretary lent herself and that's still out.
+- One that rings out or is cut off is tried again 15 minutes after the first try began, 45 after the
+  second began, and never after the third. The member stops once it's delivered or collected, or on
+  taking another list or hearing of a newer notice.
+- It gets the secretary's line only in a minute when no other call does, her own included. Waiting
+  costs no call, and the member can be rung meanwhile. Of those waiting, whoever holds the most
+  confirmations goes first, and then whoever is first in the file.
+- A lender who takes back a list chases its head, ahead of their other calls, and holds if the line
+  is engaged. Chases go in the order that the lists were taken back.
+- There's no chase if, when its turn comes, the lender has the confirmation of everyone on that list,
+  or it would use the call kept for their own report, or end later than 6 minutes before that's due.
+  The secretary has no report to keep a call or time for. A newer notice ends a lender's chases.
+- A head who answers a chase hands over all that a report would carry, and owes nothing more on that
+  list. A chase neither adds a miss nor takes one away, and doesn't wait for one.
+- Neither kind of call gives anyone the news or a list, or counts among the calls in a reason on the
+  secretary's list. A caller with an old notice is told that there's a newer one, as in a report.
