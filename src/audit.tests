@@ -28,6 +28,11 @@ fn check_calls(scenario: Scenario, day: Day) {
         earlier => earlier.callee == call.caller and earlier.outcome is :took_list
       )
       expect lent?.caller == call.callee
+    } else if call.purpose is :direct {
+      expect call.callee == scenario.club.secretary
+      expect calls[..at].any(
+        earlier => earlier.callee == call.caller and earlier.outcome is :took_list
+      )
     } else {
       expect scenario.club.members[call.caller].knows.has(call.callee)
     }
@@ -98,26 +103,63 @@ fn check_lists(scenario: Scenario, day: Day) {
     expect [call.caller, call.callee].all(id => branch.due <= scenario.club.members[id].hours.to)
 
     report = calls[at..].first_where(
-      later => later.caller == call.callee
+      later => (later.caller, later.callee) == (call.callee, call.caller)
         and later.outcome is :reported
-        and later.end <= branch.due
+        and (later.end <= branch.due or (later.purpose is :direct and later.start < branch.due))
     )
     back_at = report?.start else branch.due
     for other in calls[at + 1..] {
-      if other.start < back_at and other.purpose is not :report and branch.names.has(other.callee) {
+      if other.start < back_at
+          and other.purpose is not :report | :direct
+          and branch.names.has(other.callee) {
         expect branch.names.has(other.caller)
       }
     }
   }
 }
 
+// Whoever ends the day with their last list unreported had run out of calls, tries or time. That
+// is, in no minute from its due time on were they in and off the phone, with the secretary's line
+// free.
+fn check_nobody_gives_up(scenario: Scenario, day: Day) {
+  (club, absences) = (scenario.club, scenario.absences + day.silences)
+  for id, member in club.members {
+    own = day.exchange.calls.filter(call => call.caller == id or call.callee == id)
+    at = own.find_last_where(call => call.callee == id and call.outcome is :took_list) else continue
+    :list(branch) = own[at].purpose else panic("a list was taken")
+    made = own[at..].filter(call => call.caller == id)
+    tries = made.filter(call => call.purpose is :direct)
+    expect tries.size <= 3
+    if tries.size == 3 or own.count(call => call.caller == id) == member.limit { continue }
+    if made.any(call => call.outcome is :reported) { continue }
+    if day.exchange.phones[id].notes.notice > own[at].notice { continue }
+
+    from = if tries.last() is some(latest) {
+      latest.start + [15, 45][tries.size - 1]
+    } else {
+      branch.due
+    }
+
+    for now in from..min(member.hours.to, club.members[club.secretary].hours.to) - 2 {
+      is_away = absences.any(away => away.member == id and away.hours.from <= now < away.hours.to)
+      expect is_away or day.exchange.calls.any(call => {
+        call.start <= now < call.end
+          and [call.caller, call.callee].any(party => party == id or party == club.secretary)
+      })
+    }
+  }
+}
+
 test "the rules hold whatever goes wrong" (given: RandomDay) {
   scenario = given.scenario()
-  day = play(scenario, given.odds())
-  check_calls(scenario, day)
-  check_faults(scenario, given.odds(), day)
-  check_account(scenario, day)
-  check_lists(scenario, day)
+  for follows_up in [false, true] {
+    day = play(scenario, given.odds(), follows_up)
+    check_calls(scenario, day)
+    check_faults(scenario, given.odds(), day)
+    check_account(scenario, day)
+    check_lists(scenario, day)
+    if follows_up { check_nobody_gives_up(scenario, day) }
+  }
 }
 
 // The rules above would all hold if nobody made a call. This shows that the news does spread.

@@ -26,6 +26,14 @@ pub data Call {
 
 spec fn Call.involves(self, id: Int) -> Bool { @caller == id or @callee == id }
 
+spec fn may_dial(club: Club, caller: Id, callee: Id, purpose: Purpose) -> Bool {
+  match purpose {
+    :report => true
+    :direct => callee == club.secretary
+    else => club.knows(caller, callee)
+  }
+}
+
 // Whether the member really gave this confirmation, in one of these calls.
 pub spec fn was_given(mark: Confirmation, calls: [Call]) -> Bool {
   any call in calls {
@@ -82,10 +90,9 @@ pub type Exchange {
     @calls.count(call => call.caller == id) <= member.limit
   }
 
-  // Except to report, people dial only the numbers that they know.
-  claim every call in @calls {
-    call.purpose is :report or @club.knows(call.caller, call.callee)
-  }
+  // Except to report, people dial only the numbers that they know. Only the secretary gets a direct
+  // report.
+  claim every call in @calls { may_dial(@club, call.caller, call.callee, call.purpose) }
 
   // Nobody is on two calls at once.
   claim every call in @calls {
@@ -137,9 +144,13 @@ pub type Exchange {
     }
   }
 
-pub fn Exchange.new(club: Club) -> Exchange {
+pub fn Exchange.new(club: Club, follows_up: Bool) -> Exchange {
   size = club.members.size
-  Exchange { club, phones: List.filled_by(size, id => Phone(id)), free_at: List.filled(size, 0) }
+  Exchange {
+    club,
+    phones: List.filled_by(size, id => Phone(id, follows_up)),
+    free_at: List.filled(size, 0),
+  }
 }
 
 pub fn Exchange.announce(edit self) {
@@ -156,7 +167,7 @@ pub fn Exchange.is_free(self, id: Id, now: Minute) -> Bool { @free_at[id] <= now
 
 fn outcome_of(dial: Dial, notice: NoticeNumber, reply: Reply) -> Outcome {
   if reply.notes.notice > notice { return :outdated }
-  if dial.purpose is :report { return :reported }
+  if dial.purpose is :report | :direct { return :reported }
   if reply.takes_list { :took_list } else { :confirmed }
 }
 
@@ -168,7 +179,7 @@ pub fn Exchange.connect(edit self, caller: Id, dial: Dial, connection: Connectio
   proved require @club.can_talk(caller, now) and @club.can_talk(dial.to, now)
   proved require @is_free(caller, now) and @is_free(dial.to, now)
   proved require @phones[caller].list_allows(dial)
-  proved require dial.purpose is :report or @club.knows(caller, dial.to)
+  proved require may_dial(@club, caller, dial.to, dial.purpose)
 
   // The call is added to the record, and no other part of that changes.
   claim @calls.size == old @calls.size + 1 and identical(@calls[..old @calls.size], old @calls)
@@ -197,7 +208,7 @@ pub fn Exchange.connect(edit self, caller: Id, dial: Dial, connection: Connectio
       outcome_of(dial, notice, reply)
     }
     :no_answer | :cut_off => {
-      @phones[caller].give_up(dial, now)
+      @phones[caller].give_up(@club, dial, now)
       if connection is :no_answer { :no_answer } else { :cut_off }
     }
   }

@@ -18,6 +18,7 @@ data Options {
   cut_off: Percent = 0,    // the chance that an answered call is cut off
   go_silent: Percent = 0,  // the chance that someone who takes a list soon goes out for the day
   seed: Int = 1,           // the same seed gives the same day
+  follow_up: Bool,         // follow up the reports that don't get through
 }
 
 Options is cli.Cli {
@@ -55,10 +56,10 @@ claim before printout.render(notices, day, shown) {
   }
 }
 
-fn run(input: [u8], odds: Odds = Odds {}) -> Text {
+fn run(input: [u8], odds: Odds = Odds {}, follows_up: Bool = false) -> Text {
   text = input.utf8() else fail Mistake { line_number: none, message: "the input isn't UTF-8" }
   given = scenario.parse(text)
-  day = network.play(given, odds)
+  day = network.play(given, odds, follows_up)
   printout.render(given.notices, day, account.draw_up(day.exchange))
 }
 
@@ -79,7 +80,7 @@ fn main() -> u8 {
     seed: options.seed,
   }
 
-  output = run(input, odds) catch mistake {
+  output = run(input, odds, options.follow_up) catch mistake {
     place = if mistake.line_number is some(number) { "line {number}: " } else { "" }
     return report_error(1, place + mistake.message)
   }

@@ -96,6 +96,9 @@ test "the options set the odds of each fault" with scenarios {
 
 test "every line that's printed agrees with the record of the day" (given: RandomDay) {
   described = given.scenario()
-  printed = run(file_of(described), given.odds()).lines().map(line => line.words().list().join(" "))
-  expect printed == plain_output(described, network.play(described, given.odds()))
+  for follows_up in [false, true] {
+    output = run(file_of(described), given.odds(), follows_up)
+    printed = output.lines().map(line => line.words().list().join(" "))
+    expect printed == plain_output(described, network.play(described, given.odds(), follows_up))
+  }
 }

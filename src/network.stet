@@ -25,13 +25,15 @@ type Network {
   faults: Faults,
   wake_at: List<Minute>,
   holding: List<Id> = [],  // Those who found a line engaged.
+  waiting: List<Id> = [],  // Those who have a direct report to make this minute.
   reclaims: List<Reclaim> = [],
 }
   claim none_is_early(@exchange.calls, @notices)
 
 const asleep = end_of_day + 1
 
-fn Network.take_turn(edit self, id: Id, now: Minute) {
+// A direct report has to wait for the minute's last turn.
+fn Network.take_turn(edit self, id: Id, now: Minute, is_last: Bool = false) {
   proved require every at, notice in @notices {
     if at < @exchange.latest { notice.issued_at <= now }
   }
@@ -43,6 +45,7 @@ fn Network.take_turn(edit self, id: Id, now: Minute) {
   match @exchange.phones[id].next_step(@exchange.club, now) {
     :idle => @wake_at[id] = asleep
     :wait_until(time) => @wake_at[id] = time
+    :dial(dial) if dial.purpose is :direct and not is_last => @waiting.push(id)
     :dial(dial) => if @exchange.is_free(dial.to, now) {
       @exchange.connect(id, dial, @faults.connection_to(dial.to, now), now)
       if @exchange.calls.last() is some(call) and call.outcome is :took_list {
@@ -57,7 +60,15 @@ fn Network.take_turn(edit self, id: Id, now: Minute) {
   }
 }
 
-pub fn play(scenario: Scenario, odds: Odds = Odds {}) -> Day {
+// If no other call has taken the secretary's line, it goes to whoever holds the most confirmations.
+fn Network.next_to_ring_secretary(self, now: Minute) -> Id? {
+  if not @exchange.is_free(@exchange.club.secretary, now) { return none }
+  @waiting
+    .filter(id => @exchange.is_free(id, now))
+    .min_by(id => (-@exchange.phones[id].notes.confirmations.size, id))
+}
+
+pub fn play(scenario: Scenario, odds: Odds = Odds {}, follows_up: Bool = false) -> Day {
   proved require are_in_order(scenario.notices)
   claim identical(result.exchange.club, scenario.club)
 
@@ -68,7 +79,7 @@ pub fn play(scenario: Scenario, odds: Odds = Odds {}) -> Day {
   club = scenario.club
   var network = Network {
     notices: scenario.notices,
-    exchange: Exchange(club),
+    exchange: Exchange(club, follows_up),
     faults: Faults(scenario, odds),
     wake_at: List.filled(club.members.size, asleep),
   }
@@ -87,6 +98,8 @@ pub fn play(scenario: Scenario, odds: Odds = Odds {}) -> Day {
     // Those who are holding go first, or no report could reach a caller who dials without a pause.
     for id in replace(edit network.holding, []) { network.take_turn(id, now) }
     for id in 0..club.members.size { network.take_turn(id, now) }
+    if network.next_to_ring_secretary(now) is some(id) { network.take_turn(id, now, is_last: true) }
+    network.waiting.clear()
   }
 
   Day { exchange: network.exchange, reclaims: network.reclaims, silences: network.faults.silences }

@@ -190,3 +190,37 @@ test "the secretary hears of nobody beyond a member who goes silent" {
   club = club_of([[1], [2], [3], [4], []])
   expect play(scenario_of(club), Odds { go_silent: 100, seed: each(0..20) }).told() == [1]
 }
+
+// The calls from this time on, on a day with follow-up.
+fn followed_up(scenario: Scenario, from: Minute) -> List<Text> {
+  play(scenario, follows_up: true).exchange.calls.filter(call => call.start >= from).map(call => {
+    "{format_time(call.start)} {call.caller}>{call.callee} {call.purpose.name} {call.outcome.name}"
+  })
+}
+
+// Member 1's report is due at 10:36, so the list is still out when the direct report comes.
+test "a report to the secretary is retried until it's too late, and a direct one counts for it" {
+  scenario = with_absence(club_of([[1], [2], []]), 0, 605, 633)
+  expect followed_up(scenario, 606) == [
+    "10:06 1>0 report no_answer",
+    "10:21 1>0 report no_answer",
+    "10:28 1>0 report no_answer",
+    "10:32 1>0 report no_answer",
+    "10:34 1>0 direct reported",
+  ]
+  expect play(scenario, follows_up: true).reclaims.is_empty()
+}
+
+test "a direct report has to fit both people's hours" {
+  ends_at = each(702, 703)
+  var scenario = with_absence(club_of([[1], [2], [3], []]), 2, 607, 700)
+  scenario.club.members[each(0, 2)].hours.to = ends_at
+  expect followed_up(scenario, 600).any(line => line.contains("direct")) == (ends_at == 703)
+}
+
+test "a direct report counts toward the caller's limit" {
+  limit = each(2, 3)
+  club = with_limits(club_of([[1], [2], [3], []]), [1, 9, limit, 0])
+  expect followed_up(with_absence(club, 1, 606, 1440), 610)
+    == if limit == 3 { ["10:10 2>0 direct reported"] } else { [] }
+}

@@ -9,15 +9,18 @@ import ./hours { Minute }
 import ./notes { Confirmation, Notes, NoticeNumber }
 import ./planner { Budget, has_waited_for, report_time }
 
-// A call gives just the news, or the news and a list, or reports on a list.
-pub type Purpose = news | list(Branch) | report
+// A call gives just the news, or the news and a list, or reports on a list. A direct report goes to
+// the secretary, in place of one that didn't get through.
+pub type Purpose = news | list(Branch) | report | direct
+
+pub fn Purpose.gives_news(self) -> Bool { self is :news | :list(_) }
 
 // Whether a call like this passes on what the caller knows about that member.
 pub spec fn Purpose.is_about(self, id: Id) -> Bool {
   match self {
     :news => false
     :list(branch) => branch.names.has(id)
-    :report => true
+    :report | :direct => true
   }
 }
 
@@ -37,11 +40,24 @@ data Job {
   next_report_at: Minute = 0,
 }
 
+// The waits from the start of one try of a direct report to the next. There's none after the third.
+const direct_waits = [15, 45]
+
+// A report that goes to the secretary `from` that time, unless it has been delivered.
+data DirectReport { from: Minute, tried_at: List<Minute> = [] }
+
+fn DirectReport.next_try(self) -> Minute? {
+  latest = @tried_at.last() else return @from
+  latest + try direct_waits.get(@tried_at.size - 1)
+}
+
 pub type Phone {
   pub readonly id: Id,
+  follows_up: Bool = false,
   pub readonly calls_made: Size = 0,
   pub readonly notes: Notes = Notes(),
   job: Job? = none,
+  direct: DirectReport? = none,  // This outlasts the job that it's about.
 }
   claim every method { @notes.keeps_marks_of(old @notes) }
 
@@ -62,20 +78,26 @@ pub spec fn Phone.reports_to_nobody(self) -> Bool { @job is some(job) and job.re
 
 // A report goes to the list's lender, and a branch goes to its head, out of the names in hand.
 pub spec fn Phone.list_allows(self, dial: Dial) -> Bool {
-  job = @job else return false
+  job = @job else return dial.purpose is :direct and @direct is not none
   match dial.purpose {
     :news => job.list.in_hand.has(dial.to)
     :list(branch) => branch.head == dial.to
       and every id in branch.names { job.list.in_hand.has(id) }
     :report => job.report_to == dial.to
+    :direct => job.report_to is not none and @direct is not none
   }
 }
 
-pub fn Phone.new(id: Id) -> Phone { Phone { id } }
+pub fn Phone.new(id: Id, follows_up: Bool = false) -> Phone { Phone { id, follows_up } }
+
+fn Phone.drop_list(edit self) {
+  @job = none
+  @direct = none
+}
 
 // Any list for an older notice is dropped, so that old news stops spreading.
 fn Phone.hear(edit self, notice: NoticeNumber) {
-  if notice > @notes.notice { @job = none }
+  if notice > @notes.notice { @drop_list() }
   @notes.hear(notice)
 }
 
@@ -122,6 +144,18 @@ fn Phone.budget(self, club: Club, job: Job, now: Minute) -> Budget {
   Budget { caller: @id, calls: @calls_left(club) - 1, from, until: job.due - report_time }
 }
 
+// What's left to do once the lender can't be reported to.
+fn Phone.direct_step(self, club: Club, now: Minute) -> Step {
+  direct = @direct else return :idle
+  start = max(now, direct.next_try() else return :idle)
+  if not @may_call(club, club.secretary, start) { return :idle }
+  if now < start {
+    :wait_until(start)
+  } else {
+    :dial(Dial { to: club.secretary, purpose: :direct })
+  }
+}
+
 // The list is divided afresh before each call. That's all it takes to cover for someone who didn't
 // answer or report, as the notes now count against them.
 pub fn Phone.next_step(self, club: Club, now: Minute) -> Step {
@@ -132,7 +166,7 @@ pub fn Phone.next_step(self, club: Club, now: Minute) -> Step {
       and @list_allows(dial)
   }
 
-  claim if result is :dial(dial) and dial.purpose is not :report {
+  claim if result is :dial(dial) and dial.purpose.gives_news() {
     dial.to != @id and club.knows(@id, dial.to) and has_waited_for(dial.to, @notes, now)
   }
 
@@ -142,13 +176,17 @@ pub fn Phone.next_step(self, club: Club, now: Minute) -> Step {
   // While a branch is out, its lender doesn't report, give up, or wait past the time that it's due.
   claim every branch in @lent() {
     match result {
-      :dial(dial) => dial.purpose is not :report
+      :dial(dial) => dial.purpose is not :report | :direct
       :wait_until(time) => time <= branch.due
       :idle => false
     }
   }
 
-  job = @job else return :idle
+  job = @job else return @direct_step(club, now)
+  if @direct is some(direct) and direct.from <= now and job.list.handed_out.is_empty() {
+    return @direct_step(club, now)
+  }
+
   proposals = planner.divide(club, @notes, job.list.in_hand, @budget(club, job, now), job.is_traded)
   for proposal in proposals {
     branch = proposal.branch
@@ -186,7 +224,7 @@ pub fn Phone.place(edit self, dial: Dial) -> Message {
   notes = match dial.purpose {
     :news => @notes.about(Set())
     :list(branch) => @notes.about(branch.names)
-    :report => @notes
+    :report | :direct => @notes
   }
 
   Message { from: @id, purpose: dial.purpose, notes }
@@ -206,7 +244,7 @@ pub fn Phone.answer(edit self, club: Club, message: Message, now: Minute) -> Rep
         or message.notes.holds(mark)
         or ((mark.member, mark.notice, mark.caller, mark.at)
             == (@id, message.notes.notice, message.from, now)
-          and message.purpose is not :report
+          and message.purpose.gives_news()
           and result.notes.notice == message.notes.notice)
     }
   }
@@ -216,8 +254,7 @@ pub fn Phone.answer(edit self, club: Club, message: Message, now: Minute) -> Rep
   }
 
   // It keeps every confirmation that it had or is given, and gives its own to a caller with news.
-  spec is_confirming =
-    message.purpose is not :report and message.notes.notice >= (old @notes).notice
+  spec is_confirming = message.purpose.gives_news() and message.notes.notice >= (old @notes).notice
   claim @notes.notice == max(old @notes.notice, message.notes.notice)
   claim every id: Id {
     @notes.is_told(id)
@@ -246,7 +283,7 @@ pub fn Phone.answer(edit self, club: Club, message: Message, now: Minute) -> Rep
   claim is_newer or result.takes_list or @has_same_names_as(old self)
 
   // A report brings back its own branch, and no other.
-  claim if message.purpose is :report and message.notes.notice == (old @notes).notice {
+  claim if message.purpose is :report | :direct and message.notes.notice == (old @notes).notice {
     @has_same_names_as(old self)
       and identical(@lent(), (old self).lent().filter(branch => branch.head != message.from))
   }
@@ -260,7 +297,8 @@ pub fn Phone.answer(edit self, club: Club, message: Message, now: Minute) -> Rep
     return Reply { takes_list: false, notes: @notes.about(Set()) }
   }
 
-  if message.purpose is :report {
+  // A direct report only brings a branch back if it's the secretary who has lent it.
+  if message.purpose is :report | :direct {
     if edit @job is some(job) { job.list.take_back(message.from) }
     return Reply { takes_list: false, notes: @notes.about(Set()) }
   }
@@ -273,6 +311,11 @@ pub fn Phone.answer(edit self, club: Club, message: Message, now: Minute) -> Rep
       report_to: message.from,
       due: branch.due,
       is_traded: branch.is_traded,
+    }
+
+    // From then on, a report would end after it's due.
+    if @follows_up {
+      @direct = DirectReport { from: branch.due - call_length + 1 }
     }
 
     takes_list = true
@@ -293,7 +336,7 @@ pub fn Phone.hang_up(edit self, dial: Dial, reply: Reply) {
   }
 
   // The list stays whole until it's reported on, or its notice is replaced.
-  claim if dial.purpose is not :report and reply.notes.notice <= (old @notes).notice {
+  claim if dial.purpose is not :report | :direct and reply.notes.notice <= (old @notes).notice {
     @has_same_names_as(old self)
       and if dial.purpose is :list(branch) and reply.takes_list {
         identical(@lent(), (old self).lent() + [branch])
@@ -307,19 +350,23 @@ pub fn Phone.hang_up(edit self, dial: Dial, reply: Reply) {
   match dial.purpose {
     :news => {}
     :list(branch) => if reply.takes_list and edit @job is some(job) { job.list.hand_over(branch) }
-    :report => @job = none
+    :report | :direct => @drop_list()
   }
 }
 
 // Ends a call that got no reply.
-pub fn Phone.give_up(edit self, dial: Dial, now: Minute) {
+pub fn Phone.give_up(edit self, club: Club, dial: Dial, now: Minute) {
   claim @has_same_names_as(old self) and identical(@lent(), (old self).lent())
-  claim dial.purpose is :report or @notes.has_miss(dial.to, now)
+  claim if dial.purpose.gives_news() { @notes.has_miss(dial.to, now) }
 
-  if dial.purpose is not :report {
-    @notes.note_miss(dial.to, now)
-  } else if edit @job is some(job) {
-    // Waiting for half of the time that's left spends few calls on someone who has gone out.
-    job.next_report_at = now + (job.due - now) / 2
+  match dial.purpose {
+    :news | :list(_) => @notes.note_miss(dial.to, now)
+    :report => if dial.to != club.secretary and edit @direct is some(direct) {
+      direct.from = now
+    } else if edit @job is some(job) {
+      // Waiting for half of the time that's left spends few calls on someone who has gone out.
+      job.next_report_at = now + (job.due - now) / 2
+    }
+    :direct => if edit @direct is some(direct) { direct.tried_at.push(now) }
   }
 }

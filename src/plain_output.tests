@@ -19,14 +19,19 @@ fn others_in(club: Club, branch: Branch) -> Text {
 }
 
 fn describe(club: Club, call: Call) -> Text {
-  subject = if call.purpose is :report { "report" } else { "notice" }
+  subject = match call.purpose {
+    :report => "report"
+    :direct => "direct"
+    else => "notice"
+  }
+
   outcome: Text = match (call.outcome, call.purpose) {
     (:took_list, :list(branch)) => {
       "confirmed, to report by {format_time(branch.due)} on {others_in(club, branch)}"
     }
     (:confirmed, :list(_)) => "confirmed, but can't take a list"
     (:confirmed, :news) => "confirmed"
-    (:reported, :report) => "delivered"
+    (:reported, :report | :direct) => "delivered"
     (:outdated, _) => "is told that there's a newer notice"
     (:no_answer, _) => "no answer"
     (:cut_off, _) => "cut off"
@@ -55,7 +60,7 @@ fn reason_for(scenario: Scenario, day: Day, id: Id) -> Text {
 
   var confirmed_to: Id? = none
   for call in day.exchange.calls {
-    if call.callee != id or call.purpose is :report { continue }
+    if call.callee != id or call.purpose is :report | :direct { continue }
     is_confirmed = call.outcome is :confirmed | :took_list
     if call.notice < latest {
       reason = "wasn't called with notice {latest}"

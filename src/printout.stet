@@ -7,10 +7,17 @@ import ./exchange { Call }
 import ./hours { Minute, format_time }
 import ./network { Day }
 import ./notes { NoticeNumber }
+import ./phone { Purpose }
 import ./scenario { Notice }
 
 fn names_text(club: Club, names: Set<Id>, head: Id) -> Text {
   names.keys().filter(id => id != head).sorted().map(id => club.name(id)).join(", ")
+}
+
+table subject_of(purpose: Purpose) -> Str {
+  :news or :list(_) => "notice"
+  :report           => "report"
+  :direct           => "direct"
 }
 
 fn outcome_text(club: Club, call: Call) -> Text {
@@ -39,7 +46,7 @@ fn schedule(day: Day) -> Text {
   }
 
   for call in day.exchange.calls {
-    subject = "{if call.purpose is :report { "report" } else { "notice" }} {call.notice}"
+    subject = "{subject_of(call.purpose)} {call.notice}"
     rows.push(
       (
         call.start,
@@ -78,7 +85,7 @@ fn still_to_reach(day: Day, account: Account, latest: NoticeNumber) -> Text {
   club = day.exchange.club
   var tries = List.filled(club.members.size, List<Call>()), known = Set<Id>()
   for call in day.exchange.calls {
-    if call.purpose is not :report { tries[call.callee].push(call) }
+    if call.purpose.gives_news() { tries[call.callee].push(call) }
   }
 
   for id, member in club.members { known.extend(member.knows.filter(other => other != id)) }

@@ -23,6 +23,9 @@ data Duty {
   report_missed_at: Minute? = none,
 }
 
+// With follow-up, a report that hasn't been delivered, even if its list's time is up.
+data Debt { lender: Id, due: Minute, is_lender_missed: Bool = false, tries: List<Minute> = [] }
+
 // What one member has heard about another.
 data Hearsay { is_told: Bool = false, missed_at: Set<Minute> = Set(), calls_made: Size = 0 }
 
@@ -30,6 +33,7 @@ data Person {
   notice: Size = 0,
   heard: List<Hearsay>,
   duty: Duty? = none,
+  debt: Debt? = none,
   calls_left: Int,
   free_at: Minute = 0,
   waits_until: Minute = 0,  // They keep to a plan until then, unless something happens to them.
@@ -37,7 +41,7 @@ data Person {
   rung_at: Minute? = none,
 }
 
-data Replay { club: Club, absences: List<Absence>, people: List<Person> }
+data Replay { club: Club, follows_up: Bool, absences: List<Absence>, people: List<Person> }
 
 fn Duty.take_back(edit self, branch: Branch) {
   expect @lent.has(branch)
@@ -49,6 +53,7 @@ fn Person.hear(edit self, notice: Size) {
   if notice <= @notice { return }
   @notice = notice
   @duty = none
+  @debt = none
   for edit hearsay in @heard { hearsay = Hearsay { calls_made: hearsay.calls_made } }
 }
 
@@ -126,10 +131,31 @@ fn Replay.fits_hours(self, id: Id, now: Minute) -> Bool {
   hours.from <= now and now + 3 <= hours.to
 }
 
+fn Replay.direct_step(self, id: Id, debt: Debt, now: Minute) -> Step {
+  start = match debt.tries {
+    [] => now
+    [first] => first + 15
+    [_, second] => second + 45
+    else => return :idle
+  }
+
+  if now < start { return :wait_until(start) }
+  has_time = @fits_hours(id, now) and @fits_hours(@club.secretary, now)
+  if has_time and @people[id].calls_left > 0 {
+    :dial(Dial { to: @club.secretary, purpose: :direct })
+  } else {
+    :idle
+  }
+}
+
 // The member calls the longest branch whose head can be called, or of several the one whose head's
 // hours end soonest. They report once there's nothing left to do or to wait for.
 fn Replay.next_step(self, id: Id, now: Minute) -> Step {
   person = @people[id]
+  if person.debt is some(debt) and (debt.is_lender_missed or now + 3 > debt.due) {
+    return @direct_step(id, debt, now)
+  }
+
   duty = person.duty else return :idle
   from = max(now, @club.members[id].hours.from)
   budget = if duty.lender is none {
@@ -173,10 +199,13 @@ fn Replay.next_step(self, id: Id, now: Minute) -> Step {
 
 fn Replay.follow_miss(edit self, call: Call) {
   edit caller = @people[call.caller]
-  if call.purpose is not :report {
-    caller.heard[call.callee].missed_at.add(call.start)
-  } else if edit caller.duty is some(duty) {
-    duty.report_missed_at = call.start
+  match call.purpose {
+    :news | :list(_) => caller.heard[call.callee].missed_at.add(call.start)
+    :report => {
+      if edit caller.duty is some(duty) { duty.report_missed_at = call.start }
+      if edit caller.debt is some(debt) { debt.is_lender_missed = debt.lender != @club.secretary }
+    }
+    :direct => if edit caller.debt is some(debt) { debt.tries.push(call.start) }
   }
 }
 
@@ -187,6 +216,20 @@ fn Replay.follow_report(edit self, call: Call) {
   expect call.end <= branch.due
   duty.take_back(branch)
   @people[call.caller].duty = none
+  @people[call.caller].debt = none
+}
+
+// It counts as the report on a list that the secretary lent herself, if that's still out.
+fn Replay.follow_direct(edit self, call: Call) {
+  expect call.outcome is :reported
+  debt = @people[call.caller].debt.take() else panic("no report was owed")
+  @people[call.caller].duty = none
+  if debt.lender != call.callee { return }
+  edit duty = @people[call.callee].duty else panic("the secretary has no list")
+  if duty.lent.first_where(lent => (lent.head, lent.due) == (call.caller, debt.due))
+      is some(branch) {
+    duty.take_back(branch)
+  }
 }
 
 fn Replay.follow_offer(edit self, call: Call, branch: Branch) {
@@ -198,6 +241,7 @@ fn Replay.follow_offer(edit self, call: Call, branch: Branch) {
   }
 
   expect call.outcome is :took_list
+  if @follows_up { callee.debt = Debt { lender: call.caller, due: branch.due } }
   callee.duty = Duty {
     lender: call.caller,
     due: branch.due,
@@ -215,7 +259,7 @@ fn Replay.follow_conversation(edit self, call: Call) {
   subjects: List<Id> = match call.purpose {
     :news => []
     :list(branch) => branch.names.keys()
-    :report => @everyone()
+    :report | :direct => @everyone()
   }
 
   @people[call.callee].learn_from(copy @people[call.caller], subjects)
@@ -224,6 +268,8 @@ fn Replay.follow_conversation(edit self, call: Call) {
     @people[call.caller].hear(@people[call.callee].notice)
   } else if call.purpose is :report {
     @follow_report(call)
+  } else if call.purpose is :direct {
+    @follow_direct(call)
   } else {
     @people[call.callee].heard[call.callee].is_told = true
     @people[call.caller].learn_from(copy @people[call.callee], @everyone())
@@ -258,6 +304,24 @@ fn Replay.follow_call(edit self, call: Call) {
 // The record doesn't show whether someone was holding when their own phone rang.
 fn Person.may_have_held(self, at: Minute) -> Bool { @held_at == at or @rung_at == at }
 
+// A direct report is the minute's last call, and nobody with a better claim to the line is waiting.
+fn Replay.check_turn_of_direct(self, call: Call, later: [Call]) {
+  expect later.is_empty()
+  now = call.start
+  var waiting = List<(Int, Id)>()
+  for id, person in @people {
+    if now < person.waits_until or not @can_act(id, now) { continue }
+    :dial(dial) = @next_step(id, now) else continue
+    if dial.purpose is :direct {
+      waiting.push((-person.heard.count(hearsay => hearsay.is_told), id))
+    } else {
+      expect @people[dial.to].free_at > now
+    }
+  }
+
+  expect waiting.min() is some((_, first)) and first == call.caller
+}
+
 // Someone who could act this minute, and didn't, had no call to make or found the line engaged.
 // If they were already holding, no new call took the line ahead of them.
 fn Replay.check_nobody_dawdles(edit self, now: Minute, calls: [Call]) {
@@ -267,6 +331,7 @@ fn Replay.check_nobody_dawdles(edit self, now: Minute, calls: [Call]) {
     match @next_step(id, now) {
       :dial(dial) => {
         expect @people[dial.to].free_at > now
+        if dial.purpose is :direct { continue }
         if @people[id].held_at == now - 1 {
           expect not new_calls.any(call => call.caller == dial.to or call.callee == dial.to)
         }
@@ -279,10 +344,11 @@ fn Replay.check_nobody_dawdles(edit self, now: Minute, calls: [Call]) {
   }
 }
 
-fn check_day(scenario: Scenario, day: Day) {
+fn check_day(scenario: Scenario, day: Day, follows_up: Bool = false) {
   club = scenario.club
   var replay = Replay {
     club,
+    follows_up,
     absences: scenario.absences + day.silences,
     people: club.members.map(member => Person {
       heard: List.filled(club.members.size, Hearsay {}),
@@ -302,14 +368,20 @@ fn check_day(scenario: Scenario, day: Day) {
       replay.check_reclaims(id, now, taken, is_called: calls.any(call => call.callee == id))
     }
 
-    for call in calls { replay.follow_call(call) }
+    for at, call in calls {
+      if call.purpose is :direct { replay.check_turn_of_direct(call, calls[at + 1..]) }
+      replay.follow_call(call)
+    }
+
     replay.check_nobody_dawdles(now, calls)
   }
 }
 
 test "each member does what the rules say, in the first minute that they can" (given: RandomDay) {
   scenario = given.scenario()
-  check_day(scenario, play(scenario, given.odds()))
+  for follows_up in [false, true] {
+    check_day(scenario, play(scenario, given.odds(), follows_up), follows_up)
+  }
 }
 
 // In this chain 2's report to 1 is due at 10:39, and 1's own at 10:49. 2 goes out without

@@ -1,0 +1,252 @@
+// Whole days with `--follow-up`, through the real main.
+import server/scenarios { CommandResult, run_command }
+import ./main
+
+fn expect_output(options: Str, input: Str, stdout: Str) {
+  scenarios.run(main.main, autostart: false, () => {
+    expect run_command(options, input: input) == CommandResult { stdout }
+  })
+}
+
+test "a report that rings out goes straight to the secretary" with scenarios {
+  input = """
+    secretary Ann
+    member Ann 17:00-21:00 limit 4 knows Bob
+    member Bob 17:00-21:00 limit 3 knows Cat
+    member Cat 17:00-21:00 limit 5 knows Dev Eve
+    member Dev 17:00-21:00 limit 0
+    member Eve 17:00-21:00 limit 0
+    notice 18:00 The picnic has moved.
+    away Bob 18:06-24:00
+    """
+
+  stdout = """
+    Notices
+      1  18:00  The picnic has moved.
+
+    Call schedule
+      18:00  Ann -> Bob  notice 1   confirmed, to report by 18:52 on Cat, Dev, Eve
+      18:03  Bob -> Cat  notice 1   confirmed, to report by 18:42 on Dev, Eve
+      18:06  Cat -> Dev  notice 1   confirmed
+      18:09  Cat -> Eve  notice 1   confirmed
+      18:12  Cat -> Bob  report 1   no answer
+      18:13  Cat -> Ann  direct 1   delivered
+      18:52  Ann         no report  takes back Cat, Dev, Eve from Bob
+
+    Told of notice 1: 4 of 4
+      Bob  confirmed to Ann at 18:00
+      Cat  confirmed to Bob at 18:03
+      Dev  confirmed to Cat at 18:06
+      Eve  confirmed to Cat at 18:09
+
+    Ann must still reach: 0
+      (none)
+
+    """
+
+  expect_output("--follow-up", input, stdout)
+}
+
+test "without the option, it's tried on the lender again" with scenarios {
+  input = """
+    secretary Ann
+    member Ann 17:00-21:00 limit 4 knows Bob
+    member Bob 17:00-21:00 limit 3 knows Cat
+    member Cat 17:00-21:00 limit 5 knows Dev Eve
+    member Dev 17:00-21:00 limit 0
+    member Eve 17:00-21:00 limit 0
+    notice 18:00 The picnic has moved.
+    away Bob 18:06-24:00
+    """
+
+  stdout = """
+    Notices
+      1  18:00  The picnic has moved.
+
+    Call schedule
+      18:00  Ann -> Bob  notice 1   confirmed, to report by 18:52 on Cat, Dev, Eve
+      18:03  Bob -> Cat  notice 1   confirmed, to report by 18:42 on Dev, Eve
+      18:06  Cat -> Dev  notice 1   confirmed
+      18:09  Cat -> Eve  notice 1   confirmed
+      18:12  Cat -> Bob  report 1   no answer
+      18:27  Cat -> Bob  report 1   no answer
+      18:34  Cat -> Bob  report 1   no answer
+      18:52  Ann         no report  takes back Cat, Dev, Eve from Bob
+      19:07  Ann -> Bob  notice 1   no answer
+      19:52  Ann -> Bob  notice 1   no answer
+
+    Told of notice 1: 1 of 4
+      Bob  confirmed to Ann at 18:00
+
+    Ann must still reach: 3
+      Cat  17:00-21:00  confirmed to Bob, but that never got back
+      Dev  17:00-21:00  confirmed to Cat, but that never got back
+      Eve  17:00-21:00  confirmed to Cat, but that never got back
+
+    """
+
+  expect_output("", input, stdout)
+}
+
+test "a direct report has three tries" with scenarios {
+  input = """
+    secretary Ann
+    member Ann 17:00-21:00 limit 1 knows Bob
+    member Bob 17:00-21:00 limit 3 knows Cat
+    member Cat 17:00-21:00 limit 9 knows Dev
+    member Dev 17:00-21:00 limit 0
+    notice 18:00 The picnic has moved.
+    away Bob 18:06-24:00
+    away Ann 18:03-20:00
+    """
+
+  stdout = """
+    Notices
+      1  18:00  The picnic has moved.
+
+    Call schedule
+      18:00  Ann -> Bob  notice 1   confirmed, to report by 18:49 on Cat, Dev
+      18:03  Bob -> Cat  notice 1   confirmed, to report by 18:39 on Dev
+      18:06  Cat -> Dev  notice 1   confirmed
+      18:09  Cat -> Bob  report 1   no answer
+      18:10  Cat -> Ann  direct 1   no answer
+      18:25  Cat -> Ann  direct 1   no answer
+      19:10  Cat -> Ann  direct 1   no answer
+      20:00  Ann         no report  takes back Cat, Dev from Bob
+
+    Told of notice 1: 1 of 3
+      Bob  confirmed to Ann at 18:00
+
+    Ann must still reach: 2
+      Cat  17:00-21:00  confirmed to Bob, but that never got back
+      Dev  17:00-21:00  confirmed to Cat, but that never got back
+
+    """
+
+  expect_output("--follow-up", input, stdout)
+}
+
+test "someone who comes back too late to report rings the secretary" with scenarios {
+  input = """
+    secretary Ann
+    member Ann 17:00-21:00 limit 1 knows Bob
+    member Bob 17:00-21:00 limit 2 knows Cat
+    member Cat 17:00-21:00 limit 3 knows Dev
+    member Dev 17:00-21:00 limit 0
+    notice 18:00 The picnic has moved.
+    away Cat 18:08-19:30
+    """
+
+  stdout = """
+    Notices
+      1  18:00  The picnic has moved.
+
+    Call schedule
+      18:00  Ann -> Bob  notice 1   confirmed, to report by 18:49 on Cat, Dev
+      18:03  Bob -> Cat  notice 1   confirmed, to report by 18:39 on Dev
+      18:06  Cat -> Dev  notice 1   confirmed
+      18:39  Bob         no report  takes back Dev from Cat
+      18:39  Bob -> Ann  report 1   delivered
+      19:30  Cat -> Ann  direct 1   delivered
+
+    Told of notice 1: 3 of 3
+      Bob  confirmed to Ann at 18:00
+      Cat  confirmed to Bob at 18:03
+      Dev  confirmed to Cat at 18:06
+
+    Ann must still reach: 0
+      (none)
+
+    """
+
+  expect_output("--follow-up", input, stdout)
+}
+
+test "a direct report waits for the secretary's own calls, and learns of a newer notice"
+    with scenarios {
+  input = """
+    secretary Ann
+    member Ann 17:00-21:00 limit 4 knows Bob Dev
+    member Bob 17:00-21:00 limit 3 knows Cat
+    member Cat 17:00-21:00 limit 5 knows Eve
+    member Dev 17:00-21:00 limit 0
+    member Eve 17:00-21:00 limit 0
+    notice 18:00 The picnic has moved.
+    notice 18:10 The picnic is off.
+    away Bob 18:06-24:00
+    """
+
+  stdout = """
+    Notices
+      1  18:00  The picnic has moved.
+      2  18:10  The picnic is off.
+
+    Call schedule
+      18:00  Ann -> Bob  notice 1  confirmed, to report by 18:49 on Cat, Eve
+      18:03  Ann -> Dev  notice 1  confirmed
+      18:03  Bob -> Cat  notice 1  confirmed, to report by 18:39 on Eve
+      18:06  Cat -> Eve  notice 1  confirmed
+      18:09  Cat -> Bob  report 1  no answer
+      18:10  Ann -> Bob  notice 2  no answer
+      18:11  Ann -> Dev  notice 2  confirmed
+      18:14  Cat -> Ann  direct 1  is told that there's a newer notice
+
+    Told of notice 2: 1 of 4
+      Dev  confirmed to Ann at 18:11
+
+    Ann must still reach: 3
+      Bob  17:00-21:00  no confirmation in 1 call, and last confirmed notice 1
+      Cat  17:00-21:00  wasn't called with notice 2, and last confirmed notice 1
+      Eve  17:00-21:00  wasn't called with notice 2, and last confirmed notice 1
+
+    """
+
+  expect_output("--follow-up", input, stdout)
+}
+
+test "whoever holds the most confirmations rings the secretary first" with scenarios {
+  input = """
+    secretary Ann
+    member Ann 17:00-21:00 limit 1 knows Bob
+    member Bob 17:00-21:00 limit 3 knows Cat Dev
+    member Cat 17:00-21:00 limit 4 knows Eve
+    member Dev 17:00-21:00 limit 5 knows Fay Gus
+    member Eve 17:00-21:00 limit 0
+    member Fay 17:00-21:00 limit 0
+    member Gus 17:00-21:00 limit 0
+    notice 18:00 The picnic has moved.
+    away Bob 18:09-24:00
+    away Cat 18:12-19:30
+    away Dev 18:12-19:30
+    """
+
+  stdout = """
+    Notices
+      1  18:00  The picnic has moved.
+
+    Call schedule
+      18:00  Ann -> Bob  notice 1   confirmed, to report by 18:52 on Cat, Dev, Eve, Fay, Gus
+      18:03  Bob -> Dev  notice 1   confirmed, to report by 18:42 on Fay, Gus
+      18:06  Bob -> Cat  notice 1   confirmed, to report by 18:42 on Eve
+      18:06  Dev -> Fay  notice 1   confirmed
+      18:09  Cat -> Eve  notice 1   confirmed
+      18:09  Dev -> Gus  notice 1   confirmed
+      18:52  Ann         no report  takes back Cat, Dev, Eve, Fay, Gus from Bob
+      19:30  Dev -> Ann  direct 1   delivered
+      19:33  Cat -> Ann  direct 1   delivered
+
+    Told of notice 1: 6 of 6
+      Bob  confirmed to Ann at 18:00
+      Cat  confirmed to Bob at 18:06
+      Dev  confirmed to Bob at 18:03
+      Eve  confirmed to Cat at 18:09
+      Fay  confirmed to Dev at 18:06
+      Gus  confirmed to Dev at 18:09
+
+    Ann must still reach: 0
+      (none)
+
+    """
+
+  expect_output("--follow-up", input, stdout)
+}
