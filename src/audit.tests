@@ -80,6 +80,7 @@ fn check_account(scenario: Scenario, day: Day) {
   for call in latest {
     if call.outcome is :confirmed | :took_list { collected[call.caller].add(call.callee) }
     if call.outcome is :reported { collected[call.callee].add_all(copy collected[call.caller]) }
+    if call.outcome is :collected { collected[call.caller].add_all(copy collected[call.callee]) }
   }
 
   expect not account.to_reach.any(id => collected[secretary].has(id))
@@ -132,6 +133,7 @@ fn check_nobody_gives_up(scenario: Scenario, day: Day) {
     expect tries.size <= 3
     if tries.size == 3 or own.count(call => call.caller == id) == member.limit { continue }
     if made.any(call => call.outcome is :reported) { continue }
+    if own[at..].any(call => call.callee == id and call.outcome is :collected) { continue }
     if day.exchange.phones[id].notes.notice > own[at].notice { continue }
 
     from = if tries.last() is some(latest) {
@@ -150,6 +152,25 @@ fn check_nobody_gives_up(scenario: Scenario, day: Day) {
   }
 }
 
+// A chase is of the last list that its callee took, by the lender, who has taken it back.
+fn check_chases(day: Day) {
+  for at, chase in day.exchange.calls {
+    if chase.purpose is not :chase { continue }
+    earlier = day.exchange.calls[..at].filter(
+      call => (call.callee, call.notice) == (chase.callee, chase.notice)
+    )
+    lent = earlier.last_where(call => call.outcome is :took_list) else panic("nothing was lent")
+    :list(branch) = lent.purpose else panic("a list was taken")
+    expect lent.caller == chase.caller
+    expect not earlier.any(call => call.purpose is :chase and call.start > lent.start)
+    expect day.reclaims.any(reclaim => {
+      reclaim.by == chase.caller
+        and reclaim.branch == branch
+        and branch.due <= reclaim.at <= chase.start
+    })
+  }
+}
+
 test "the rules hold whatever goes wrong" (given: RandomDay) {
   scenario = given.scenario()
   for follows_up in [false, true] {
@@ -158,7 +179,12 @@ test "the rules hold whatever goes wrong" (given: RandomDay) {
     check_faults(scenario, given.odds(), day)
     check_account(scenario, day)
     check_lists(scenario, day)
-    if follows_up { check_nobody_gives_up(scenario, day) }
+    if follows_up {
+      check_nobody_gives_up(scenario, day)
+      check_chases(day)
+    } else {
+      expect not day.exchange.calls.any(call => call.purpose is :direct | :chase)
+    }
   }
 }
 

@@ -12,7 +12,7 @@ const ring_length = 1
 // What happens to a call. Both ends notice when one is cut off, and neither acts on it.
 pub type Connection = clear | no_answer | cut_off
 
-pub type Outcome = confirmed | took_list | reported | outdated | no_answer | cut_off
+pub type Outcome = confirmed | took_list | reported | collected | outdated | no_answer | cut_off
 
 pub data Call {
   caller: Id,
@@ -44,16 +44,16 @@ pub spec fn was_given(mark: Confirmation, calls: [Call]) -> Bool {
 }
 
 // Whether these calls carried the member's confirmation of the notice to `holder`, by any number of
-// steps. A call that gets through passes on what it's about, and whoever confirms tells all they
-// know.
+// steps. A call that gets through passes on what it's about, and whoever confirms or answers a
+// chase tells all they know.
 pub spec fn was_carried(member: Id, notice: NoticeNumber, holder: Id, calls: [Call]) -> Bool {
   call = calls.last() else return false
   earlier = calls[..calls.size - 1]
   if was_carried(member, notice, holder, earlier) { return true }
   if call.notice != notice or call.outcome is :outdated | :no_answer | :cut_off { return false }
-  is_confirmed = call.outcome is not :reported
+  is_confirmed = call.outcome is :confirmed | :took_list
   (is_confirmed and call.involves(holder) and member == call.callee)
-    or (is_confirmed
+    or ((is_confirmed or call.outcome is :collected)
       and holder == call.caller
       and was_carried(member, notice, call.callee, earlier))
     or (holder == call.callee
@@ -168,6 +168,7 @@ pub fn Exchange.is_free(self, id: Id, now: Minute) -> Bool { @free_at[id] <= now
 fn outcome_of(dial: Dial, notice: NoticeNumber, reply: Reply) -> Outcome {
   if reply.notes.notice > notice { return :outdated }
   if dial.purpose is :report | :direct { return :reported }
+  if dial.purpose is :chase { return :collected }
   if reply.takes_list { :took_list } else { :confirmed }
 }
 

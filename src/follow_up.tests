@@ -250,3 +250,69 @@ test "whoever holds the most confirmations rings the secretary first" with scena
 
   expect_output("--follow-up", input, stdout)
 }
+
+test "a chase collects the report of someone who has run out of calls" with scenarios {
+  input = """
+    secretary Ann
+    member Ann 17:00-21:00 limit 2 knows Bob
+    member Bob 17:00-21:00 limit 2 knows Cat
+    member Cat 17:00-21:00 limit 0
+    notice 18:00 The picnic has moved.
+    away Ann 18:05-18:10
+    """
+
+  stdout = """
+    Notices
+      1  18:00  The picnic has moved.
+
+    Call schedule
+      18:00  Ann -> Bob  notice 1   confirmed, to report by 18:36 on Cat
+      18:03  Bob -> Cat  notice 1   confirmed
+      18:06  Bob -> Ann  report 1   no answer
+      18:36  Ann         no report  takes back Cat from Bob
+      18:36  Ann -> Bob  chase 1    collected
+
+    Told of notice 1: 2 of 2
+      Bob  confirmed to Ann at 18:00
+      Cat  confirmed to Bob at 18:03
+
+    Ann must still reach: 0
+      (none)
+
+    """
+
+  expect_output("--follow-up", input, stdout)
+}
+
+test "a chase that rings out isn't repeated, and is neither a miss nor a call in a reason"
+    with scenarios {
+  input = """
+    secretary Ann
+    member Ann 17:00-21:00 limit 5 knows Bob
+    member Bob 17:00-21:00 limit 3 knows Cat
+    member Cat 17:00-21:00 limit 0
+    notice 18:00 The picnic has moved.
+    away Bob 18:02-24:00
+    """
+
+  stdout = """
+    Notices
+      1  18:00  The picnic has moved.
+
+    Call schedule
+      18:00  Ann -> Bob  notice 1   confirmed, to report by 18:36 on Cat
+      18:36  Ann         no report  takes back Cat from Bob
+      18:36  Ann -> Bob  chase 1    no answer
+      18:51  Ann -> Bob  notice 1   no answer
+      19:36  Ann -> Bob  notice 1   no answer
+
+    Told of notice 1: 1 of 2
+      Bob  confirmed to Ann at 18:00
+
+    Ann must still reach: 1
+      Cat  17:00-21:00  wasn't called
+
+    """
+
+  expect_output("--follow-up", input, stdout)
+}

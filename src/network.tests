@@ -224,3 +224,29 @@ test "a direct report counts toward the caller's limit" {
   expect followed_up(with_absence(club, 1, 606, 1440), 610)
     == if limit == 3 { ["10:10 2>0 direct reported"] } else { [] }
 }
+
+// Both heads spend their last call on a report that rings out.
+test "chases go in the order that the lists were taken back, ahead of other calls" {
+  var club = with_limits(club_of([[1, 2, 3], [4], [5], [], [], []]), [9, 2, 2, 0, 0, 0])
+  club.members[3].hours.from = 650
+  expect followed_up(with_absence(club, 0, 606, 650), 650)
+    == ["10:50 0>1 chase collected", "10:53 0>2 chase collected", "10:56 0>3 news confirmed"]
+}
+
+// Member 2's report is due at 10:39, and 1's own at 10:49.
+test "a chase spares the call and the last six minutes for the lender's own report" {
+  (limit, back_at, is_chased) = each((3, 640, true), (3, 641, false), (2, 640, false))
+  club = with_limits(club_of([[1], [2], [3], []]), [1, limit, 2, 0])
+  expect followed_up(with_absence(club, 1, 606, back_at), back_at)
+    == if is_chased {
+      ["10:40 1>2 chase collected", "10:43 1>0 report reported"]
+    } else {
+      ["{format_time(back_at)} 1>0 report reported"]
+    }
+}
+
+// Member 1's report is due at 10:36, when they'd ring the secretary if she hadn't rung first.
+test "a head whose report is collected owes nothing more" {
+  scenario = with_absence(club_of([[1], [2], []]), 1, 606, 636)
+  expect followed_up(scenario, 606) == ["10:36 0>1 chase collected"]
+}

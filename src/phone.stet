@@ -10,15 +10,15 @@ import ./notes { Confirmation, Notes, NoticeNumber }
 import ./planner { Budget, has_waited_for, report_time }
 
 // A call gives just the news, or the news and a list, or reports on a list. A direct report goes to
-// the secretary, in place of one that didn't get through.
-pub type Purpose = news | list(Branch) | report | direct
+// the secretary, in place of one that didn't get through, and a chase asks for one that's overdue.
+pub type Purpose = news | list(Branch) | report | direct | chase
 
 pub fn Purpose.gives_news(self) -> Bool { self is :news | :list(_) }
 
 // Whether a call like this passes on what the caller knows about that member.
 pub spec fn Purpose.is_about(self, id: Id) -> Bool {
   match self {
-    :news => false
+    :news | :chase => false
     :list(branch) => branch.names.has(id)
     :report | :direct => true
   }
@@ -38,6 +38,7 @@ data Job {
   due: Minute,
   is_traded: Bool = false,
   next_report_at: Minute = 0,
+  to_chase: List<Branch> = [],  // In the order that they were taken back.
 }
 
 // The waits from the start of one try of a direct report to the next. There's none after the third.
@@ -72,6 +73,10 @@ spec fn Phone.lent(self) -> [Branch] {
   if @job is some(job) { job.list.handed_out } else { [] }
 }
 
+pub spec fn Phone.to_chase(self) -> [Branch] {
+  if @job is some(job) { job.to_chase } else { [] }
+}
+
 pub spec fn Phone.has_list_until(self, time: Int) -> Bool { @job is some(job) and time <= job.due }
 
 pub spec fn Phone.reports_to_nobody(self) -> Bool { @job is some(job) and job.report_to is none }
@@ -84,6 +89,7 @@ pub spec fn Phone.list_allows(self, dial: Dial) -> Bool {
     :list(branch) => branch.head == dial.to
       and every id in branch.names { job.list.in_hand.has(id) }
     :report => job.report_to == dial.to
+    :chase => any branch in job.to_chase { branch.head == dial.to }
     :direct => job.report_to is not none and @direct is not none
   }
 }
@@ -126,6 +132,7 @@ pub fn Phone.reclaim(edit self, now: Minute) -> List<Branch> {
   edit job = @job else return []
   overdue = job.list.reclaim(now)
   for branch in overdue { @notes.note_miss(branch.head, now) }
+  if @follows_up { job.to_chase.extend(overdue) }
   overdue
 }
 
@@ -142,6 +149,15 @@ fn Phone.budget(self, club: Club, job: Job, now: Minute) -> Budget {
   }
 
   Budget { caller: @id, calls: @calls_left(club) - 1, from, until: job.due - report_time }
+}
+
+// A chase comes out of the same calls and time as the list, so it spares those for the report.
+fn Phone.next_to_chase(self, club: Club, job: Job, now: Minute) -> Id? {
+  budget = @budget(club, job, now)
+  if budget.calls <= 0 or now + call_length > budget.until { return none }
+  job.to_chase.first_where(branch => {
+    @may_call(club, branch.head, now) and branch.names.any(id => not @notes.is_told(id))
+  })?.head
 }
 
 // What's left to do once the lender can't be reported to.
@@ -187,6 +203,7 @@ pub fn Phone.next_step(self, club: Club, now: Minute) -> Step {
     return @direct_step(club, now)
   }
 
+  if @next_to_chase(club, job, now) is some(to) { return :dial(Dial { to, purpose: :chase }) }
   proposals = planner.divide(club, @notes, job.list.in_hand, @budget(club, job, now), job.is_traded)
   for proposal in proposals {
     branch = proposal.branch
@@ -222,7 +239,7 @@ pub fn Phone.place(edit self, dial: Dial) -> Message {
   @calls_made += 1
   @notes.note_calls_made(@id, @calls_made)
   notes = match dial.purpose {
-    :news => @notes.about(Set())
+    :news | :chase => @notes.about(Set())
     :list(branch) => @notes.about(branch.names)
     :report | :direct => @notes
   }
@@ -264,8 +281,9 @@ pub fn Phone.answer(edit self, club: Club, message: Message, now: Minute) -> Rep
   }
 
   claim result.notes.notice == @notes.notice
+  spec is_collected = message.purpose is :chase and message.notes.notice >= (old @notes).notice
   claim every id: Id {
-    result.notes.is_told(id) == (is_confirming and @notes.is_told(id))
+    result.notes.is_told(id) == ((is_confirming or is_collected) and @notes.is_told(id))
   }
 
   // Whoever takes a list gets all of it and nothing else, and owes it to the caller when it's due.
@@ -303,6 +321,11 @@ pub fn Phone.answer(edit self, club: Club, message: Message, now: Minute) -> Rep
     return Reply { takes_list: false, notes: @notes.about(Set()) }
   }
 
+  if message.purpose is :chase {
+    @direct = none
+    return Reply { takes_list: false, notes: @notes }
+  }
+
   @notes.mark_told(Confirmation { member: @id, notice, caller: message.from, at: now })
   var takes_list = false
   if message.purpose is :list(branch) and @can_take_list(club, now) {
@@ -324,6 +347,11 @@ pub fn Phone.answer(edit self, club: Club, message: Message, now: Minute) -> Rep
   // All the notes go back, which rescues any confirmations that an earlier report failed to
   // deliver.
   Reply { takes_list, notes: @notes }
+}
+
+// A list is chased once, whatever comes of it.
+fn Phone.end_chase(edit self, head: Id) {
+  if edit @job is some(job) { job.to_chase.retain(branch => branch.head != head) }
 }
 
 // Ends a call that was answered. A branch only leaves this phone's hands once it's been accepted.
@@ -351,6 +379,7 @@ pub fn Phone.hang_up(edit self, dial: Dial, reply: Reply) {
     :news => {}
     :list(branch) => if reply.takes_list and edit @job is some(job) { job.list.hand_over(branch) }
     :report | :direct => @drop_list()
+    :chase => @end_chase(dial.to)
   }
 }
 
@@ -368,5 +397,6 @@ pub fn Phone.give_up(edit self, club: Club, dial: Dial, now: Minute) {
       job.next_report_at = now + (job.due - now) / 2
     }
     :direct => if edit @direct is some(direct) { direct.tried_at.push(now) }
+    :chase => @end_chase(dial.to)
   }
 }

@@ -22,6 +22,7 @@ fn describe(club: Club, call: Call) -> Text {
   subject = match call.purpose {
     :report => "report"
     :direct => "direct"
+    :chase => "chase"
     else => "notice"
   }
 
@@ -32,6 +33,7 @@ fn describe(club: Club, call: Call) -> Text {
     (:confirmed, :list(_)) => "confirmed, but can't take a list"
     (:confirmed, :news) => "confirmed"
     (:reported, :report | :direct) => "delivered"
+    (:collected, :chase) => "collected"
     (:outdated, _) => "is told that there's a newer notice"
     (:no_answer, _) => "no answer"
     (:cut_off, _) => "cut off"
@@ -60,7 +62,7 @@ fn reason_for(scenario: Scenario, day: Day, id: Id) -> Text {
 
   var confirmed_to: Id? = none
   for call in day.exchange.calls {
-    if call.callee != id or call.purpose is :report | :direct { continue }
+    if call.callee != id or call.purpose is :report | :direct | :chase { continue }
     is_confirmed = call.outcome is :confirmed | :took_list
     if call.notice < latest {
       reason = "wasn't called with notice {latest}"

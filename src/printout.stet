@@ -18,6 +18,7 @@ table subject_of(purpose: Purpose) -> Str {
   :news or :list(_) => "notice"
   :report           => "report"
   :direct           => "direct"
+  :chase            => "chase"
 }
 
 fn outcome_text(club: Club, call: Call) -> Text {
@@ -30,6 +31,7 @@ fn outcome_text(club: Club, call: Call) -> Text {
       else => "confirmed"
     }
     :reported => "delivered"
+    :collected => "collected"
     :outdated => "is told that there's a newer notice"
     :no_answer => "no answer"
     :cut_off => "cut off"

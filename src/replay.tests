@@ -20,6 +20,7 @@ data Duty {
   in_hand: Set<Id>,
   is_traded: Bool = false,
   lent: List<Branch> = [],
+  unchased: List<Branch> = [],
   report_missed_at: Minute? = none,
 }
 
@@ -120,6 +121,7 @@ fn Replay.check_reclaims(edit self, id: Id, now: Minute, taken: [Branch], is_cal
   edit duty = @people[id].duty else panic("they have a list")
   expect taken == duty.lent.filter(branch => branch.due <= now)
   for branch in taken { duty.take_back(branch) }
+  if @follows_up { duty.unchased += taken }
   for branch in taken {
     @people[id].heard[branch.head].missed_at.add(now)
     @people[id].waits_until = 0
@@ -148,6 +150,16 @@ fn Replay.direct_step(self, id: Id, debt: Debt, now: Minute) -> Step {
   }
 }
 
+// The place, among the lists that the member has taken back, of the one to chase now.
+fn Replay.next_chase(self, id: Id, duty: Duty, now: Minute) -> Size? {
+  person = @people[id]
+  if person.calls_left == 0 or not @fits_hours(id, now) { return none }
+  if duty.lender is not none and (person.calls_left == 1 or now + 3 > duty.due - 6) { return none }
+  duty.unchased.find_where(branch => {
+    @fits_hours(branch.head, now) and not branch.names.all(name => person.heard[name].is_told)
+  })
+}
+
 // The member calls the longest branch whose head can be called, or of several the one whose head's
 // hours end soonest. They report once there's nothing left to do or to wait for.
 fn Replay.next_step(self, id: Id, now: Minute) -> Step {
@@ -157,6 +169,10 @@ fn Replay.next_step(self, id: Id, now: Minute) -> Step {
   }
 
   duty = person.duty else return :idle
+  if @next_chase(id, duty, now) is some(at) {
+    return :dial(Dial { to: duty.unchased[at].head, purpose: :chase })
+  }
+
   from = max(now, @club.members[id].hours.from)
   budget = if duty.lender is none {
     Budget { caller: id, calls: person.calls_left, from, until: duty.due }
@@ -206,6 +222,7 @@ fn Replay.follow_miss(edit self, call: Call) {
       if edit caller.debt is some(debt) { debt.is_lender_missed = debt.lender != @club.secretary }
     }
     :direct => if edit caller.debt is some(debt) { debt.tries.push(call.start) }
+    :chase => {}
   }
 }
 
@@ -257,7 +274,7 @@ fn Replay.follow_offer(edit self, call: Call, branch: Branch) {
 
 fn Replay.follow_conversation(edit self, call: Call) {
   subjects: List<Id> = match call.purpose {
-    :news => []
+    :news | :chase => []
     :list(branch) => branch.names.keys()
     :report | :direct => @everyone()
   }
@@ -270,6 +287,11 @@ fn Replay.follow_conversation(edit self, call: Call) {
     @follow_report(call)
   } else if call.purpose is :direct {
     @follow_direct(call)
+  } else if call.purpose is :chase {
+    expect call.outcome is :collected
+    @people[call.caller].learn_from(copy @people[call.callee], @everyone())
+    @people[call.callee].debt = none
+    @people[call.callee].duty = none
   } else {
     @people[call.callee].heard[call.callee].is_told = true
     @people[call.caller].learn_from(copy @people[call.callee], @everyone())
@@ -284,6 +306,11 @@ fn Replay.follow_conversation(edit self, call: Call) {
 fn Replay.follow_call(edit self, call: Call) {
   expect @next_step(call.caller, call.start)
     == :dial(Dial { to: call.callee, purpose: call.purpose })
+  if call.purpose is :chase and @people[call.caller].duty is some(duty) {
+    at = @next_chase(call.caller, duty, call.start) else panic("there's nothing to chase")
+    @people[call.caller].duty = Duty { ..duty, unchased: duty.unchased[at + 1..] }
+  }
+
   for id in [call.caller, call.callee] {
     @people[id].free_at = call.end
     @people[id].waits_until = 0
