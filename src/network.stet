@@ -4,6 +4,7 @@ import ./club { Id }
 import ./exchange { Call, Exchange }
 import ./faults { Faults, Odds }
 import ./hours { Minute, end_of_day }
+import ./phone { Dial }
 import ./scenario { Absence, Notice, Scenario, are_in_order }
 
 pub data Reclaim { at: Minute, by: Id, branch: Branch }
@@ -27,10 +28,19 @@ type Network {
   holding: List<Id> = [],  // Those who found a line engaged.
   waiting: List<Id> = [],  // Those who have a direct report to make this minute.
   reclaims: List<Reclaim> = [],
+  is_secretary_stuck: Bool = false,  // Whether her last plan could reach nobody.
 }
   claim none_is_early(@exchange.calls, @notices)
 
 const asleep = end_of_day + 1
+
+// Hearing of more confirmations, misses and calls opens no way to anyone. So a secretary who is
+// stuck needn't plan her whole list again after each direct report, unless it brings names back.
+fn Network.may_change_plan(self, caller: Id, dial: Dial) -> Bool {
+  dial.purpose is not :direct
+    or not @is_secretary_stuck
+    or @exchange.phones[dial.to].has_lent_to(caller)
+}
 
 // A direct report has to wait for the minute's last turn.
 fn Network.take_turn(edit self, id: Id, now: Minute, is_last: Bool = false) {
@@ -42,17 +52,18 @@ fn Network.take_turn(edit self, id: Id, now: Minute, is_last: Bool = false) {
 
   if now < @wake_at[id] or not @exchange.is_free(id, now) or @faults.is_away(id, now) { return }
   for branch in @exchange.reclaim(id, now) { @reclaims.push(Reclaim { at: now, by: id, branch }) }
-  match @exchange.phones[id].next_step(@exchange.club, now) {
+  step = @exchange.phones[id].next_step(@exchange.club, now)
+  if id == @exchange.club.secretary { @is_secretary_stuck = step is :idle | :await_report(_) }
+  match step {
     :idle => @wake_at[id] = asleep
-    :wait_until(time) => @wake_at[id] = time
+    :wait_until(time) | :await_report(time) => @wake_at[id] = time
     :dial(dial) if dial.purpose is :direct and not is_last => @waiting.push(id)
     :dial(dial) => if @exchange.is_free(dial.to, now) {
+      if @may_change_plan(id, dial) { @wake_at[dial.to] = now }
       @exchange.connect(id, dial, @faults.connection_to(dial.to, now), now)
       if @exchange.calls.last() is some(call) and call.outcome is :took_list {
         @faults.after_taking_list(call.callee, call.end)
       }
-
-      @wake_at[dial.to] = now
     } else {
       @holding.push(id)
       @wake_at[id] = now + 1

@@ -25,7 +25,12 @@ pub spec fn Purpose.is_about(self, id: Id) -> Bool {
 }
 
 pub data Dial { to: Id, purpose: Purpose }
-pub type Step = dial(Dial) | wait_until(Minute) | idle
+
+pub type Step =
+  | dial(Dial)
+  | wait_until(Minute)
+  | await_report(Minute)  // Nobody in hand can be reached, and a report is due then.
+  | idle
 
 // The notes say which notice the speaker has, and carry any confirmations.
 pub data Message { from: Id, purpose: Purpose, notes: Notes }
@@ -136,6 +141,10 @@ pub fn Phone.reclaim(edit self, now: Minute) -> List<Branch> {
   overdue
 }
 
+pub fn Phone.has_lent_to(self, head: Id) -> Bool {
+  @job is some(job) and job.list.handed_out.any(branch => branch.head == head)
+}
+
 fn Phone.calls_left(self, club: Club) -> Int { club.members[@id].limit - @calls_made }
 
 fn Phone.may_call(self, club: Club, to: Id, now: Minute) -> Bool {
@@ -193,7 +202,7 @@ pub fn Phone.next_step(self, club: Club, now: Minute) -> Step {
   claim every branch in @lent() {
     match result {
       :dial(dial) => dial.purpose is not :report | :direct
-      :wait_until(time) => time <= branch.due
+      :wait_until(time) | :await_report(time) => time <= branch.due
       :idle => false
     }
   }
@@ -217,7 +226,9 @@ pub fn Phone.next_step(self, club: Club, now: Minute) -> Step {
 
   var waits = proposals.map(proposal => proposal.ready_at)
   if job.list.next_due() is some(due) { waits.push(due) }
-  if waits.min() is some(time) { return :wait_until(time) }
+  if waits.min() is some(time) {
+    return if proposals.is_empty() { :await_report(time) } else { :wait_until(time) }
+  }
 
   // There's nobody left whom this member can reach in time, and no report to wait for.
   to = job.report_to else return :idle

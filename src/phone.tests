@@ -51,7 +51,7 @@ test "a list is reclaimed when its report is overdue, and its holder stops" {
   var top = secretary(club), silent = Phone(1), other = Phone(2)
   :list(lent) = talk(club, edit top, edit silent, 600) else panic("expected a list")
   expect talk(club, edit top, edit other, 603) == :news
-  expect top.next_step(club, 606) == :wait_until(lent.due)
+  expect top.next_step(club, 606) == :await_report(lent.due)
   expect top.reclaim(lent.due) == [lent]
   expect talk(club, edit top, edit other, lent.due) is :list(branch) and branch.names.has(3)
   expect silent.next_step(club, lent.due) == :idle

@@ -365,7 +365,7 @@ fn Replay.check_nobody_dawdles(edit self, now: Minute, calls: [Call]) {
 
         @people[id].held_at = now
       }
-      :wait_until(time) => @people[id].waits_until = time
+      :wait_until(time) | :await_report(time) => @people[id].waits_until = time
       :idle => @people[id].waits_until = Int.max_value()
     }
   }

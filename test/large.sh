@@ -38,8 +38,13 @@ audit_day() {
       check_line($2, start, end)
       check_line($4, start, end)
       if (++made[$2] > limit[$2]) fail("over the limit")
+      if ($5 == "direct" && $4 != "m0") fail("a direct report to someone else")
+      if ($7 == "confirmed," && $8 == "to") delete taken_from[$4]
+      if ($5 == "chase" && taken_from[$4] != $2) fail("chased twice, or before it was taken back")
+      if ($5 == "chase") delete taken_from[$4]
       if ($6 == 2 && $7 ~ /^confirmed/) has_confirmed[$4] = 1
     }
+    section == "Call" && $5 == "takes" { taken_from[$NF] = $2 }
     section == "Told" { told++; if (!has_confirmed[$1]) fail("told without a confirmation") }
     section == "Told" || section == "m0" { listed++; if (seen[$1]++) fail("listed twice") }
     END {
@@ -63,3 +68,8 @@ for seed in 1 2 3; do
   total=$((total + $(cat told)))
 done
 [ $((total / 3)) -ge 50000 ]
+
+audit_day --no-answer 5 --cut-off 1 --go-silent 1 --follow-up
+[ "$(cat told)" -ge 50000 ]
+grep -q ' direct 2 *delivered' out
+grep -q ' chase 2 *collected' out
