@@ -94,6 +94,8 @@ pub type Exchange {
   // report.
   claim every call in @calls { may_dial(@club, call.caller, call.callee, call.purpose) }
 
+  claim every phone in @phones { phone.knows_its_heads(@club) }
+
   // Nobody is on two calls at once.
   claim every call in @calls {
     call.end <= @free_at[call.caller] and call.end <= @free_at[call.callee]
@@ -197,6 +199,14 @@ pub fn Exchange.connect(edit self, caller: Id, dial: Dial, connection: Connectio
     call.purpose is :list(branch) and every id: Id {
       @phones[dial.to].answers_for(id) == branch.names.has(id)
         and if branch.names.has(id) { @phones[caller].answers_for(id) }
+    }
+  }
+
+  // No call puts a list down for a chase, and a chase strikes its list off, whatever comes of it.
+  claim every id, phone in @phones {
+    every branch in phone.to_chase() {
+      (old @phones)[id].to_chase().has(branch)
+        and not (dial.purpose is :chase and id == caller and branch.head == dial.to)
     }
   }
 

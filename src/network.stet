@@ -48,7 +48,7 @@ fn Network.take_turn(edit self, id: Id, now: Minute, is_last: Bool = false) {
     if at < @exchange.latest { notice.issued_at <= now }
   }
 
-  claim @exchange.latest == old @exchange.latest
+  claim @exchange.latest == old @exchange.latest and identical(@notices, old @notices)
 
   if now < @wake_at[id] or not @exchange.is_free(id, now) or @faults.is_away(id, now) { return }
   for branch in @exchange.reclaim(id, now) { @reclaims.push(Reclaim { at: now, by: id, branch }) }
@@ -96,6 +96,7 @@ pub fn play(scenario: Scenario, odds: Odds = Odds {}, follows_up: Bool = false) 
   }
 
   for now in 0..end_of_day + 1 {
+    invariant identical(network.notices, scenario.notices)
     invariant network.exchange.latest <= scenario.notices.size
     invariant every at, notice in scenario.notices {
       (at < network.exchange.latest) == (notice.issued_at < now)

@@ -57,6 +57,15 @@ fn DirectReport.next_try(self) -> Minute? {
   latest + try direct_waits.get(@tried_at.size - 1)
 }
 
+spec fn DirectReport.is_ready(self, now: Minute) -> Bool {
+  match @tried_at.size {
+    0 => now >= @from
+    1 => now >= @tried_at[0] + 15
+    2 => now >= @tried_at[1] + 45
+    else => false
+  }
+}
+
 pub type Phone {
   pub readonly id: Id,
   follows_up: Bool = false,
@@ -66,6 +75,8 @@ pub type Phone {
   direct: DirectReport? = none,  // This outlasts the job that it's about.
 }
   claim every method { @notes.keeps_marks_of(old @notes) }
+  claim if @reports_to_nobody() { @direct is none }
+  claim @follows_up or (@direct is none and @to_chase().is_empty())
 
 // Whether the name is on this member's list, in their own hands or in a branch that they've lent.
 pub spec fn Phone.answers_for(self, id: Id) -> Bool { @job is some(job) and job.list.has(id) }
@@ -82,6 +93,11 @@ pub spec fn Phone.to_chase(self) -> [Branch] {
   if @job is some(job) { job.to_chase } else { [] }
 }
 
+pub spec fn Phone.knows_its_heads(self, club: Club) -> Bool {
+  (every branch in @lent() { club.knows(@id, branch.head) })
+    and every branch in @to_chase() { club.knows(@id, branch.head) }
+}
+
 pub spec fn Phone.has_list_until(self, time: Int) -> Bool { @job is some(job) and time <= job.due }
 
 pub spec fn Phone.reports_to_nobody(self) -> Bool { @job is some(job) and job.report_to is none }
@@ -95,7 +111,7 @@ pub spec fn Phone.list_allows(self, dial: Dial) -> Bool {
       and every id in branch.names { job.list.in_hand.has(id) }
     :report => job.report_to == dial.to
     :chase => any branch in job.to_chase { branch.head == dial.to }
-    :direct => job.report_to is not none and @direct is not none
+    :direct => @direct is not none
   }
 }
 
@@ -117,6 +133,7 @@ pub fn Phone.announce(edit self, club: Club, notice: NoticeNumber) {
   claim every id: Id { @answers_for(id) == (id < club.members.size) }
   claim @lent().is_empty()
 
+  @drop_list()
   @hear(notice)
   everyone = Set.of(List.filled_by(club.members.size, id => Id(id)))
   @job = Job { list: CallingList(everyone), report_to: none, due: club.members[@id].hours.to }
@@ -132,6 +149,10 @@ pub fn Phone.reclaim(edit self, now: Minute) -> List<Branch> {
   }
 
   claim every branch in result { @notes.has_miss(branch.head, now) }
+
+  // A list is only put down for a chase as it's taken back. A report that's owed is still owed.
+  claim every branch in @to_chase() { (old self).to_chase().has(branch) or result.has(branch) }
+  claim identical(@direct, old @direct)
 
   if @job is some(late) and now > late.due { @job = none }
   edit job = @job else return []
@@ -195,6 +216,29 @@ pub fn Phone.next_step(self, club: Club, now: Minute) -> Step {
     dial.to != @id and club.knows(@id, dial.to) and has_waited_for(dial.to, @notes, now)
   }
 
+  claim if result is :dial(dial) and dial.purpose is :direct {
+    dial.to == club.secretary and @direct is some(direct) and direct.is_ready(now)
+  }
+
+  // Nobody gives up on a report while they have a call, a try and the hours to ring the secretary.
+  claim if result is :idle
+      and @direct is some(direct)
+      and club.members.get(@id) is some(own)
+      and club.members.get(club.secretary) is some(hers)
+      and max(own.hours.from, hers.hours.from) <= now
+      and @calls_made < own.limit {
+    every later in now..min(own.hours.to, hers.hours.to) - 2 { not direct.is_ready(later) }
+  }
+
+  // A chase is for a confirmation that's missing, and leaves a call and six minutes for the report.
+  claim if result is :dial(dial) and dial.purpose is :chase {
+    (@reports_to_nobody()
+        or (@calls_made + 2 <= club.members[@id].limit and @has_list_until(now + 9)))
+      and any branch in @to_chase() {
+        branch.head == dial.to and any id in branch.names { not @notes.is_told(id) }
+      }
+  }
+
   // A report ends by the time that it's due, so it's never on a list that's been reclaimed.
   claim if result is :dial(dial) and dial.purpose is :report { @has_list_until(now + call_length) }
 
@@ -233,13 +277,13 @@ pub fn Phone.next_step(self, club: Club, now: Minute) -> Step {
   // There's nobody left whom this member can reach in time, and no report to wait for.
   to = job.report_to else return :idle
   if now < job.next_report_at { return :wait_until(job.next_report_at) }
-  if now + call_length > job.due or not @may_call(club, to, now) { return :idle }
+  if now + call_length > job.due or not @may_call(club, to, now) { return @direct_step(club, now) }
   :dial(Dial { to, purpose: :report })
 }
 
 // Counts a call against the limit, and returns what to say if it's answered.
 pub fn Phone.place(edit self, dial: Dial) -> Message {
-  claim identical(@job, old @job)
+  claim identical(@job, old @job) and identical(@direct, old @direct)
 
   // A report carries every confirmation that the caller has, and a list those of its own names.
   claim result.notes.notice == @notes.notice
@@ -310,6 +354,15 @@ pub fn Phone.answer(edit self, club: Club, message: Message, now: Minute) -> Rep
   spec is_newer = message.notes.notice > (old @notes).notice
   claim if (old self).has_list_until(now + call_length) and not is_newer { not result.takes_list }
   claim is_newer or result.takes_list or @has_same_names_as(old self)
+
+  // With follow-up, a report is owed from when a list is taken until it's collected or out of date.
+  claim if result.takes_list {
+    if @follows_up { @direct is some(direct) and direct.tried_at.is_empty() }
+  } else if is_newer or is_collected {
+    @direct is none
+  } else {
+    identical(@direct, old @direct)
+  }
 
   // A report brings back its own branch, and no other.
   claim if message.purpose is :report | :direct and message.notes.notice == (old @notes).notice {
@@ -384,6 +437,10 @@ pub fn Phone.hang_up(edit self, dial: Dial, reply: Reply) {
       }
   }
 
+  claim if dial.purpose is not :report | :direct and reply.notes.notice <= (old @notes).notice {
+    identical(@direct, old @direct)
+  }
+
   @hear(reply.notes.notice)
   @notes.merge(reply.notes)
   match dial.purpose {
@@ -397,7 +454,18 @@ pub fn Phone.hang_up(edit self, dial: Dial, reply: Reply) {
 // Ends a call that got no reply.
 pub fn Phone.give_up(edit self, club: Club, dial: Dial, now: Minute) {
   claim @has_same_names_as(old self) and identical(@lent(), (old self).lent())
-  claim if dial.purpose.gives_news() { @notes.has_miss(dial.to, now) }
+  claim if dial.purpose.gives_news() {
+    @notes.has_miss(dial.to, now)
+  } else {
+    identical(@notes, old @notes)
+  }
+
+  // The report is still owed, and only a direct one uses up a try.
+  claim if old @direct is some(earlier) {
+    @direct is some(direct)
+      and direct.tried_at
+        == if dial.purpose is :direct { earlier.tried_at + [now] } else { earlier.tried_at }
+  }
 
   match dial.purpose {
     :news | :list(_) => @notes.note_miss(dial.to, now)
