@@ -250,3 +250,22 @@ test "a head whose report is collected owes nothing more" {
   scenario = with_absence(club_of([[1], [2], []]), 1, 606, 636)
   expect followed_up(scenario, 606) == ["10:36 0>1 chase collected"]
 }
+
+// Member 1's report is due at 10:36. Waiting for that would count as a miss.
+test "the secretary divides the names that a direct report brings back, at once" {
+  scenario = with_absence(club_of([[1], [2], []]), 1, 603, 634)
+  expect followed_up(scenario, 603) == [
+    "10:34 1>0 direct reported",
+    "10:37 0>1 list took_list",
+    "10:40 1>2 news confirmed",
+    "10:43 1>0 report reported",
+  ]
+}
+
+// 1 and 2 both come back at 10:45, as 2's report to 3 falls due. 2 holds the more confirmations.
+test "a member who is being chased doesn't keep the secretary's line from the next in turn" {
+  var scenario = scenario_of(club_of([[3], [4], [5, 6], [1, 2], [], [], []]))
+  scenario.absences = [1, 2].map(member => Absence { member, hours: Hours { from: 612, to: 645 } })
+  expect followed_up(scenario, 645)[..2]
+    == ["10:45 3>2 chase collected", "10:45 1>0 direct reported"]
+}

@@ -4,6 +4,7 @@
 import ./calling_list { Branch }
 import ./club { Club, Id }
 import ./exchange { Call }
+import ./faults { Odds }
 import ./hours { Hours, Minute }
 import ./network { Day, play }
 import ./notes { Confirmation, Notes }
@@ -409,6 +410,14 @@ test "each member does what the rules say, in the first minute that they can" (g
   for follows_up in [false, true] {
     check_day(scenario, play(scenario, given.odds(), follows_up), follows_up)
   }
+}
+
+// With calls to spare and much bad luck, many members compete for the secretary's line.
+test "so do they when many reports have to be followed up" (given: RandomDay) {
+  var scenario = RandomDay { ..given, size: 30, is_late: false }.scenario()
+  for edit member in scenario.club.members { member.limit += 8 }
+  odds = Odds { no_answer: 25, cut_off: 10, go_silent: 5, seed: given.seed }
+  check_day(scenario, play(scenario, odds, follows_up: true), follows_up: true)
 }
 
 // In this chain 2's report to 1 is due at 10:39, and 1's own at 10:49. 2 goes out without

@@ -152,6 +152,7 @@ fn Plan.trade_minute(
 
   var passed_over = List<Size>()
   for done, head in heads {
+    // Until there's a trade, none of the heads that were tried makes a pair in an open minute.
     invariant if passed_over.is_empty() {
       every tried in heads[..done] {
         every start: Minute {
