@@ -4,7 +4,6 @@ import ./club { Id }
 import ./exchange { Call, Exchange }
 import ./faults { Faults, Odds }
 import ./hours { Minute, end_of_day }
-import ./phone { Dial }
 import ./scenario { Absence, Notice, Scenario, are_in_order }
 
 pub data Reclaim { at: Minute, by: Id, branch: Branch }
@@ -34,14 +33,6 @@ type Network {
 
 const asleep = end_of_day + 1
 
-// Hearing of more confirmations, misses and calls opens no way to anyone. So a secretary who is
-// stuck needn't plan her whole list again after each direct report, unless it brings names back.
-fn Network.may_change_plan(self, caller: Id, dial: Dial) -> Bool {
-  dial.purpose is not :direct
-    or not @is_secretary_stuck
-    or @exchange.phones[dial.to].has_lent_to(caller)
-}
-
 // A direct report has to wait for the minute's last turn.
 fn Network.take_turn(edit self, id: Id, now: Minute, is_last: Bool = false) {
   proved require every at, notice in @notices {
@@ -59,11 +50,14 @@ fn Network.take_turn(edit self, id: Id, now: Minute, is_last: Bool = false) {
     :wait_until(time) | :await_report(time) => @wake_at[id] = time
     :dial(dial) if dial.purpose is :direct and not is_last => @waiting.push(id)
     :dial(dial) => if @exchange.is_free(dial.to, now) {
-      if @may_change_plan(id, dial) { @wake_at[dial.to] = now }
       @exchange.connect(id, dial, @faults.connection_to(dial.to, now), now)
       if @exchange.calls.last() is some(call) and call.outcome is :took_list {
         @faults.after_taking_list(call.callee, call.end)
       }
+
+      // More confirmations, misses and calls open no way to anyone, so a secretary who is stuck
+      // needn't plan again. If a direct report brings names back, they're due before it ends.
+      if not (dial.purpose is :direct and @is_secretary_stuck) { @wake_at[dial.to] = now }
     } else {
       @holding.push(id)
       @wake_at[id] = now + 1

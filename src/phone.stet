@@ -162,10 +162,6 @@ pub fn Phone.reclaim(edit self, now: Minute) -> List<Branch> {
   overdue
 }
 
-pub fn Phone.has_lent_to(self, head: Id) -> Bool {
-  @job is some(job) and job.list.handed_out.any(branch => branch.head == head)
-}
-
 fn Phone.calls_left(self, club: Club) -> Int { club.members[@id].limit - @calls_made }
 
 fn Phone.may_call(self, club: Club, to: Id, now: Minute) -> Bool {
