@@ -28,7 +28,14 @@ use.
 
 The options give the percent chance that a call rings out, that an answered call is cut off, and
 that someone who takes a list soon goes out for the day. All are 0 by default, and the same seed
-gives the same day. With no file, it reads standard input:
+gives the same day.
+
+`--follow-up` adds two kinds of call, for the reports that don't get through. A member who can't
+report to their lender rings the secretary, which the schedule shows as `direct`. A lender who takes
+back a list rings its head to ask for the report, which it shows as `chase`. Both use up calls and
+time, so they shorten the secretary's list on the whole, but not on every day.
+
+With no file, it reads standard input:
 
     tmp/phone-tree <<END
     secretary Ann
@@ -64,10 +71,12 @@ the club and notices as they were read, and stop at the schedule and account tha
 **The calls**
 - Nobody is called, or makes a call, outside their hours.
 - Nobody makes more calls than their limit, or is on two calls at once.
-- Except to report, people dial only the numbers that they know.
-- A caller leaves a member for at least 15 minutes after the first miss in their notes, 45 after the
-  second, and for good after the third. They note each miss of their own, and merging notes on the
-  same notice loses none. Counting the misses, and sending them in calls, is only tested.
+- Except to report, people dial only the numbers that they know. Only the secretary gets a direct
+  report.
+- Except for a chase or a report, a caller leaves a member for at least 15 minutes after the first
+  miss in their notes, 45 after the second, and for good after the third. They note each miss of
+  their own, and merging notes on the same notice loses none. Counting the misses, and sending them
+  in calls, is only tested.
 
 **The lists**
 - From the first notice until her hours are over, the secretary's list is the whole club.
@@ -80,8 +89,8 @@ the club and notices as they were read, and stop at the schedule and account tha
   of, and the same rule for a call that tells one person through helpers, are only tested.
 - Whoever takes a branch gets all of it. Each name on a list is in its caller's hands or in just one
   branch that they've lent.
-- A branch is taken with the due time that its lender set. A phone only reports to that lender, in a
-  call that ends by then.
+- A branch is taken with the due time that its lender set. Except in a direct report, a phone only
+  reports to that lender, in a call that ends by then.
 - Handing out a branch, missing someone, getting a report and reclaiming never leave anyone off a
   list. A phone drops its list only when it has reported, has no time left to report, or hears a
   newer notice.
@@ -89,13 +98,27 @@ the club and notices as they were read, and stop at the schedule and account tha
   they look at their list before its own time is up, they take back just the branches that are due.
   That the simulation has them look on time is only tested.
 
+**With `--follow-up`**
+- Whoever takes a list owes a report until it's delivered or collected, or they take another list or
+  hear a newer notice. Their phone doesn't give up while they have a call, a try and the hours to
+  ring the secretary. That they turn to her at the right time, and don't wait too long, is only
+  tested.
+- A direct report has at most three tries, with at least 15 and then 45 minutes between their starts.
+- A list is only put down for a chase as it's taken back, and one chase strikes it off, whatever
+  comes of it. A chase that doesn't get through adds no miss.
+- A lender only chases a list that they lack a confirmation from, and if that leaves a call and six
+  minutes for their own report. That they do chase the others, in order, is only tested.
+
 ## What's only tested
-Random days, with up to 30 members, three notices and every kind of fault, check these:
+Random days, with up to 30 members, three notices and every kind of fault, check these, both with
+`--follow-up` and without:
 
 - Reading the file, and every line that's printed, with each branch's names and each name's reason.
 - That someone who is away, or has gone silent, neither calls nor answers.
 - That each call is the one that should come next, and is made on time: the longest branch that's
-  ready, a retry or a report. Those who are holding go ahead of new calls.
+  ready, a retry, a report or a chase. Those who are holding go ahead of new calls.
+- That a direct report only gets a line that no other call wants, and which of several goes first.
+- That there's no direct report or chase without `--follow-up`.
 - That an overdue list is reclaimed in the first minute that its lender is in and off the phone.
 - How a list is divided and when each report is due, against a plain version of the planner.
 - That a caller with a call to spare doesn't wait or give up while their notes show a way to someone
@@ -111,6 +134,8 @@ The options, the messages about mistakes and the exit codes have fixed examples.
 
 A club of 100,000 who each know five numbers takes about 4 seconds and 400 MB for one notice.
 A secretary who knows all 100,000 and has to ring each herself takes about a minute.
+`--follow-up` adds a second or two on a bad day. But while the secretary has a call planned for later,
+she plans again after each direct report, which took 35 seconds with half the club in her hands.
 
 ## The code
 src/phone.stet has the rules that each member follows, with planner.stet, trades.stet,
