@@ -201,7 +201,7 @@ fn Replay.next_step(self, id: Id, now: Minute) -> Step {
   }
 
   lender = duty.lender else return :idle
-  if not duty.lent.is_empty() { return :idle }
+  if duty.lent.map(branch => branch.due).min() is some(due) { return :await_report(due) }
   if duty.report_missed_at is some(missed_at) and now < (missed_at + duty.due) / 2 {
     return :wait_until((missed_at + duty.due) / 2)
   }
@@ -410,6 +410,24 @@ test "each member does what the rules say, in the first minute that they can" (g
   for follows_up in [false, true] {
     check_day(scenario, play(scenario, given.odds(), follows_up), follows_up)
   }
+}
+
+// Member 18 lends a branch, and is out until after their own list's time is up.
+test "a lender who comes back too late to take a list back still rings the secretary" {
+  given = RandomDay {
+    seed: 1440,
+    size: 28,
+    no_answer: 28,
+    cut_off: 0,
+    go_silent: none,
+    is_late: false,
+  }
+
+  day = play(given.scenario(), given.odds(), follows_up: true)
+  expect day.exchange.calls.any(
+    call => (call.caller, call.start, call.purpose) == (18, 799, :direct)
+  )
+  check_day(given.scenario(), day, follows_up: true)
 }
 
 // With calls to spare and much bad luck, many members compete for the secretary's line.
