@@ -39,12 +39,12 @@ audit_day() {
       check_line($4, start, end)
       if (++made[$2] > limit[$2]) fail("over the limit")
       if ($5 == "direct" && $4 != "m0") fail("a direct report to someone else")
-      if ($7 == "confirmed," && $8 == "to") delete taken_from[$4]
-      if ($5 == "chase" && taken_from[$4] != $2) fail("chased twice, or before it was taken back")
-      if ($5 == "chase") delete taken_from[$4]
+      if ($7 == "confirmed," && $8 == "to") delete taken_back[$2, $4]
+      if ($5 == "chase" && !(($2, $4) in taken_back)) fail("chased twice, or before it was taken back")
+      if ($5 == "chase") delete taken_back[$2, $4]
       if ($6 == 2 && $7 ~ /^confirmed/) has_confirmed[$4] = 1
     }
-    section == "Call" && $5 == "takes" { taken_from[$NF] = $2 }
+    section == "Call" && $5 == "takes" { taken_back[$2, $NF] = 1 }
     section == "Told" { told++; if (!has_confirmed[$1]) fail("told without a confirmation") }
     section == "Told" || section == "m0" { listed++; if (seen[$1]++) fail("listed twice") }
     END {
