@@ -81,9 +81,10 @@
   confirmations goes first, and then whoever is first in the file.
 - A lender who takes back a list chases its head, ahead of their other calls, and holds if the line
   is engaged. Chases go in the order that the lists were taken back.
-- There's no chase if, when its turn comes, the lender has the confirmation of everyone on that list,
-  or it would use the call kept for their own report, or end later than 6 minutes before that's due.
-  The secretary has no report to keep a call or time for. A newer notice ends a lender's chases.
+- There's no chase if, when its turn comes, the lender has the confirmation of everyone on that
+  list, or it would use the call kept for their own report, or end later than 6 minutes before
+  that's due. The secretary has no report to keep a call or time for. A newer notice ends a lender's
+  chases.
 - A head who answers a chase hands over all that a report would carry, and owes nothing more on that
   list. A chase neither adds a miss nor takes one away, and doesn't wait for one.
 - Neither kind of call gives anyone the news or a list, or counts among the calls in a reason on the

@@ -103,7 +103,7 @@ the club and notices as they were read, and stop at the schedule and account tha
   hear a newer notice. Their phone doesn't give up while they have a call, a try and the hours to
   ring the secretary. That they turn to her at the right time, and don't wait too long, is only
   tested.
-- A direct report has at most three tries, with at least 15 and then 45 minutes between their starts.
+- A direct report has at most three tries, which start at least 15 and then 45 minutes apart.
 - A list is only put down for a chase as it's taken back, and one chase strikes it off, whatever
   comes of it. A chase that doesn't get through adds no miss.
 - A lender only chases a list that they lack a confirmation from, and if that leaves a call and six
@@ -134,8 +134,9 @@ The options, the messages about mistakes and the exit codes have fixed examples.
 
 A club of 100,000 who each know five numbers takes about 4 seconds and 400 MB for one notice.
 A secretary who knows all 100,000 and has to ring each herself takes about a minute.
-`--follow-up` adds a second or two on a bad day. But while the secretary has a call planned for later,
-she plans again after each direct report, which took 35 seconds with half the club in her hands.
+`--follow-up` adds a second or two on a bad day. But while the secretary has a call planned for
+later, she plans again after each direct report. With half the club waiting on one evening call of
+hers, that takes about 35 seconds.
 
 ## The code
 src/phone.stet has the rules that each member follows, with planner.stet, trades.stet,
