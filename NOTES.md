@@ -1,12 +1,12 @@
 # Notes
 
 ## Open questions about the spec
-- With `--follow-up`, when can a report "no longer be made by its due time"? We take it as the first
-  minute in which a call would end too late. So if a report that's due at 18:36 rings out on the
-  secretary at 18:32, the direct report is at 18:34, and not at 18:33 when a report would still fit.
-- Should the secretary chase someone whose direct report reached her after she took their list back,
-  while she was holding for another chase? The ticket only spares a list that has all confirmed, so
-  she does.
+- Does someone who is told of a correction in person stop spreading the old notice? The ticket
+  doesn't mention corrections. We take it that they do, as they would after her call: they drop
+  their old list and its report, and tell anyone who rings with the old notice that there's a newer.
+- Should a reason on the secretary's list count an older notice that was confirmed in person? It
+  isn't on the schedule, but "last confirmed notice 1" could be untrue without it. So it counts, as
+  in `nobody has their number, and last confirmed notice 1`.
 
 ## Rules that must always hold
 1. Nobody is marked as told unless they confirmed the latest notice.
@@ -21,6 +21,8 @@
 9. With `--follow-up`, nobody gives up on a report while they still have a call, a try and the hours
    to ring the secretary.
 10. A list that's lent is chased at most once, and never before it's taken back.
+11. Telling someone in person uses none of anyone's calls or time.
+12. A file with no `told` line gets the answer that it would if there were no such thing, as quickly.
 
 ## Other rules that a user would notice
 - A list carries no phone numbers. Everyone has the roster of hours, limits and who knows whom, but
@@ -63,14 +65,30 @@
 - A lender who is out or on the phone when a report falls due takes the list back as soon as they
   can. If their own list's time is up by then, they drop it all, for their own lender to take over.
 - Those who haven't heard of a correction go on spreading the old notice. They stop when they speak
-  to someone who has, and still have to be called with the new one.
+  to someone who has, and still have to be told the new one.
 - The reason beside each name on the secretary's list comes from the whole schedule, so it may be
   more than she could know.
+
+### Telling someone in person
+- They confirm the notice that's the latest in that minute, even if it's issued in the same minute.
+  A later correction voids that, like any other confirmation.
+- The secretary counts them as told from that minute, ahead of any call that starts in it. If that's
+  news to her, she plans afresh as soon as she's in and off the phone.
+- Hours, absences, engaged lines and who has whose number make no difference. It moves no names
+  between lists, brings her no report, and takes away no miss.
+- She doesn't ring them just for the news, but may to hand them a list. Others only learn of it as
+  they learn of her other confirmations, so someone who already has the name on a list still rings.
+- `told` lines may come in any order, and may name a member twice. The account shows the
+  confirmation that she had first, which may not be the first that was given. She has what a call
+  brings from the minute that it starts.
+- A `told` line is a mistake if it has any other form, names the secretary or someone who isn't a
+  member, or has a time before the first notice.
 
 ### With `--follow-up`
 - A member rings the secretary at once, with a direct report, if their report to any other lender
   rings out or is cut off. So does anyone whose report is undelivered and can no longer be made by
-  its due time, whoever the lender is, even on coming back from an absence.
+  its due time, whoever the lender is, even on coming back from an absence. That's from the first
+  minute in which a call would end too late: 18:34, for a report that's due at 18:36.
 - A direct report carries all that a report would. It moves no names between lists, except that it
   counts as the report on a list that the secretary lent herself and that's still out.
 - One that rings out or is cut off is tried again 15 minutes after the first try began, 45 after the
@@ -80,7 +98,8 @@
   costs no call, and the member can be rung meanwhile. Of those waiting, whoever holds the most
   confirmations goes first, and then whoever is first in the file.
 - A lender who takes back a list chases its head, ahead of their other calls, and holds if the line
-  is engaged. Chases go in the order that the lists were taken back.
+  is engaged. Chases go in the order that the lists were taken back. The secretary still chases a
+  head whose direct report came after she took the list back.
 - There's no chase if, when its turn comes, the lender has the confirmation of everyone on that
   list, or it would use the call kept for their own report, or end later than 6 minutes before
   that's due. The secretary has no report to keep a call or time for. A newer notice ends a lender's
