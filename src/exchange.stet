@@ -1,5 +1,6 @@
 // The members' phones, the lines between them, and the record of every call. Phones affect each
-// other only through `connect`, so what's claimed here holds whoever drives it, in whatever order.
+// other only through `connect` and `tell_in_person`, so what's claimed here holds whoever drives
+// it, in whatever order.
 import ./calling_list { Branch }
 import ./club { Club, Id, call_length }
 import ./hours { Minute }
@@ -158,6 +159,14 @@ pub fn Exchange.new(club: Club, follows_up: Bool) -> Exchange {
 pub fn Exchange.announce(edit self) {
   @latest += 1
   @phones[@club.secretary].announce(@club, @latest)
+}
+
+// The secretary gives a member the latest notice, and they confirm it.
+pub fn Exchange.tell_in_person(edit self, member: Id, now: Minute) {
+  secretary = @club.secretary
+  mark = Confirmation { member, notice: @latest, caller: secretary, at: now, is_in_person: true }
+  @phones[member].note_in_person(mark)
+  @phones[secretary].note_in_person(mark)
 }
 
 pub fn Exchange.reclaim(edit self, id: Id, now: Minute) -> List<Branch> {

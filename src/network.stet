@@ -65,6 +65,14 @@ fn Network.take_turn(edit self, id: Id, now: Minute, is_last: Bool = false) {
   }
 }
 
+// A confirmation that's new to the secretary may free a call that she had planned for later.
+fn Network.meet(edit self, member: Id, now: Minute) {
+  secretary = @exchange.club.secretary
+  is_new = not @exchange.phones[secretary].notes.is_told(member)
+  @exchange.tell_in_person(member, now)
+  if is_new and not @is_secretary_stuck { @wake_at[secretary] = now }
+}
+
 // If no other call has taken the secretary's line, it goes to whoever holds the most confirmations.
 fn Network.next_to_ring_secretary(self, now: Minute) -> Id? {
   if not @exchange.is_free(@exchange.club.secretary, now) { return none }
@@ -99,6 +107,10 @@ pub fn play(scenario: Scenario, odds: Odds = Odds {}, follows_up: Bool = false) 
     if scenario.notices.get(network.exchange.latest) is some(next) and next.issued_at == now {
       network.exchange.announce()
       network.wake_at[club.secretary] = now
+    }
+
+    for meeting in scenario.meetings {
+      if meeting.at == now { network.meet(meeting.member, now) }
     }
 
     // Those who are holding go first, or no report could reach a caller who dials without a pause.

@@ -1,7 +1,7 @@
 import ./club { Club }
 import ./hours { Hours, format_time }
 import ./samples { club_of }
-import ./scenario { Absence, Notice }
+import ./scenario { Absence, Meeting, Notice }
 
 fn scenario_of(club: Club, notice_times: [Minute] = [600]) -> Scenario {
   Scenario { club, notices: notice_times.map(issued_at => Notice { issued_at, text: "Moved." }) }
@@ -268,4 +268,52 @@ test "a member who is being chased doesn't keep the secretary's line from the ne
   scenario.absences = [1, 2].map(member => Absence { member, hours: Hours { from: 612, to: 645 } })
   expect followed_up(scenario, 645)[..2]
     == ["10:45 3>2 chase collected", "10:45 1>0 direct reported"]
+}
+
+fn with_meeting(take scenario: Scenario, member: Id, at: Minute) -> Scenario {
+  scenario.meetings.push(Meeting { member, at })
+  scenario
+}
+
+// Her one call is kept for 2 and 3 at 10:30, when 1's hours are over.
+test "telling someone in person frees the call that was kept for them, at once" {
+  var club = with_limits(club_of([[1, 2], [], [3], []]), [1, 5, 2, 0])
+  club.members[1].hours.to = 620
+  club.members[2].hours.from = 630
+  day = play(with_meeting(with_meeting(scenario_of(club), 2, 610), 3, 610))
+  expect day.log() == ["10:10 0>1 confirmed"] and day.told() == [1, 2, 3]
+}
+
+test "what's confirmed in person is the notice of that minute, and a correction voids it" {
+  at = each(600, 699, 700, end_of_day)
+  day = play(with_meeting(scenario_of(club_of([[], []]), [600, 700]), 1, at))
+  expect day.told().has(1) == (at >= 700)
+}
+
+// In these two, the secretary has no call left for the correction at 10:02.
+test "someone who is told of a correction in person stops spreading the old notice" {
+  club = with_limits(club_of([[1], [2, 3], [], []]), [1])
+  day = play(with_meeting(scenario_of(club, [600, 602]), 1, 606), follows_up: each(false, true))
+  expect day.log() == ["10:00 0>1 took_list", "10:03 1>2 confirmed"] and day.told() == [1]
+}
+
+test "they don't confirm the old notice afterward" {
+  club = with_limits(club_of([[1], [2, 3], [], []]), [1])
+  day = play(with_meeting(scenario_of(club, [600, 602]), 2, 603))
+  expect day.log() == ["10:00 0>1 took_list", "10:03 1>2 outdated"] and day.told() == [2]
+}
+
+// Member 2 confirms to 1 at 10:03, and 1's report starts at 10:06.
+test "the secretary keeps the confirmation that she had first" {
+  at = each(605, 606, 607)
+  scenario = scenario_of(club_of([[1], [2], []]))
+  day = play(with_meeting(scenario, 2, at))
+  mark = day.exchange.phones[0].notes.confirmations[2]
+  expect (mark.is_in_person, mark.at) == if at <= 606 { (true, at) } else { (false, 603) }
+  expect day.log() == play(scenario).log()
+}
+
+test "meeting the head of a list doesn't stand for their report" {
+  day = play(with_meeting(with_absence(club_of([[1], [2], []]), 1, 606, 1440), 1, 610))
+  expect day.told() == [1] and day.reclaims.map(reclaim => reclaim.at) == [636]
 }

@@ -7,7 +7,14 @@ import ./hours { Minute }
 pub type NoticeNumber = Size
 
 // A member's word that they have a notice, given in a call from `caller` that began `at` that time.
-pub data Confirmation { member: Id, notice: NoticeNumber, caller: Id, at: Minute }
+// If it was given in person, there was no call, and `caller` is the secretary.
+pub data Confirmation {
+  member: Id,
+  notice: NoticeNumber,
+  caller: Id,
+  at: Minute,
+  is_in_person: Bool = false,
+}
 
 // The times that a member has failed to answer or to report.
 pub data Misses { count: Size, last_at: Minute }

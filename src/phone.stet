@@ -1,5 +1,5 @@
 // The rules that each member follows. A phone knows only the roster, the time and what it's been
-// told in calls.
+// told, in calls or in person.
 //
 // A list is lent until a set time. Parts of it are lent on for less than that, so by the time a
 // list is reclaimed everyone below has stopped, and no two callers ever work on the same name.
@@ -137,6 +137,12 @@ pub fn Phone.announce(edit self, club: Club, notice: NoticeNumber) {
   @hear(notice)
   everyone = Set.of(List.filled_by(club.members.size, id => Id(id)))
   @job = Job { list: CallingList(everyone), report_to: none, due: club.members[@id].hours.to }
+}
+
+// The secretary and the member both note a confirmation that's given in person.
+pub fn Phone.note_in_person(edit self, mark: Confirmation) {
+  @hear(mark.notice)
+  @notes.mark_told(mark)
 }
 
 // Takes back the branches whose reports are overdue, and returns them. A list whose own time is up

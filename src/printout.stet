@@ -115,7 +115,9 @@ pub fn render(notices: [Notice], day: Day, account: Account) -> Text {
   text += "\nCall schedule\n{schedule(day)}"
   text += "\nTold of notice {latest}: {account.told.size} of {club.members.size - 1}\n"
   text += indented(account.told.map(mark => {
-    [club.name(mark.member), "confirmed to {club.name(mark.caller)} at {format_time(mark.at)}"]
+    how = if mark.is_in_person { " in person" } else { "" }
+    given = "confirmed to {club.name(mark.caller)}{how} at {format_time(mark.at)}"
+    [club.name(mark.member), given]
   }))
 
   secretary = printf.replace_control_chars(club.name(club.secretary))

@@ -7,8 +7,16 @@ pub data Notice { issued_at: Minute, text: Text }
 // A time when a member neither calls nor answers. The other members don't know of it.
 pub data Absence { member: Id, hours: Hours }
 
+// A time when the secretary tells a member in person, and they confirm.
+pub data Meeting { member: Id, at: Minute }
+
 // The notices are in order of time, and each replaces the one before it.
-pub data Scenario { club: Club, notices: List<Notice>, absences: List<Absence> = [] }
+pub data Scenario {
+  club: Club,
+  notices: List<Notice>,
+  absences: List<Absence> = [],
+  meetings: List<Meeting> = [],
+}
 
 // Whether each notice is on the day, and later than those before it.
 pub spec fn are_in_order(notices: [Notice]) -> Bool {
