@@ -115,18 +115,28 @@ fn read_absence(line: Line, names: Names) -> Absence {
   }
 }
 
+const meeting_form = "expected: told NAME TIME"
+
+fn read_meeting(line: Line, names: Names) -> Meeting {
+  [name, time] = line.rest.words().list() else fail line.mistake(meeting_form)
+  at = parse_time(time) else fail line.mistake(meeting_form)
+  Meeting { member: names.find(name, line), at }
+}
+
 pub fn parse(text: Str) -> Scenario {
   claim if succeeds { result.notices.size > 0 and are_in_order(result.notices) }
 
   lines = read_lines(text)
   names = Names(lines)
   var members = List<Member>(), notices = List<Notice>(), absences = List<Absence>()
+  var told = List<(Line, Meeting)>()
   var chosen: Id? = none
   for line in lines {
     match line.keyword {
       "member" => members.push(read_member(line, names))
       "notice" => notices.push(read_notice(line, notices.last()))
       "away" => absences.push(read_absence(line, names))
+      "told" => told.push((line, read_meeting(line, names)))
       "secretary" => {
         [name] = line.rest.words().list() else fail line.mistake("expected: secretary NAME")
         if chosen is not none { fail line.mistake("there's already a secretary") }
@@ -141,5 +151,16 @@ pub fn parse(text: Str) -> Scenario {
     fail Mistake { line_number: none, message: "there's no notice" }
   }
 
-  Scenario { club: Club { members, secretary }, notices, absences }
+  // These checks come last, as the secretary and the notices may be further down.
+  var meetings = List<Meeting>()
+  for (line, meeting) in told {
+    if meeting.member == secretary { fail line.mistake("the secretary can't tell herself") }
+    if meeting.at < notices[0].issued_at {
+      fail line.mistake("nobody can be told before the first notice")
+    }
+
+    meetings.push(meeting)
+  }
+
+  Scenario { club: Club { members, secretary }, notices, absences, meetings }
 }

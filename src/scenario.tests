@@ -28,6 +28,28 @@ test "reads when a member is away" {
     == [Absence { member: 1, hours: Hours { from: 1080, to: 1140 } }]
 }
 
+test "reads who was told in person, in any order" {
+  expect parse("told Ann 24:00  # Again.\n{sample}\ntold Ann 18:00").meetings
+    == [Meeting { member: 0, at: 1440 }, Meeting { member: 0, at: 1080 }]
+}
+
+table BadMeeting | text: Str                | message: Str {
+  untimed        | "told Ann"               | meeting_form
+  swapped        | "told 18:00 Ann"         | meeting_form
+  wordy          | "told Ann 18:00 outside" | meeting_form
+  span           | "told Ann 18:00-19:00"   | meeting_form
+  tomorrow       | "told Ann 24:01"         | meeting_form
+  stranger       | "told Di 18:00"          | "Di isn't a member"
+  herself        | "told Bob 18:00"         | "the secretary can't tell herself"
+  early          | "told Ann 17:59"         | "nobody can be told before the first notice"
+}
+
+test "a mistake in a told line is reported with its line, wherever that is" {
+  bad = each(BadMeeting.all)
+  expect parse("{bad.text}\n{sample}") fails Mistake { line_number: 1, message: bad.message }
+  expect parse("{sample}\n{bad.text}") fails Mistake { line_number: 8, message: bad.message }
+}
+
 test "a byte-order mark and CR LF make no difference" {
   expect parse("\u{feff}" + sample.replace("\n", "\r\n")) == parse(sample)
 }
@@ -70,6 +92,7 @@ table Slip | text: Str                            | message: Str {
   nameless | "member 1:00-2:00 limit 1"           | member_form
   friendly | "member 1:00-2:00 limit 1 knows Ann" | member_form
   vague    | "away"                               | "expected: away NAME FROM-TO"
+  untold   | "told"                               | meeting_form
   vacant   | "secretary"                          | "expected: secretary NAME"
 }
 
