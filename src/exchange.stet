@@ -67,6 +67,7 @@ pub type Exchange {
   pub readonly phones: List<Phone>,
   pub readonly free_at: List<Minute>,
   pub readonly calls: List<Call> = [],
+  pub readonly in_person: List<Confirmation> = [],
   pub readonly latest: NoticeNumber = 0,     // The number of notices that have been issued.
   clock: ProofOnly<Minute> = proof_only(0),  // The latest time that a phone has looked at its list.
 }
@@ -167,6 +168,7 @@ pub fn Exchange.tell_in_person(edit self, member: Id, now: Minute) {
   mark = Confirmation { member, notice: @latest, caller: secretary, at: now, is_in_person: true }
   @phones[member].note_in_person(mark)
   @phones[secretary].note_in_person(mark)
+  @in_person.push(mark)
 }
 
 pub fn Exchange.reclaim(edit self, id: Id, now: Minute) -> List<Branch> {

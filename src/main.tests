@@ -64,6 +64,19 @@ test "those who only have an old notice are on the secretary's list" {
   )
 }
 
+test "the notice that they last confirmed may be one that they were told in person" {
+  corrected = club + "\nnotice 19:00 It's off.\nnotice 22:00 It's on."
+  output = run(corrected + "\ntold Cat 19:30\ntold Dan 19:30\ntold Dan 18:10\ntold Bob 18:10")
+  expect output.contains("Told of notice 3: 0 of 4\n")
+  expect output.ends_with("""
+      Bob  17:00-21:00  wasn't called with notice 3, and last confirmed notice 2
+      Cat  18:30-21:00  wasn't called with notice 3, and last confirmed notice 2
+      Dan  17:00-21:00  nobody has their number, and last confirmed notice 2
+      Eve  09:00-12:00  wasn't called
+
+    """)
+}
+
 test "a correction at midnight still voids every confirmation" {
   expect run(club + "\nnotice 24:00 It's off.").contains("Told of notice 2: 0 of 4\n")
 }

@@ -62,8 +62,15 @@ fn schedule(day: Day) -> Text {
 }
 
 // Says why someone is still on the list, from the calls that tried to tell them. This comes from
-// the schedule, so it can be more than the secretary knows.
-fn explanation(club: Club, tries: [Call], latest: NoticeNumber, is_known: Bool) -> Text {
+// the schedule, so it can be more than the secretary knows. `in_person` is the last notice that
+// they confirmed in person, or 0.
+fn explanation(
+  club: Club,
+  tries: [Call],
+  in_person: NoticeNumber,
+  latest: NoticeNumber,
+  is_known: Bool,
+) -> Text {
   confirmed = tries.last_where(call => call.outcome is :confirmed | :took_list)
   if confirmed is some(call) and call.notice == latest {
     return "confirmed to {club.name(call.caller)}, but that never got back"
@@ -80,7 +87,8 @@ fn explanation(club: Club, tries: [Call], latest: NoticeNumber, is_known: Bool) 
     "nobody has their number"
   }
 
-  if confirmed is some(call) { "{reason}, and last confirmed notice {call.notice}" } else { reason }
+  older = max(confirmed?.notice else 0, in_person)
+  if older > 0 { "{reason}, and last confirmed notice {older}" } else { reason }
 }
 
 fn still_to_reach(day: Day, account: Account, latest: NoticeNumber) -> Text {
@@ -91,10 +99,12 @@ fn still_to_reach(day: Day, account: Account, latest: NoticeNumber) -> Text {
   }
 
   for id, member in club.members { known.extend(member.knows.filter(other => other != id)) }
+  last_in_person = Map.of(day.exchange.in_person, mark => (mark.member, mark.notice))
   indented(account.to_reach.map(id => {
     member = club.members[id]
     hours = "{format_time(member.hours.from)}-{format_time(member.hours.to)}"
-    [member.name, hours, explanation(club, tries[id], latest, known.has(id))]
+    in_person = last_in_person.get(id) else 0
+    [member.name, hours, explanation(club, tries[id], in_person, latest, known.has(id))]
   }))
 }
 
