@@ -6,8 +6,8 @@ import ./club { Club, Id }
 import ./faults { Odds }
 import ./hours { Hours }
 import ./network { Day, play }
-import ./samples { ClubSize, RandomDay, club_of, random_numbers }
-import ./scenario { Absence, Notice, Scenario }
+import ./samples { ClubSize, RandomDay, club_of, notice_at, random_numbers }
+import ./scenario { Absence, Meeting, Notice, Scenario }
 
 fn check_calls(scenario: Scenario, day: Day) {
   calls = day.exchange.calls
@@ -84,10 +84,33 @@ fn check_account(scenario: Scenario, day: Day) {
   }
 
   expect not account.to_reach.any(id => collected[secretary].has(id))
+  meetings =
+    scenario.meetings.filter(meeting => notice_at(scenario, meeting.at) == scenario.notices.size)
+  for meeting in meetings {
+    expect account.told.any(mark => mark.member == meeting.member and mark.at <= meeting.at)
+  }
+
   for mark in account.told {
+    if mark.is_in_person {
+      expect mark.caller == secretary and meetings.has(Meeting { member: mark.member, at: mark.at })
+      continue
+    }
+
     expect latest.any(call => {
       (call.caller, call.callee, call.start) == (mark.caller, mark.member, mark.at)
         and call.outcome is :confirmed | :took_list
+    })
+  }
+}
+
+// The secretary doesn't ring someone just to give them a notice that she's told them in person.
+fn check_meetings(scenario: Scenario, day: Day) {
+  for meeting in scenario.meetings {
+    expect not day.exchange.calls.any(call => {
+      (call.caller, call.callee) == (scenario.club.secretary, meeting.member)
+        and call.purpose is :news
+        and call.start >= meeting.at
+        and call.notice == notice_at(scenario, meeting.at)
     })
   }
 }
@@ -178,6 +201,7 @@ test "the rules hold whatever goes wrong" (given: RandomDay) {
     check_calls(scenario, day)
     check_faults(scenario, given.odds(), day)
     check_account(scenario, day)
+    check_meetings(scenario, day)
     check_lists(scenario, day)
     if follows_up {
       check_nobody_gives_up(scenario, day)
@@ -185,6 +209,26 @@ test "the rules hold whatever goes wrong" (given: RandomDay) {
     } else {
       expect not day.exchange.calls.any(call => call.purpose is :direct | :chase)
     }
+  }
+}
+
+test "telling someone whose confirmation she has changes no call, and nothing in the account" (
+  given: RandomDay,
+) {
+  scenario = given.scenario()
+  for follows_up in [false, true] {
+    day = play(scenario, given.odds(), follows_up)
+    account = draw_up(day.exchange)
+    var repeated = copy scenario
+    for mark in account.told.filter(mark => mark.caller == scenario.club.secretary) {
+      for delay in [1, 3, 20, 60] {
+        repeated.meetings.push(Meeting { member: mark.member, at: min(mark.at + delay, 1440) })
+      }
+    }
+
+    other = play(repeated, given.odds(), follows_up)
+    expect other.exchange.calls == day.exchange.calls and other.reclaims == day.reclaims
+    expect draw_up(other.exchange) == account
   }
 }
 

@@ -5,7 +5,7 @@ import ./club { Club, Id }
 import ./exchange { Call }
 import ./hours { Minute, format_time }
 import ./network { Day }
-import ./samples { hours_text }
+import ./samples { hours_text, notice_at }
 import ./scenario { Scenario }
 
 // Everyone in the branch but its head, in the roster's order.
@@ -55,7 +55,7 @@ fn events_at(club: Club, day: Day, now: Minute) -> List<Text> {
 
 fn reason_for(scenario: Scenario, day: Day, id: Id) -> Text {
   (club, latest) = (scenario.club, scenario.notices.size)
-  var reason = "nobody has their number", older = "", misses = 0
+  var reason = "nobody has their number", confirmed = List<Size>(), misses = 0
   for other, member in club.members {
     if other != id and member.knows.has(id) { reason = "wasn't called" }
   }
@@ -66,7 +66,7 @@ fn reason_for(scenario: Scenario, day: Day, id: Id) -> Text {
     is_confirmed = call.outcome is :confirmed | :took_list
     if call.notice < latest {
       reason = "wasn't called with notice {latest}"
-      if is_confirmed { older = ", and last confirmed notice {call.notice}" }
+      if is_confirmed { confirmed.push(call.notice) }
     } else if is_confirmed {
       confirmed_to = call.caller
     } else {
@@ -78,6 +78,11 @@ fn reason_for(scenario: Scenario, day: Day, id: Id) -> Text {
     return "confirmed to {club.name(caller)}, but that never got back"
   }
 
+  for meeting in scenario.meetings {
+    if meeting.member == id { confirmed.push(notice_at(scenario, meeting.at)) }
+  }
+
+  older = if confirmed.max() is some(notice) { ", and last confirmed notice {notice}" } else { "" }
   match misses {
     0 => reason + older
     1 => "no confirmation in 1 call{older}"
@@ -97,7 +102,13 @@ pub fn plain_output(scenario: Scenario, day: Day) -> List<Text> {
   for id, member in club.members {
     if id == club.secretary { continue }
     if day.exchange.phones[club.secretary].notes.confirmations.get(id) is some(mark) {
-      told.push("{member.name} confirmed to {club.name(mark.caller)} at {format_time(mark.at)}")
+      to: Text = if mark.is_in_person {
+        "{club.name(club.secretary)} in person"
+      } else {
+        club.name(mark.caller)
+      }
+
+      told.push("{member.name} confirmed to {to} at {format_time(mark.at)}")
     } else {
       to_reach.push("{member.name} {hours_text(member.hours)} {reason_for(scenario, day, id)}")
     }

@@ -29,7 +29,12 @@ data Duty {
 data Debt { lender: Id, due: Minute, is_lender_missed: Bool = false, tries: List<Minute> = [] }
 
 // What one member has heard about another.
-data Hearsay { is_told: Bool = false, missed_at: Set<Minute> = Set(), calls_made: Size = 0 }
+data Hearsay {
+  is_told: Bool = false,
+  met_at: Minute? = none,  // When the secretary told them, if that's how she first had their word.
+  missed_at: Set<Minute> = Set(),
+  calls_made: Size = 0,
+}
 
 data Person {
   notice: Size = 0,
@@ -100,6 +105,16 @@ fn Replay.announce(edit self, notice: Size) {
   secretary.hear(notice)
   secretary.waits_until = 0
   secretary.duty = Duty { lender: none, due: @club.members[@club.secretary].hours.to, in_hand }
+}
+
+fn Replay.meet(edit self, member: Id, now: Minute) {
+  @people[member].hear(@people[@club.secretary].notice)
+  @people[member].heard[member].is_told = true
+  edit secretary = @people[@club.secretary]
+  if secretary.heard[member].is_told { return }
+  secretary.heard[member].is_told = true
+  secretary.heard[member].met_at = now
+  secretary.waits_until = 0
 }
 
 // Whether the member is in, and off the phone. Someone who is out until 24:00 doesn't come back.
@@ -389,6 +404,10 @@ fn check_day(scenario: Scenario, day: Day, follows_up: Bool = false) {
       if notice.issued_at == now { replay.announce(index + 1) }
     }
 
+    for meeting in scenario.meetings {
+      if meeting.at == now { replay.meet(meeting.member, now) }
+    }
+
     calls = day.exchange.calls.filter(call => call.start == now)
     reclaims = day.reclaims.filter(reclaim => reclaim.at == now)
     for id in 0..club.members.size {
@@ -402,6 +421,12 @@ fn check_day(scenario: Scenario, day: Day, follows_up: Bool = false) {
     }
 
     replay.check_nobody_dawdles(now, calls)
+  }
+
+  for id, hearsay in replay.people[club.secretary].heard {
+    mark = day.exchange.phones[club.secretary].notes.confirmations.get(id)
+    expect (mark is not none) == hearsay.is_told
+    expect hearsay.met_at == if mark?.is_in_person == true { mark?.at } else { none }
   }
 }
 

@@ -3,7 +3,7 @@ import random
 import ./club { Club, Id, Member }
 import ./faults { Odds }
 import ./hours { Hours, Minute, format_time }
-import ./scenario { Absence, Notice, Scenario }
+import ./scenario { Absence, Meeting, Notice, Scenario }
 
 // Member i knows those in `knows[i]`. All have the same limit, and take calls from 10:00 to 20:00.
 // The secretary is member 0.
@@ -48,6 +48,25 @@ fn random_scenario(seed: Int, size: ClubSize) -> Scenario {
   Scenario { club, notices, absences }
 }
 
+type MeetingCount = Int where 1 <= it <= 30
+
+// They're in no order. Some are in the minute of a notice, and some are with the same member.
+fn random_meetings(seed: Int, scenario: Scenario, count: MeetingCount) -> List<Meeting> {
+  var rng = random.new(~seed)
+  meetings = List.filled_by(count, _ => {
+    notice = scenario.notices[rng.below(scenario.notices.size)]
+    delay = if rng.chance(0.1) {
+      0
+    } else {
+      rng.below(if rng.chance(0.5) { 20 } else { 150 })
+    }
+
+    Meeting { member: rng.below(scenario.club.members.size), at: notice.issued_at + delay }
+  })
+
+  meetings.filter(meeting => meeting.member != scenario.club.secretary)
+}
+
 // Moves a time on so far that the last notice may be at midnight, where it's cut off.
 fn late_time(time: Minute) -> Minute { min(time + 730, 1440) }
 
@@ -59,6 +78,7 @@ fn late_at_night(take scenario: Scenario) -> Scenario {
   for edit member in scenario.club.members { member.hours = late_hours(member.hours) }
   for edit notice in scenario.notices { notice.issued_at = late_time(notice.issued_at) }
   for edit absence in scenario.absences { absence.hours = late_hours(absence.hours) }
+  for edit meeting in scenario.meetings { meeting.at = late_time(meeting.at) }
   scenario
 }
 
@@ -70,15 +90,22 @@ pub data RandomDay {
   cut_off: Chance,
   go_silent: Chance?,
   is_late: Bool,
+  meetings: MeetingCount? = none,
 }
 
 pub fn RandomDay.scenario(self) -> Scenario {
-  scenario = random_scenario(@seed, @size)
+  var scenario = random_scenario(@seed, @size)
+  if @meetings is some(count) { scenario.meetings = random_meetings(@seed, scenario, count) }
   if @is_late { late_at_night(scenario) } else { scenario }
 }
 
 pub fn RandomDay.odds(self) -> Odds {
   Odds { no_answer: @no_answer, cut_off: @cut_off, go_silent: @go_silent else 0, seed: @seed }
+}
+
+// The number of the notice that's the latest at this time.
+pub fn notice_at(scenario: Scenario, time: Minute) -> Size {
+  scenario.notices.count(notice => notice.issued_at <= time)
 }
 
 pub fn hours_text(hours: Hours) -> Text { "{format_time(hours.from)}-{format_time(hours.to)}" }
@@ -98,6 +125,10 @@ pub fn file_of(scenario: Scenario) -> Text {
 
   for absence in scenario.absences {
     text += "away {club.name(absence.member)} {hours_text(absence.hours)}\n"
+  }
+
+  for meeting in scenario.meetings {
+    text += "told {club.name(meeting.member)} {format_time(meeting.at)}\n"
   }
 
   text
