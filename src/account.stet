@@ -9,9 +9,10 @@ pub fn draw_up(exchange: Exchange) -> Account {
   spec roster = exchange.club
   spec hers = exchange.phones[roster.secretary].notes
 
-  // Nobody is marked as told unless they confirmed the latest notice, in a call on the schedule.
+  // Nobody is marked as told unless they confirmed the latest notice, in person or in a call on the
+  // schedule.
   claim every mark in result.told {
-    mark.notice == exchange.latest and was_given(mark, exchange.calls)
+    mark.notice == exchange.latest and was_given(mark, exchange.calls, exchange.in_person)
   }
 
   // Everyone but the secretary appears exactly once.
@@ -20,13 +21,14 @@ pub fn draw_up(exchange: Exchange) -> Account {
       == if id == roster.secretary { 0 } else { 1 }
   }
 
-  // Those who are told are just those whose confirmation the schedule carries back to her.
+  // Those who are told are just those whom she told in person, or whose confirmation the schedule
+  // carries back to her.
   claim every mark in result.told {
-    was_carried(mark.member, exchange.latest, roster.secretary, exchange.calls)
+    was_carried(mark.member, exchange.latest, roster.secretary, exchange.calls, exchange.in_person)
   }
 
   claim every id in result.to_reach {
-    not was_carried(id, exchange.latest, roster.secretary, exchange.calls)
+    not was_carried(id, exchange.latest, roster.secretary, exchange.calls, exchange.in_person)
   }
 
   // They're also just those whose confirmation she holds.

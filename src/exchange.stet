@@ -25,6 +25,9 @@ pub data Call {
   outcome: Outcome,
 }
 
+// A confirmation that was given in person, and how many calls had begun by then.
+pub data InPerson { mark: Confirmation, calls_before: Size }
+
 spec fn Call.involves(self, id: Int) -> Bool { @caller == id or @callee == id }
 
 spec fn may_dial(club: Club, caller: Id, callee: Id, purpose: Purpose) -> Bool {
@@ -35,8 +38,12 @@ spec fn may_dial(club: Club, caller: Id, callee: Id, purpose: Purpose) -> Bool {
   }
 }
 
-// Whether the member really gave this confirmation, in one of these calls.
-pub spec fn was_given(mark: Confirmation, calls: [Call]) -> Bool {
+// Whether the member really gave this confirmation, in person or in one of these calls, as it says.
+pub spec fn was_given(mark: Confirmation, calls: [Call], in_person: [InPerson]) -> Bool {
+  if mark.is_in_person {
+    return any met in in_person { met.mark == mark }
+  }
+
   any call in calls {
     (call.callee, call.notice, call.caller, call.start)
         == (mark.member, mark.notice, mark.caller, mark.at)
@@ -46,20 +53,53 @@ pub spec fn was_given(mark: Confirmation, calls: [Call]) -> Bool {
 
 // Whether these calls carried the member's confirmation of the notice to `holder`, by any number of
 // steps. A call that gets through passes on what it's about, and whoever confirms or answers a
-// chase tells all they know.
-pub spec fn was_carried(member: Id, notice: NoticeNumber, holder: Id, calls: [Call]) -> Bool {
+// chase tells all they know. One that's given in person starts with the two who were there.
+pub spec fn was_carried(
+  member: Id,
+  notice: NoticeNumber,
+  holder: Id,
+  calls: [Call],
+  in_person: [InPerson],
+) -> Bool {
+  was_there = any met in in_person {
+    (met.mark.member, met.mark.notice) == (member, notice)
+      and met.calls_before == calls.size
+      and (holder == member or holder == met.mark.caller)
+  }
+
+  if was_there { return true }
   call = calls.last() else return false
   earlier = calls[..calls.size - 1]
-  if was_carried(member, notice, holder, earlier) { return true }
+  if was_carried(member, notice, holder, earlier, in_person) { return true }
   if call.notice != notice or call.outcome is :outdated | :no_answer | :cut_off { return false }
   is_confirmed = call.outcome is :confirmed | :took_list
   (is_confirmed and call.involves(holder) and member == call.callee)
     or ((is_confirmed or call.outcome is :collected)
       and holder == call.caller
-      and was_carried(member, notice, call.callee, earlier))
+      and was_carried(member, notice, call.callee, earlier, in_person))
     or (holder == call.callee
       and call.purpose.is_about(member)
-      and was_carried(member, notice, call.caller, earlier))
+      and was_carried(member, notice, call.caller, earlier, in_person))
+}
+
+// A meeting makes no difference to what the calls before it carried.
+proof fn ignores_later_meeting(calls: [Call], in_person: [InPerson], met: InPerson) {
+  require calls.size <= met.calls_before
+  claim every member: Id {
+    every notice: NoticeNumber {
+      every holder: Id {
+        was_carried(member, notice, holder, calls, in_person + [met])
+          == (was_carried(member, notice, holder, calls, in_person)
+            or ((met.mark.member, met.mark.notice) == (member, notice)
+              and met.calls_before == calls.size
+              and (holder == member or holder == met.mark.caller)))
+      }
+    }
+  }
+
+  if calls.size > 0 {
+    ignores_later_meeting(calls[..calls.size - 1], in_person, met)
+  }
 }
 
 pub type Exchange {
@@ -67,7 +107,7 @@ pub type Exchange {
   pub readonly phones: List<Phone>,
   pub readonly free_at: List<Minute>,
   pub readonly calls: List<Call> = [],
-  pub readonly in_person: List<Confirmation> = [],
+  pub readonly in_person: List<InPerson> = [],
   pub readonly latest: NoticeNumber = 0,     // The number of notices that have been issued.
   clock: ProofOnly<Minute> = proof_only(0),  // The latest time that a phone has looked at its list.
 }
@@ -129,20 +169,33 @@ pub type Exchange {
     }
   }
 
+  // Only the secretary tells people in person.
+  claim every met in @in_person {
+    met.mark.is_in_person and met.mark.caller == @club.secretary and met.calls_before <= @calls.size
+  }
+
+  // She counts each of them as told, until there's a newer notice.
+  claim every met in @in_person {
+    met.mark.notice < @latest
+      or (@phones.get(@club.secretary) is some(hers)
+        and hers.notes.shows_told(met.mark.member, met.mark.notice))
+  }
+
   // However far a confirmation has been passed on, it was really given.
   claim every phone in @phones {
     every mark: Confirmation {
-      if phone.notes.holds(mark) { was_given(mark, @calls) }
+      if phone.notes.holds(mark) { was_given(mark, @calls, @in_person) }
     }
   }
 
-  // A phone has just the confirmations that calls have carried to it, until it hears a newer
-  // notice.
+  // A phone has just the confirmations that it was given in person or that calls have carried to
+  // it, until it hears a newer notice.
   claim every phone in @phones {
     every member: Id {
       every notice: NoticeNumber {
         if notice >= phone.notes.notice {
-          phone.notes.shows_told(member, notice) == was_carried(member, notice, phone.id, @calls)
+          phone.notes.shows_told(member, notice)
+            == was_carried(member, notice, phone.id, @calls, @in_person)
         }
       }
     }
@@ -164,11 +217,17 @@ pub fn Exchange.announce(edit self) {
 
 // The secretary gives a member the latest notice, and they confirm it.
 pub fn Exchange.tell_in_person(edit self, member: Id, now: Minute) {
+  // It uses none of anyone's calls or time.
+  claim identical(@calls, old @calls) and identical(@free_at, old @free_at)
+  claim every id, phone in @phones { phone.calls_made == (old @phones)[id].calls_made }
+
   secretary = @club.secretary
   mark = Confirmation { member, notice: @latest, caller: secretary, at: now, is_in_person: true }
   @phones[member].note_in_person(mark)
   @phones[secretary].note_in_person(mark)
-  @in_person.push(mark)
+  met = InPerson { mark, calls_before: @calls.size }
+  proof ignores_later_meeting(@calls, @in_person, met)
+  @in_person.push(met)
 }
 
 pub fn Exchange.reclaim(edit self, id: Id, now: Minute) -> List<Branch> {

@@ -38,7 +38,7 @@ claim before printout.render(notices, day, shown) {
     and every mark in shown.told {
       mark.notice == notices.size
         and mark.at >= latest.issued_at
-        and was_given(mark, day.exchange.calls)
+        and was_given(mark, day.exchange.calls, day.exchange.in_person)
     }
 }
 
@@ -48,12 +48,31 @@ claim before printout.render(notices, day, shown) {
     (shown.told.count(mark => mark.member == id), shown.to_reach.count(other => other == id))
       == if id == day.exchange.club.secretary {
         (0, 0)
-      } else if was_carried(id, notices.size, day.exchange.club.secretary, day.exchange.calls) {
+      } else if was_carried(
+        id, notices.size, day.exchange.club.secretary, day.exchange.calls, day.exchange.in_person,
+      ) {
         (1, 0)
       } else {
         (0, 1)
       }
   }
+}
+
+// It only says "in person" for a `told` line. Nobody whom she has told of the last notice in person
+// is left on her list.
+claim before printout.render(notices, _, shown) {
+  last scenario.parse returned given
+    and notices.last() is some(latest)
+    and (every mark in shown.told {
+      if mark.is_in_person {
+        mark.caller == given.club.secretary and any meeting in given.meetings {
+          meeting.member == mark.member and meeting.at == mark.at
+        }
+      }
+    })
+    and every meeting in given.meetings {
+      if meeting.at >= latest.issued_at { not shown.to_reach.has(meeting.member) }
+    }
 }
 
 fn run(input: [u8], odds: Odds = Odds {}, follows_up: Bool = false) -> Text {

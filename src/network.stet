@@ -1,10 +1,10 @@
 // Plays out the day a minute at a time, giving each phone its turns.
 import ./calling_list { Branch }
 import ./club { Id }
-import ./exchange { Call, Exchange }
+import ./exchange { Call, Exchange, InPerson }
 import ./faults { Faults, Odds }
 import ./hours { Minute, end_of_day }
-import ./scenario { Absence, Notice, Scenario, are_in_order }
+import ./scenario { Absence, Meeting, Notice, Scenario, are_in_order }
 
 pub data Reclaim { at: Minute, by: Id, branch: Branch }
 
@@ -17,6 +17,24 @@ spec fn none_is_early(calls: [Call], notices: [Notice]) -> Bool {
       if at < call.notice { notice.issued_at <= call.start }
     }
   }
+}
+
+// Whether each of these was given at one of the meetings, and is of the latest notice at that time.
+spec fn are_from_meetings(in_person: [InPerson], scenario: Scenario) -> Bool {
+  every met in in_person {
+    (any meeting in scenario.meetings { is_from(met, meeting) })
+      and every at, notice in scenario.notices {
+        (at < met.mark.notice) == (notice.issued_at <= met.mark.at)
+      }
+  }
+}
+
+spec fn is_from(met: InPerson, meeting: Meeting) -> Bool {
+  met.mark.member == meeting.member and met.mark.at == meeting.at
+}
+
+spec fn was_held(meeting: Meeting, in_person: [InPerson]) -> Bool {
+  any met in in_person { is_from(met, meeting) }
 }
 
 type Network {
@@ -89,6 +107,12 @@ pub fn play(scenario: Scenario, odds: Odds = Odds {}, follows_up: Bool = false) 
   claim result.exchange.latest == scenario.notices.size
   claim none_is_early(result.exchange.calls, scenario.notices)
 
+  // Those who are told in person are just those whom the scenario names, each at its time.
+  claim are_from_meetings(result.exchange.in_person, scenario)
+  claim every meeting in scenario.meetings {
+    if 0 <= meeting.at <= end_of_day { was_held(meeting, result.exchange.in_person) }
+  }
+
   club = scenario.club
   var network = Network {
     notices: scenario.notices,
@@ -104,12 +128,24 @@ pub fn play(scenario: Scenario, odds: Odds = Odds {}, follows_up: Bool = false) 
       (at < network.exchange.latest) == (notice.issued_at < now)
     }
 
+    invariant are_from_meetings(network.exchange.in_person, scenario)
+    invariant every meeting in scenario.meetings {
+      if 0 <= meeting.at < now { was_held(meeting, network.exchange.in_person) }
+    }
+
     if scenario.notices.get(network.exchange.latest) is some(next) and next.issued_at == now {
       network.exchange.announce()
       network.wake_at[club.secretary] = now
     }
 
-    for meeting in scenario.meetings {
+    for done, meeting in scenario.meetings {
+      invariant are_from_meetings(network.exchange.in_person, scenario)
+      invariant every at, other in scenario.meetings {
+        if 0 <= other.at < now or (other.at == now and at < done) {
+          was_held(other, network.exchange.in_person)
+        }
+      }
+
       if meeting.at == now { network.meet(meeting.member, now) }
     }
 

@@ -141,6 +141,18 @@ pub fn Phone.announce(edit self, club: Club, notice: NoticeNumber) {
 
 // The secretary and the member both note a confirmation that's given in person.
 pub fn Phone.note_in_person(edit self, mark: Confirmation) {
+  claim @notes.notice == max(old @notes.notice, mark.notice)
+  claim every other: Confirmation {
+    if @notes.holds(other) { (old @notes).holds(other) or other == mark }
+  }
+
+  // Only a newer notice takes away a list, or a report that's owed.
+  claim if mark.notice > (old @notes).notice {
+    @job is none and @direct is none
+  } else {
+    identical(@job, old @job) and identical(@direct, old @direct)
+  }
+
   @hear(mark.notice)
   @notes.mark_told(mark)
 }
@@ -318,6 +330,7 @@ pub fn Phone.answer(edit self, club: Club, message: Message, now: Minute) -> Rep
         or message.notes.holds(mark)
         or ((mark.member, mark.notice, mark.caller, mark.at)
             == (@id, message.notes.notice, message.from, now)
+          and not mark.is_in_person
           and message.purpose.gives_news()
           and result.notes.notice == message.notes.notice)
     }

@@ -99,7 +99,7 @@ fn still_to_reach(day: Day, account: Account, latest: NoticeNumber) -> Text {
   }
 
   for id, member in club.members { known.extend(member.knows.filter(other => other != id)) }
-  last_in_person = Map.of(day.exchange.in_person, mark => (mark.member, mark.notice))
+  last_in_person = Map.of(day.exchange.in_person, met => (met.mark.member, met.mark.notice))
   indented(account.to_reach.map(id => {
     member = club.members[id]
     hours = "{format_time(member.hours.from)}-{format_time(member.hours.to)}"

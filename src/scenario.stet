@@ -125,6 +125,9 @@ fn read_meeting(line: Line, names: Names) -> Meeting {
 
 pub fn parse(text: Str) -> Scenario {
   claim if succeeds { result.notices.size > 0 and are_in_order(result.notices) }
+  claim if succeeds {
+    every meeting in result.meetings { meeting.at <= end_of_day }
+  }
 
   lines = read_lines(text)
   names = Names(lines)
