@@ -53,6 +53,7 @@ With no file, it reads standard input:
 | `secretary NAME` | The member who starts the calls. |
 | `notice TIME TEXT` | The news. A later notice replaces it, and everyone has to be told again. |
 | `away NAME FROM-TO` | A time when they neither call nor answer, which the others don't know of. |
+| `told NAME TIME` | The secretary told them in person, and they confirmed the notice that was the latest then. It's in the account, but it isn't a call, so it isn't on the schedule. Someone who already has the name on a list still rings. |
 
 `#` starts a comment, except in a notice. The exit code is 0 even if some people weren't reached,
 1 for a mistake in the club, 2 for a wrong option or an unreadable file, and 3 for lost output.
@@ -60,13 +61,15 @@ A closed pipe, as with `| head`, ends it quietly with 141. NOTES.md has the fine
 
 ## What's proved
 These hold for every club and every run of bad luck, in any run that finishes. The proofs start at
-the club and notices as they were read, and stop at the schedule and account that go to be printed.
+the club, notices and `told` lines as they were read, and stop at the schedule and account that go
+to be printed.
 
 **The account**
-- Nobody is marked as told unless they confirmed the last notice, in a call on the schedule that
-  began once it was issued, and that didn't ring out or get cut off.
-- Everyone but the secretary is in the account exactly once. They're told just if calls on the
-  schedule carried their confirmation back to her, so none that's delivered is dropped.
+- Nobody is marked as told unless they confirmed the last notice once it was issued, either in
+  person or in a call on the schedule that didn't ring out or get cut off.
+- Everyone but the secretary is in the account exactly once. They're told just if she told them that
+  notice in person, or calls on the schedule carried their confirmation back to her, so none that's
+  delivered is dropped.
 
 **The calls**
 - Nobody is called, or makes a call, outside their hours.
@@ -98,6 +101,14 @@ the club and notices as they were read, and stop at the schedule and account tha
   they look at their list before its own time is up, they take back just the branches that are due.
   That the simulation has them look on time is only tested.
 
+**Telling someone in person**
+- It uses none of anyone's calls or time.
+- The account only says "in person" of a member and a time that are on a `told` line. Nobody with
+  such a line at or after the last notice is left on her list.
+- Nobody but those two has the confirmation until calls carry it to them.
+- Once she has someone's confirmation of a notice, no other of that notice replaces it. That she has
+  it ahead of that minute's calls, and then doesn't ring them just for the news, is only tested.
+
 **With `--follow-up`**
 - Whoever takes a list owes a report until it's delivered or collected, or they take another list or
   hear a newer notice. Their phone doesn't give up while they have a call, a try and the hours to
@@ -110,14 +121,15 @@ the club and notices as they were read, and stop at the schedule and account tha
   minutes for their own report. That they do chase the others, in order, is only tested.
 
 ## What's only tested
-Random days, with up to 30 members, three notices and every kind of fault, check these, both with
-`--follow-up` and without:
+Random days, with up to 30 members, three notices, 30 `told` lines and every kind of fault, check
+these, both with `--follow-up` and without:
 
 - Reading the file, and every line that's printed, with each branch's names and each name's reason.
 - That someone who is away, or has gone silent, neither calls nor answers.
 - That each call is the one that should come next, and is made on time: the longest branch that's
   ready, a retry, a report or a chase. Those who are holding go ahead of new calls.
 - That a direct report only gets a line that no other call wants, and which of several goes first.
+- That someone who is told of a correction in person stops spreading the old notice.
 - That there's no direct report or chase without `--follow-up`.
 - That an overdue list is reclaimed in the first minute that its lender is in and off the phone.
 - How a list is divided and when each report is due, against a plain version of the planner.
@@ -136,7 +148,9 @@ A club of 100,000 who each know five numbers takes about 4 seconds and 400 MB fo
 A secretary who knows all 100,000 and has to ring each herself takes about a minute.
 `--follow-up` adds a second or two on a bad day. But while the secretary has a call planned for
 later, she plans again after each direct report. With half the club waiting on one evening call of
-hers, that takes about 35 seconds.
+hers, that takes about 35 seconds. `told` lines are much the same. 100,000 of them add about a
+second, but while she has a call planned for later, she plans again in each minute that they bring
+her news. With that in every minute until an evening call, it takes about 40 seconds.
 
 ## The code
 src/phone.stet has the rules that each member follows, with planner.stet, trades.stet,
