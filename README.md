@@ -12,7 +12,9 @@ A plan looks ahead in just two ways, and may miss a schedule that reaches more:
 
 - It doesn't spend a call on one person alone, if that call could tell two whom it leaves out:
   someone whose number the caller has, and someone whom they could then tell and report on. It goes
-  by its own times, and doesn't look for longer chains or favor anyone who has had a miss.
+  by its own times, and doesn't look for longer chains or favor anyone who has had a miss. Both
+  of the two must be untold, so telling someone in person can leave those behind them uncalled, as
+  REVIEWS.md shows.
 - Of branches that are as long, and ready, the one whose head's hours end soonest is called first.
   That only orders a caller's branches, and doesn't change who is in them.
 
@@ -64,61 +66,65 @@ These hold for every club and every run of bad luck, in any run that finishes. T
 the club, notices and `told` lines as they were read, and stop at the schedule and account that go
 to be printed.
 
+The rules on retries, due times and following up are proved of each step that a phone takes, going
+by its own records. It's only tested that the simulation tells the phones of `--follow-up` and of
+each failed call and its time, and gives them their turns on time.
+
 **The account**
 - Nobody is marked as told unless they confirmed the last notice once it was issued, either in
   person or in a call on the schedule that didn't ring out or get cut off.
-- Everyone but the secretary is in the account exactly once. They're told just if she told them that
-  notice in person, or calls on the schedule carried their confirmation back to her, so none that's
-  delivered is dropped.
+- Everyone but the secretary is in the account exactly once. They're marked as told if she told them
+  the last notice in person, or if calls on the schedule carried their confirmation of it back to
+  her. Otherwise they're on her list.
 
 **The calls**
 - Nobody is called, or makes a call, outside their hours.
 - Nobody makes more calls than their limit, or is on two calls at once.
 - Except to report, people dial only the numbers that they know. Only the secretary gets a direct
   report.
-- Except for a chase or a report, a caller leaves a member for at least 15 minutes after the first
-  miss in their notes, 45 after the second, and for good after the third. They note each miss of
-  their own, and merging notes on the same notice loses none. Counting the misses, and sending them
-  in calls, is only tested.
+- Not answering, being cut off and not reporting are misses. Before ringing someone again with a
+  notice, a caller waits at least 15 minutes after the first miss in their notes, and 45 after the
+  second. After the third they stop. Merging two people's notes on a notice loses no miss. Counting
+  the misses, keeping them and sending them in calls are only tested.
 
 **The lists**
-- From the first notice until her hours are over, the secretary's list is the whole club.
+- From the first notice until her hours are over, the secretary's calling list is the whole club.
 - A caller's branches share no names, come from the names in their hands, and are sorted with the
   longest first, and then by whose head's hours end soonest. That they're called in that order is
   only tested.
-- In a finished plan, no caller rings an untold member who then calls nobody, if that call could
-  tell two whom the plan leaves out and who have had no miss, at its planned time or at a later one
-  that the caller has free. That the plan's times are right, that it's what the branches are made
-  of, and the same rule for a call that tells one person through helpers, are only tested.
+- No plan spends a call on an untold member who calls nobody, if the caller could instead ring
+  someone who'd tell one more, then or in a later free minute. Both of those must be untold, left
+  out of the plan, and without a miss. So a plan may pass over someone who's already told, however
+  many they could tell. It's only tested that the plan's times are right, that the branches follow
+  the plan, and that the rule holds for a call that tells one person through others.
 - Whoever takes a branch gets all of it. Each name on a list is in its caller's hands or in just one
   branch that they've lent.
 - A branch is taken with the due time that its lender set. Except in a direct report, a phone only
-  reports to that lender, in a call that ends by then.
+  reports to the lender that it has noted, in a call that ends by the time that it has noted. That
+  neither changes while it has the list is only tested.
 - Handing out a branch, missing someone, getting a report and reclaiming never leave anyone off a
   list. A phone drops its list only when it has reported, has no time left to report, or hears a
   newer notice.
 - A lender never reports while a branch is out, or plans to wait past the time that it's due. When
   they look at their list before its own time is up, they take back just the branches that are due.
-  That the simulation has them look on time is only tested.
 
 **Telling someone in person**
-- It uses none of anyone's calls or time.
+- It uses none of anyone's calls, and engages no line. That it delays no call is only tested.
 - The account only says "in person" of a member and a time that are on a `told` line. Nobody with
   such a line at or after the last notice is left on her list.
-- Nobody but those two has the confirmation until calls carry it to them.
+- Only she and that member get the confirmation, until calls carry it to others.
 - Once she has someone's confirmation of a notice, no other of that notice replaces it. That she has
   it ahead of that minute's calls, and then doesn't ring them just for the news, is only tested.
 
 **With `--follow-up`**
 - Whoever takes a list owes a report until it's delivered or collected, or they take another list or
   hear a newer notice. Their phone doesn't give up while they have a call, a try and the hours to
-  ring the secretary. That they turn to her at the right time, and don't wait too long, is only
-  tested.
+  ring the secretary. That they do ring her, and at the right time, is only tested.
 - A direct report has at most three tries, which start at least 15 and then 45 minutes apart.
 - A list is only put down for a chase as it's taken back, and one chase strikes it off, whatever
   comes of it. A chase that doesn't get through adds no miss.
 - A lender only chases a list that they lack a confirmation from, and if that leaves a call and six
-  minutes for their own report. That they do chase the others, in order, is only tested.
+  minutes for their own report. That they do chase every such list, in order, is only tested.
 
 ## What's only tested
 Random days, with up to 30 members, three notices, 30 `told` lines and every kind of fault, check
