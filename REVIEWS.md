@@ -57,7 +57,7 @@ of the two, and that wording isn't broken. The harm is the one that ticket set o
 
 ### What's called proved
 With these four slips together in a scratch copy, all 175 claims were still proved. None is in the
-program. README.md now says that these parts are only tested.
+program, and the tests catch each one. README.md now says that these parts are only tested.
 - `--follow-up` is inverted on its way to the phones.
 - A phone is given 00:00 as the time of each failed call, so its retries needn't wait.
 - A failed report adds 10 minutes to the phone's own due time.
