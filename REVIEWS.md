@@ -62,3 +62,64 @@ program, and the tests catch each one. README.md now says that these parts are o
 - A phone is given 00:00 as the time of each failed call, so its retries needn't wait.
 - A failed report adds 10 minutes to the phone's own due time.
 - The secretary waits 3 minutes after telling someone in person.
+
+## 2027-01-08, at f9cd615
+
+The review above checked that the accounts are true, and tried `told` lines. This one asked whether
+the news gets as far as it should when hours differ and a call fails.
+
+### Bug: after one missed call, a member whose hours start late makes a branch go out in pieces
+
+    secretary Ann
+    member Ann 17:00-21:00 limit 10 knows Bob Cat
+    member Bob 20:50-21:00 limit 0
+    member Cat 17:00-21:00 limit 4 knows Dev Eve Fay
+    member Dev 17:00-21:00 limit 0
+    member Eve 17:00-21:00 limit 0
+    member Fay 17:00-21:00 limit 0
+    notice 18:00 The picnic has moved.
+    away Cat 18:00-18:01
+
+**The right answer.** When Cat answers the retry at 18:15, Ann hands her Dev, Eve and Fay, and rings
+Bob at 20:50, for 5 of 5. SPEC.md has a caller hand part of the list to whoever answers, with the
+longest branch first. Ann has nine calls left, and nothing else to do for two and a half hours.
+Bob knows nobody, so his hours should make no difference to Cat's branch. With `17:00-21:00` for
+him, the program does hand Cat all three at 18:15.
+
+**What it did.** At 18:15 Ann gives Cat the news and no list. She rings her again at 18:18 with just
+Dev, and at 18:27 with just Eve. The two reports use up Cat's calls, and Fay `wasn't called`, for
+4 of 5. It's the same with `--follow-up`, or if Cat's hours end at 20:00 and Bob's start then.
+
+It's common. In 300 drawn trees of 25, the secretary had ten calls, three heads, and one more number
+for someone who knew nobody and started at 20:30. All 24 were told in every club, and still were if
+one head was out for the first ten minutes but nobody started late. With both, 143 clubs lost
+people, up to 13, and the secretary had calls left in each.
+
+README.md says that a plan may miss a better schedule, but this one needs no looking ahead. It looks
+like the second case in the review above, but has no `told` line, so try a fix on both.
+
+### For the owner to decide
+- **One late name can stop a list from being taken over in time.** Ann hands Bob two names that Cat
+  also knows, and one who starts at 20:30. Bob goes out at 18:03. His report isn't due until 21:00,
+  when Ann's hours end, so none of the three is called, even with `--follow-up`. If the third starts
+  at 17:00, Cat reaches the other two. Should a late name go in a list of its own?
+- **An old notice can be given out long after its correction.** Cat has a name that starts at 20:00,
+  and her lender is out when the correction comes at 18:30. At 20:00 she still passes on the old
+  notice. NOTES.md allows it, and the account says so. Should a caller check before so late a call?
+- **A large club with many numbers and mixed hours takes minutes.** I drew 100,000 members in
+  chapters of 100, who each know their chapter and one other person (a 74 MB file). With the same
+  hours for all it took 16 seconds. With spans of one to eight hours it took 99, and about 140 with
+  faults. README.md doesn't give this slow case. Does a club like that matter?
+- **A tab inside a notice's text is printed as `�`.** Should it be a space?
+
+### What was tried, with nothing else found
+- 80,000 drawn days of 4 to 16 members, with mixed hours and no faults. No report was lost, no list
+  was refused or taken back, and no head reported without making a call.
+- 33,000 drawn days with calls to spare, each run again with one call made to ring out, with
+  `--follow-up` and without, and some with a correction. Where all had the same hours, nobody was
+  lost. With mixed hours, 12 days lost someone. Of the seven that I read, one was plainly the bug
+  above, and the rest ran out of time behind a member who starts late.
+- Ten shapes of club, of 1,000 to 50,000, with the same and mixed hours, on good days and bad: all
+  knowing all, officers with the whole directory, rings, chapters, and scarce or ample calls.
+- Odd and repeated options, `-` or a folder as the file, wide and accented names, a member named
+  `->`, and a club of one.
