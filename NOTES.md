@@ -1,12 +1,7 @@
 # Notes
 
 ## Open questions about the spec
-- Does someone who is told of a correction in person stop spreading the old notice? The ticket
-  doesn't mention corrections. We take it that they do, as they would after her call: they drop
-  their old list and its report, and tell anyone who rings with the old notice that there's a newer.
-- Should a reason on the secretary's list count an older notice that was confirmed in person? It
-  isn't on the schedule, but "last confirmed notice 1" could be untrue without it. So it counts, as
-  in `nobody has their number, and last confirmed notice 1`.
+None.
 
 ## Rules that must always hold
 1. Nobody is marked as told unless they confirmed the latest notice.
@@ -65,13 +60,18 @@
 - A lender who is out or on the phone when a report falls due takes the list back as soon as they
   can. If their own list's time is up by then, they drop it all, for their own lender to take over.
 - Those who haven't heard of a correction go on spreading the old notice. They stop when they speak
-  to someone who has, and still have to be told the new one.
+  to someone who has, and still have to be told the new one. Nobody checks for a correction before a
+  late call.
 - The reason beside each name on the secretary's list comes from the whole schedule, so it may be
   more than she could know.
 
 ### Telling someone in person
 - They confirm the notice that's the latest in that minute, even if it's issued in the same minute.
   A later correction voids that, like any other confirmation.
+- Someone who is told of a correction in person drops their old list and its report, and tells
+  anyone who rings with the old notice that there's a newer.
+- A reason on the secretary's list counts an older notice that was confirmed in person, as in
+  `nobody has their number, and last confirmed notice 1`.
 - The secretary counts them as told from that minute, ahead of any call that starts in it. If that's
   news to her, she plans afresh as soon as she's in and off the phone.
 - Hours, absences, engaged lines and who has whose number make no difference. It moves no names

@@ -22,6 +22,14 @@ Each caller plans afresh from the names that they were handed, so now and then a
 still shows a lone call that an earlier plan, with other times or names, could have put to better
 use.
 
+It has these limits too:
+
+- A list is only due after its last name, so one late starter can leave no time to take over from a
+  silent head.
+- Reports can crowd each other out as the secretary's hours end.
+- A club of 100,000 can take minutes, with many numbers and mixed hours, or a `told` line in every
+  minute.
+
 ## Running it
 
     stet build -o tmp/phone-tree
