@@ -1,0 +1,134 @@
+// Whole days on which a plan has to make the most of its calls, through the real main.
+import server/scenarios { CommandResult, run_command }
+import ./main
+
+// No report goes astray on these days, so `--follow-up` makes no difference.
+fn expect_output(input: Str, stdout: Str) {
+  scenarios.run(main.main, autostart: false, () => {
+    for options in ["", "--follow-up"] {
+      expect run_command(options, input: input) == CommandResult { stdout }
+    }
+  })
+}
+
+test "a head who missed a call gets the whole branch, ahead of a late starter" with scenarios {
+  input = """
+    secretary Ann
+    member Ann 17:00-21:00 limit 10 knows Bob Cat
+    member Bob 20:50-21:00 limit 0
+    member Cat 17:00-21:00 limit 4 knows Dev Eve Fay
+    member Dev 17:00-21:00 limit 0
+    member Eve 17:00-21:00 limit 0
+    member Fay 17:00-21:00 limit 0
+    notice 18:00 The picnic has moved.
+    away Cat 18:00-18:01
+    """
+
+  stdout = """
+    Notices
+      1  18:00  The picnic has moved.
+
+    Call schedule
+      18:00  Ann -> Cat  notice 1  no answer
+      18:15  Ann -> Cat  notice 1  confirmed, to report by 18:57 on Dev, Eve, Fay
+      18:18  Cat -> Dev  notice 1  confirmed
+      18:21  Cat -> Eve  notice 1  confirmed
+      18:24  Cat -> Fay  notice 1  confirmed
+      18:27  Cat -> Ann  report 1  delivered
+      20:50  Ann -> Bob  notice 1  confirmed
+
+    Told of notice 1: 5 of 5
+      Bob  confirmed to Ann at 20:50
+      Cat  confirmed to Ann at 18:15
+      Dev  confirmed to Cat at 18:18
+      Eve  confirmed to Cat at 18:21
+      Fay  confirmed to Cat at 18:24
+
+    Ann must still reach: 0
+      (none)
+
+    """
+
+  expect_output(input, stdout)
+}
+
+test "so does a head who was told in person" with scenarios {
+  input = """
+    secretary Ann
+    member Ann 17:00-21:00 limit 4 knows Bob Cat
+    member Bob 20:50-21:00 limit 0
+    member Cat 17:00-21:00 limit 4 knows Dev Eve Fay
+    member Dev 17:00-21:00 limit 0
+    member Eve 17:00-21:00 limit 0
+    member Fay 17:00-21:00 limit 0
+    notice 18:00 The picnic has moved.
+    told Cat 18:00
+    """
+
+  stdout = """
+    Notices
+      1  18:00  The picnic has moved.
+
+    Call schedule
+      18:00  Ann -> Cat  notice 1  confirmed, to report by 18:42 on Dev, Eve, Fay
+      18:03  Cat -> Dev  notice 1  confirmed
+      18:06  Cat -> Eve  notice 1  confirmed
+      18:09  Cat -> Fay  notice 1  confirmed
+      18:12  Cat -> Ann  report 1  delivered
+      20:50  Ann -> Bob  notice 1  confirmed
+
+    Told of notice 1: 5 of 5
+      Bob  confirmed to Ann at 20:50
+      Cat  confirmed to Ann in person at 18:00
+      Dev  confirmed to Cat at 18:03
+      Eve  confirmed to Cat at 18:06
+      Fay  confirmed to Cat at 18:09
+
+    Ann must still reach: 0
+      (none)
+
+    """
+
+  expect_output(input, stdout)
+}
+
+test "so does a head whose lender is further down the tree" with scenarios {
+  input = """
+    secretary Ann
+    member Ann 17:00-21:00 limit 10 knows Bob
+    member Bob 17:00-21:00 limit 6 knows Cat Lou
+    member Cat 17:00-21:00 limit 4 knows Dev Eve
+    member Dev 17:00-21:00 limit 0
+    member Eve 17:00-21:00 limit 0
+    member Lou 20:50-21:00 limit 0
+    notice 18:00 The picnic has moved.
+    told Cat 18:00
+    """
+
+  stdout = """
+    Notices
+      1  18:00  The picnic has moved.
+
+    Call schedule
+      18:00  Ann -> Bob  notice 1  confirmed, to report by 21:00 on Cat, Dev, Eve, Lou
+      18:03  Bob -> Cat  notice 1  confirmed, to report by 18:42 on Dev, Eve
+      18:06  Cat -> Dev  notice 1  confirmed
+      18:09  Cat -> Eve  notice 1  confirmed
+      18:12  Cat -> Bob  report 1  delivered
+      20:50  Bob -> Lou  notice 1  confirmed
+      20:53  Bob -> Ann  report 1  delivered
+
+    Told of notice 1: 5 of 5
+      Bob  confirmed to Ann at 18:00
+      Cat  confirmed to Ann in person at 18:00
+      Dev  confirmed to Cat at 18:06
+      Eve  confirmed to Cat at 18:09
+      Lou  confirmed to Bob at 20:50
+
+    Ann must still reach: 0
+      (none)
+
+    """
+
+  expect_output(input, stdout)
+}
