@@ -2,7 +2,7 @@
 // only the scenario, the record of calls and the account.
 import random
 import ./account { draw_up }
-import ./club { Club, Id }
+import ./club { Club, Id, Member }
 import ./faults { Odds }
 import ./hours { Hours }
 import ./network { Day, play }
@@ -286,5 +286,43 @@ test "no call tells one person alone, where it could have told two who were neve
       member = club.members[other]
       expect member.limit < 2 or not member.knows.any(id => left_out.has(id))
     }
+  }
+}
+
+// Each number is known to one member, who has just the calls to ring each once and report once. So
+// a branch that goes out in pieces loses someone.
+fn exact_tree(edit rng: random.Rng, size: ClubSize) -> Club {
+  var club = club_of(List.filled(size, List<Id>()))
+  for id in 1..size { club.members[rng.below(id / 2 + 1)].knows.push(id) }
+  for edit member in club.members { member.limit = member.knows.size + 1 }
+  club
+}
+
+test "nobody goes uncalled for the sake of a late starter, a missed call or a meeting" (
+  seed: Int,
+  size: ClubSize,
+) {
+  var rng = random.new(seed)
+  var club = exact_tree(edit rng, size)
+  heads = copy club.members[0].knows
+  absences = heads
+    .filter(_ => rng.chance(0.5))
+    .map(member => Absence { member, hours: Hours { from: 600, to: 610 } })
+  meetings = List
+    .filled_by(size, id => Meeting { member: id, at: 600 })
+    .filter(meeting => meeting.member != 0 and rng.chance(0.3))
+
+  // The secretary or a head has one more number, and only just the time to ring it.
+  waiter: Id = if rng.chance(0.5) { 0 } else { rng.choice(heads) else 0 }
+  hours = Hours { from: if waiter == 0 { 1197 } else { 1191 }, to: 1200 }
+  club.members.push(Member { name: "late", hours, limit: 0, knows: [] })
+  club.members[waiter].knows.push(size)
+  club.members[waiter].limit += 1
+  club.members[0].limit += absences.size
+
+  notices: List<Notice> = [Notice { issued_at: 600, text: "Moved." }]
+  for follows_up in [false, true] {
+    day = play(Scenario { club, notices, absences, meetings }, follows_up: follows_up)
+    expect draw_up(day.exchange).to_reach == []
   }
 }

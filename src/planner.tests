@@ -251,3 +251,49 @@ test "no plan spends a call on one person that could tell two whom it leaves out
     game.check_plan()
   }
 }
+
+// Every minute at which the stop could start a call, without running into any of these.
+fn Situation.free_minutes(self, stops: [Stop], at: Size, calls: [Stop]) -> List<Minute> {
+  var minutes = List<Minute>()
+  for start in stops[at].reached_at..@stops_calling_at(stops, at) - 2 {
+    if not calls.any(call => start < call.reached_at < start + 6) { minutes.push(start) }
+  }
+
+  minutes
+}
+
+fn Situation.spare_calls_of(self, id: Id) -> Int {
+  if id == 0 { @budget.calls } else { @club.members[id].limit - @notes.calls_made_by(id) - 1 }
+}
+
+// Nobody in the plan with a call to spare has a free minute in which to ring someone who is left
+// out, and who is untold or could ring someone untold.
+fn Situation.check_spare_calls(self) {
+  worth_calling = distances(@club, @notes, @names, 0)
+  stops = make_plan(@club, @notes, worth_calling, @budget, @is_traded).stops
+  left_out = @names.difference(Set.of(stops.map(stop => stop.member())))
+  for at, stop in stops {
+    calls = stops[1..].filter(other => other.parent == at)
+    if calls.size >= @spare_calls_of(stop.member()) { continue }
+    until = @stops_calling_at(stops, at)
+    for id in @club.members[stop.member()].knows.filter(id => left_out.has(id)) {
+      member = @club.members[id]
+      for start in @free_minutes(stops, at, calls) {
+        if @first_call(id, start, until) != start { continue }
+        expect @notes.is_told(id)
+        if @spare_calls_of(id) < 1 { continue }
+        for next in member.knows.filter(next => left_out.has(next) and not @notes.is_told(next)) {
+          expect @first_call(next, start + 3, min(until, member.hours.to) - 6) is none
+        }
+      }
+    }
+  }
+}
+
+test "no plan leaves out someone whom its unused calls and minutes could tell" (seed: Int) {
+  var rng = random.new(seed)
+  for _ in 0..50 {
+    random_midgame(edit rng).check_spare_calls()
+    random_endgame(edit rng).check_spare_calls()
+  }
+}
