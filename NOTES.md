@@ -18,6 +18,9 @@ None.
 10. A list that's lent is chased at most once, and never before it's taken back.
 11. Telling someone in person uses none of anyone's calls or time.
 12. A file with no `told` line gets the answer that it would if there were no such thing, as quickly.
+13. No plan leaves out an untold member with a try left whom someone in it has a spare call and the
+    free minutes to tell and report on, directly or through one member who's already told. This goes
+    for every caller in the plan, including a head who has had a miss or is already told.
 
 ## Other rules that a user would notice
 - A list carries no phone numbers. Everyone has the roster of hours, limits and who knows whom, but
@@ -40,6 +43,8 @@ None.
   after their first miss and 45 after their second, and is left alone for that notice after their
   third. A caller goes by the misses that they've heard of, so a lost report can mean more tries, or
   sooner. Two misses of one member in the same minute count as one.
+- A call that's planned for later takes one of its caller's calls and its own three minutes, but not
+  the time before it.
 - Calls that a plan leaves over go to untold people on the caller's list whose numbers they know.
   With a call still over, a caller doesn't wait or stop while a chain of others could reach someone.
 - A plan favors those who can be called soonest and have the most calls, and then trades calls to

@@ -61,18 +61,48 @@ fn Paper.distances(self) -> Map<Id, Int> {
 
 fn Paper.reached(self) -> List<Id> { [@budget.caller] + @calls.map(call => call.callee) }
 
+// Tries every minute for the end of the soonest call that overlaps none of the caller's others.
+fn Paper.soonest_call(self, caller: Id, callee: Id) -> PaperCall? {
+  reached_at = @calls.first_where(call => call.callee == caller)?.end else 0
+  busy = @calls_by(caller)
+  last = min(@stops_at(caller), @club.members[callee].hours.to)
+  for end in max(reached_at, try @ready_at(callee)) + 3..=last {
+    if not busy.any(other => end - 3 < other.end < end + 3) {
+      return PaperCall { caller, callee, end }
+    }
+  }
+
+  none
+}
+
+// Whether the call's callee is untold, or could then ring someone untold who hasn't been reached.
+fn Paper.is_sure(self, call: PaperCall) -> Bool {
+  if not @notes.is_told(call.callee) { return true }
+  helper = @club.members[call.callee]
+  stops_at = min(@stops_at(call.caller), helper.hours.to) - 6
+  helper.knows.any(id => {
+    not @notes.is_told(id)
+      and not @has_reached(id)
+      and @ready_at(id) is some(ready_at)
+      and max(call.end, ready_at) + 3 <= min(stops_at, @club.members[id].hours.to)
+  })
+}
+
 // Tries every call that could be made by anyone reached so far, leaving out the first few.
-fn Paper.best_call(self, distances: Map<Id, Int>, first: Size) -> PaperCall? {
+fn Paper.best_call(
+  self,
+  distances: Map<Id, Int>,
+  first: Size,
+  is_allowed: fn(PaperCall) -> Bool,
+) -> PaperCall? {
   var choices = List<((Int, Int, Minute, Int), PaperCall)>()
   reached = @reached()
   for caller in reached[first..].filter(id => @calls_left(id) > 0) {
-    busy =
-      @calls.filter(call => call.caller == caller or call.callee == caller).max_by(call => call.end)
     is_reserve = @calls_left(caller) <= @club.members[caller].limit / 3
     for callee in @club.members[caller].knows.filter(id => not reached.has(id)) {
       distance = distances.get(callee) else continue
-      end = max(busy?.end else 0, @ready_at(callee) else continue) + 3
-      if end > @stops_at(caller) or end > @club.members[callee].hours.to { continue }
+      call = @soonest_call(caller, callee) else continue
+      if not is_allowed(call) { continue }
       reluctance = if @notes.misses_of(callee) is not none {
         2
       } else if is_reserve or distance > 0 {
@@ -81,9 +111,7 @@ fn Paper.best_call(self, distances: Map<Id, Int>, first: Size) -> PaperCall? {
         0
       }
 
-      choices.push(
-        ((reluctance, distance, end, -@calls_left(callee)), PaperCall { caller, callee, end })
-      )
+      choices.push(((reluctance, distance, call.end, -@calls_left(callee)), call))
     }
   }
 
@@ -91,7 +119,7 @@ fn Paper.best_call(self, distances: Map<Id, Int>, first: Size) -> PaperCall? {
 }
 
 fn Paper.spread(edit self, distances: Map<Id, Int>, first: Size) {
-  while @best_call(distances, first) is some(call) { @calls.push(call) }
+  while @best_call(distances, first, _ => true) is some(call) { @calls.push(call) }
 }
 
 // The names that are worth reaching through this call, and when the last of their reports should be
@@ -152,6 +180,15 @@ fn Paper.use_spare_calls(edit self, distances: Map<Id, Int>) {
   ruled_out = @names.keys().filter(id => @has_reached(id) or not distances.has(id))
   chains = @club.members[caller].knows.filter_map(head => @chain_from(head, ruled_out))
   if chains.min_by(chain => chain.calls[0].end) is some(soonest) { @calls.extend(soonest.calls) }
+}
+
+fn Paper.fill_in(edit self, distances: Map<Id, Int>) {
+  while @best_call(distances, 0, choice => @is_sure(choice)) is some(call) {
+    @calls.push(call)
+    if not @notes.is_told(call.callee) { continue }
+    onward = @best_call(distances, @calls.size, next => not @notes.is_told(next.callee))
+    @calls.push(onward else panic("the call was sure to tell someone"))
+  }
 }
 
 fn Paper.is_fresh(self, id: Id) -> Bool {
@@ -227,6 +264,7 @@ pub fn plain_divide(
     paper.spread(distances, 0)
     paper.drop_dead_ends()
     paper.use_spare_calls(distances)
+    paper.fill_in(distances)
     passed_over = paper.trade(distances)
     if passed_over.is_empty() { break }
     has_traded = true

@@ -7,6 +7,7 @@ part trades
 
 import ./calling_list { Branch }
 import ./club { Club, Id, call_length }
+import ./diary { Diary }
 import ./hours { Minute }
 import ./notes { Notes }
 
@@ -34,12 +35,16 @@ pub spec fn share_no_names(proposals: [Proposal]) -> Bool {
 // How willing the plan is to make a call, from most to least.
 type Preference = ordinary | fallback | missed_before
 
-// Someone whom the rehearsal has reached, with what's left of their budget.
-data Stop { parent: Size, reached_at: Minute, budget: Budget }
+// Someone whom the rehearsal has reached, with the calls and the minutes that they have left.
+data Stop { parent: Size, budget: Budget, diary: Diary }
+
+fn Stop.new(parent: Size, budget: Budget) -> Stop {
+  Stop { parent, budget, diary: Diary(budget.from) }
+}
 
 fn Stop.member(self) -> Id { @budget.caller }
-fn Stop.called_at(self) -> Minute { @reached_at - call_length }
-fn Stop.budget_from(self, from: Minute) -> Budget { Budget { ..@budget, from } }
+fn Stop.reached_at(self) -> Minute { @budget.from }
+fn Stop.called_at(self) -> Minute { @reached_at() - call_length }
 
 spec fn reaches_nobody_twice(stops: [Stop]) -> Bool {
   every at in 1..stops.size {
@@ -149,42 +154,6 @@ fn distances(club: Club, notes: Notes, names: Set<Id>, caller: Id) -> Map<Id, In
   distance
 }
 
-fn best_move(
-  club: Club,
-  notes: Notes,
-  unplaced: Map<Id, Int>,
-  from: Size,
-  budget: Budget,
-) -> Move? {
-  claim if result is some(move) { move.from == from and club.knows(budget.caller, move.to) }
-
-  if budget.calls <= 0 { return none }
-  caller = club.members[budget.caller]
-
-  // A third of each limit is held back if others can do the work, for retries and corrections.
-  is_reserve = budget.calls <= caller.limit / 3
-  caller.knows
-    .filter_map(to => {
-      distance = try unplaced.get(to)
-      start = try first_chance(club, notes, budget, to)
-      preference: Preference = if notes.misses_of(to) is not none {
-        :missed_before
-      } else if is_reserve or distance > 0 {
-        :fallback
-      } else {
-        :ordinary
-      }
-
-      Move {
-        from,
-        to,
-        start,
-        rank: (Int(preference), distance, start, -spare_calls(club, notes, to)),
-      }
-    })
-    .min_by(move => move.rank)
-}
-
 // A tree of calls in which the caller is first, and every stop comes after its parent.
 type Plan {
   club: read Club,
@@ -213,7 +182,7 @@ fn Plan.new(
   budget: Budget,
   is_list_traded: Bool,
 ) -> Plan {
-  stops: List<Stop> = [Stop { parent: 0, reached_at: budget.from, budget }]
+  stops: List<Stop> = [Stop(0, budget)]
   Plan { club, notes, budget, is_list_traded, worth_calling, unplaced: copy worth_calling, stops }
 }
 
@@ -223,19 +192,55 @@ fn Plan.add_call(edit self, from: Size, to: Id, start: Minute) -> Size {
   proved require if from == 0 { @club.knows(@budget.caller, to) }
 
   @unplaced.swap_remove(to)
-  end = start + call_length
-  edit spent = @stops[from].budget
-  spent.calls -= 1
-  spent.from = max(spent.from, end)
-  handed = spent.handed_to(@club, @notes, to, end)
-  @stops.push(Stop { parent: from, reached_at: end, budget: handed })
+  edit caller = @stops[from]
+  caller.budget.calls -= 1
+  caller.diary.book(start)
+  handed = caller.budget.handed_to(@club, @notes, to, start + call_length)
+  @stops.push(Stop(from, handed))
   @stops.size - 1
 }
 
-fn Plan.queue_move(self, at: Size, edit moves: Heap<Move>) {
-  if best_move(@club, @notes, @unplaced, at, @stops[at].budget) is some(move) {
-    moves.push(move, is_better)
+// When the stop could first ring this member, in between the calls that it has planned.
+fn Plan.first_free_chance(self, stop: Stop, to: Id) -> Minute? {
+  from = stop.diary.first_free(try next_try(@club, @notes, to))
+  first_chance(@club, @notes, Budget { ..stop.budget, from }, to)
+}
+
+// The best call that the stop could make next, of those that are wanted.
+fn Plan.best_move(self, from: Size, is_wanted: fn(Move) -> Bool) -> Move? {
+  claim if result is some(move) {
+    move.from == from and @club.knows(@stops[from].member(), move.to)
   }
+
+  stop = @stops[from]
+  if stop.budget.calls <= 0 { return none }
+  caller = @club.members[stop.member()]
+
+  // A third of each limit is held back if others can do the work, for retries and corrections.
+  is_reserve = stop.budget.calls <= caller.limit / 3
+  var best: Move? = none
+  for to in caller.knows {
+    distance = @unplaced.get(to) else continue
+    start = @first_free_chance(stop, to) else continue
+    preference: Preference = if @notes.misses_of(to) is not none {
+      :missed_before
+    } else if is_reserve or distance > 0 {
+      :fallback
+    } else {
+      :ordinary
+    }
+
+    rank = (Int(preference), distance, start, -spare_calls(@club, @notes, to))
+    move = Move { from, to, start, rank }
+    if best is some(rival) and not is_better(move, rival) { continue }
+    if is_wanted(move) { best = move }
+  }
+
+  best
+}
+
+fn Plan.queue_move(self, at: Size, edit moves: Heap<Move>) {
+  if @best_move(at, _ => true) is some(move) { moves.push(move, is_better) }
 }
 
 // Spreads the news as far as it will go, from the stop at `first` and those after it.
@@ -306,8 +311,8 @@ fn Plan.strike_out(edit self, passed_over: Set<Size>) {
     parent: Size? = if at == 0 { 0 } else { moved_to[stop.parent] }
     if parent is some(caller) and (at == 0 or (counts[at] > 0 and not passed_over.has(at))) {
       moved_to.push(kept.size)
-      kept.push(Stop { ..stop, parent: caller, budget: stop.budget_from(stop.reached_at) })
-      kept[caller].budget.from = max(kept[caller].budget.from, stop.reached_at)
+      kept.push(Stop(caller, stop.budget))
+      if at > 0 { kept[caller].diary.book(stop.called_at()) }
     } else {
       moved_to.push(none)
       @unplaced[stop.member()] = @worth_calling[stop.member()]
@@ -320,7 +325,7 @@ fn Plan.strike_out(edit self, passed_over: Set<Size>) {
 
 // When each stop's part should be finished.
 fn finish_times(stops: [Stop]) -> List<Minute> {
-  var times = stops.map(stop => stop.reached_at)
+  var times = stops.map(stop => stop.reached_at())
   for at in reverse 1..stops.size {
     parent = stops[at].parent
     times[parent] = max(times[parent], times[at] + time_per_level)
@@ -445,8 +450,9 @@ fn soonest_way(club: Club, notes: Notes, names: Set<Id>, budget: Budget) -> Way?
   none
 }
 
-// A rehearsal spends calls on helpers who lead to nobody, and time on waiting, which can crowd out
-// a retry. So the calls that are really left go to those whom it missed.
+// A rehearsal spends calls on helpers who lead to nobody, and early minutes on people who could
+// wait. So the calls that are really left go to those whom it missed, even in a minute that's
+// taken.
 fn Plan.call_the_missed(edit self) {
   for id in @club.members[@budget.caller].knows {
     if @stops[0].budget.calls <= 0 { break }
@@ -470,9 +476,46 @@ fn Plan.look_for_way(edit self) {
   for done, id in way.names {
     invariant every later in done..way.names.size { @unplaced.has(way.names[later]) }
 
-    budget = @stops[at].budget_from(@stops[at].reached_at)
+    budget = @stops[at].budget
     start = first_chance(@club, @notes, budget, id) else panic("a way has time for each call")
     at = @add_call(at, id, start)
+  }
+}
+
+// Whether the move's member is untold, or could go straight on to someone who is untold and left
+// out.
+fn Plan.tells_someone(self, move: Move) -> Bool {
+  if not @notes.is_told(move.to) { return true }
+  handed = @stops[move.from].budget.handed_to(@club, @notes, move.to, move.start + call_length)
+  handed.calls > 0 and @club.members[move.to].knows.any(id => {
+    @unplaced.has(id)
+      and not @notes.is_told(id)
+      and first_chance(@club, @notes, handed, id) is not none
+  })
+}
+
+fn Plan.queue_telling_move(self, at: Size, edit moves: Heap<Move>) {
+  if @best_move(at, move => @tells_someone(move)) is some(best) { moves.push(best, is_better) }
+}
+
+// Spends the calls that anyone in the plan still has. Unlike a rehearsal, it only rings a helper
+// together with someone whom they tell, so no call comes back to be struck out and go unused.
+fn Plan.use_spare_calls(edit self) {
+  var moves = Heap<Move>()
+  for at in 0..@stops.size { @queue_telling_move(at, edit moves) }
+  while moves.pop(is_better) is some(move) {
+    if @unplaced.has(move.to) and @tells_someone(move) {
+      head = @add_call(move.from, move.to, move.start)
+      if @notes.is_told(move.to) {
+        onward = @best_move(head, next => not @notes.is_told(next.to))
+          else panic("the helper has someone to tell")
+        @queue_telling_move(@add_call(head, onward.to, onward.start), edit moves)
+      }
+
+      @queue_telling_move(head, edit moves)
+    }
+
+    @queue_telling_move(move.from, edit moves)
   }
 }
 
@@ -493,6 +536,7 @@ fn make_plan(
     plan.strike_out(Set())
     plan.call_the_missed()
     plan.look_for_way()
+    plan.use_spare_calls()
     passed_over = plan.trade_calls()
     if passed_over.is_empty() { return plan }
 

@@ -220,19 +220,23 @@ fn Situation.check_calls(self) {
   for at in 1..stops.size {
     stop = stops[at]
     caller = @club.members[stops[stop.parent].member()]
-    planned = stop.reached_at - 3
+    planned = stop.reached_at() - 3
     until = @stops_calling_at(stops, stop.parent)
     calls = stops[1..].filter(other => other.parent == stop.parent)
-    expect caller.knows.has(stop.member()) and stops[stop.parent].reached_at <= planned
+    expect caller.knows.has(stop.member()) and stops[stop.parent].reached_at() <= planned
     expect @first_call(stop.member(), planned, until) == planned
     expect calls.size <= if stop.parent == 0 { @budget.calls } else { caller.limit - 1 }
+
+    // Only the first caller's leftover calls may share their minutes.
+    overlapping = calls.count(other => planned < other.reached_at() < planned + 6)
+    expect stop.parent == 0 or overlapping == 1
     expect told_below(stops, @notes, at) >= 1
     if told_below(stops, @notes, at) > 1 { continue }
     for head in caller.knows.filter(id => left_out.has(id) and @club.members[id].limit >= 2) {
       member = @club.members[head]
       for start in max(planned, member.hours.from)..until {
         is_busy = calls.any(
-          other => other.reached_at >= planned + 6 and start < other.reached_at < start + 6
+          other => other.reached_at() >= planned + 6 and start < other.reached_at() < start + 6
         )
         if start > planned and is_busy { continue }
         for second in member.knows.filter(id => id != head and left_out.has(id)) {
@@ -255,8 +259,8 @@ test "no plan spends a call on one person that could tell two whom it leaves out
 // Every minute at which the stop could start a call, without running into any of these.
 fn Situation.free_minutes(self, stops: [Stop], at: Size, calls: [Stop]) -> List<Minute> {
   var minutes = List<Minute>()
-  for start in stops[at].reached_at..@stops_calling_at(stops, at) - 2 {
-    if not calls.any(call => start < call.reached_at < start + 6) { minutes.push(start) }
+  for start in stops[at].reached_at()..@stops_calling_at(stops, at) - 2 {
+    if not calls.any(call => start < call.reached_at() < start + 6) { minutes.push(start) }
   }
 
   minutes

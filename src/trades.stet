@@ -22,10 +22,10 @@ spec fn Plan.has_pair(self, caller: Budget, head: Id, start: Minute) -> Bool {
 
 // Whether the call to this stop could be made then: as planned, or later if its caller is free.
 spec fn Plan.can_move(self, stop: Stop, start: Minute) -> Bool {
-  start == stop.reached_at - 3
-    or (start > stop.reached_at - 3 and every at in 1..@stops.size {
-      if @stops[at].parent == stop.parent and @stops[at].reached_at >= stop.reached_at + 3 {
-        not start < @stops[at].reached_at < start + 6
+  start == stop.reached_at() - 3
+    or (start > stop.reached_at() - 3 and every at in 1..@stops.size {
+      if @stops[at].parent == stop.parent and @stops[at].reached_at() >= stop.reached_at() + 3 {
+        not start < @stops[at].reached_at() < start + 6
       }
     })
 }
@@ -104,7 +104,7 @@ fn Plan.prospects_of(self, stop: Stop) -> List<Id> {
   @club.members[stop.member()].knows
     .filter(id => @unplaced.has(id) and not @club.members[id].knows.is_empty())
     .sorted_by(id => {
-      (max(stop.reached_at, @club.members[id].hours.from), -spare_calls(@club, @notes, id))
+      (max(stop.reached_at(), @club.members[id].hours.from), -spare_calls(@club, @notes, id))
     })
 }
 
@@ -195,8 +195,8 @@ fn Plan.trade_calls_of(edit self, caller: Size, called: [Size], counts: [Int]) -
   var busy = copy minutes
   prove if @are_called_by(called, caller) {
     every at in called {
-      minutes.has(@stops[at].reached_at - 3) and every start: Minute {
-        if @can_move(@stops[at], start) { is_open(@stops[at].reached_at - 3, start, minutes) }
+      minutes.has(@stops[at].reached_at() - 3) and every start: Minute {
+        if @can_move(@stops[at], start) { is_open(@stops[at].reached_at() - 3, start, minutes) }
       }
     }
   }
@@ -205,7 +205,7 @@ fn Plan.trade_calls_of(edit self, caller: Size, called: [Size], counts: [Int]) -
     invariant if passed_over.is_empty() { identical(self, old self) and identical(busy, minutes) }
     invariant if passed_over.is_empty() and @are_called_by(called, caller) {
       every at in called {
-        if counts.get(at) == 1 and minutes[index..].has(@stops[at].reached_at - 3) {
+        if counts.get(at) == 1 and minutes[index..].has(@stops[at].reached_at() - 3) {
           @has_no_better_call(at)
         }
       }
