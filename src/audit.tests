@@ -289,6 +289,35 @@ test "no call tells one person alone, where it could have told two who were neve
   }
 }
 
+test "nor where it could have told them through someone who was told in person" (
+  seed: Int,
+  size: ClubSize,
+) {
+  club = thin_club(seed, size)
+  var rng = random.new(~seed)
+  everyone = List.filled_by(size, id => Id(id))
+  met = everyone.filter(id => id != 0 and rng.chance(0.3))
+  calls = play(Scenario {
+    club,
+    notices: [Notice { issued_at: 600, text: "Moved." }],
+    meetings: met.map(member => Meeting { member, at: 600 }),
+  }).exchange.calls
+
+  uncalled = everyone.filter(
+    id => club.members[id].hours.to > 600 and not calls.any(call => call.callee == id)
+  )
+  untold = uncalled.filter(id => not met.has(id))
+  for call in calls.filter(call => call.outcome is :confirmed) {
+    for id in club.members[call.caller].knows.filter(id => met.has(id) and uncalled.has(id)) {
+      helper = club.members[id]
+      behind = helper.knows.filter(next => untold.has(next)).map(next => club.members[next])
+      expect helper.limit < 3 or behind.size < 2
+      expect helper.limit < 2
+        or not behind.any(next => next.limit >= 2 and next.knows.any(last => untold.has(last)))
+    }
+  }
+}
+
 // Each number is known to one member, who has just the calls to ring each once and report once. So
 // a branch that goes out in pieces loses someone.
 fn exact_tree(edit rng: random.Rng, size: ClubSize) -> Club {

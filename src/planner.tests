@@ -206,15 +206,57 @@ fn Situation.stops_calling_at(self, stops: [Stop], at: Size) -> Minute {
   min(@stops_calling_at(stops, stops[at].parent), @club.members[stops[at].member()].hours.to) - 6
 }
 
-// Every call in the plan can be made, and none that tells one person could go to any pair at any
-// later minute that its caller has free.
+// Every minute at which the stop could start a call, without running into any of these.
+fn Situation.free_minutes(self, stops: [Stop], at: Size, calls: [Stop]) -> List<Minute> {
+  var minutes = List<Minute>()
+  for start in stops[at].reached_at()..@stops_calling_at(stops, at) - 2 {
+    if not calls.any(call => start < call.reached_at() < start + 6) { minutes.push(start) }
+  }
+
+  minutes
+}
+
+fn Situation.spare_calls_of(self, id: Id) -> Int {
+  if id == 0 { @budget.calls } else { @club.members[id].limit - @notes.calls_made_by(id) - 1 }
+}
+
+// Whether a call to this member that starts then could tell so many of these names, up to two.
+fn Situation.could_tell(
+  self,
+  count: Int,
+  id: Id,
+  names: [Id],
+  start: Minute,
+  until: Minute,
+) -> Bool {
+  if not names.has(id) or @first_call(id, start, until) != start { return false }
+  more = if @notes.is_told(id) { count } else { count - 1 }
+  if more == 0 { return true }
+  if @spare_calls_of(id) < 1 { return false }
+  member = @club.members[id]
+  stops_at = min(until, member.hours.to) - 6
+  untold = names.filter(name => name != id and not @notes.is_told(name))
+  known = member.knows.filter(next => untold.has(next))
+  for next in known {
+    for time in start + 3..stops_at {
+      if @first_call(next, time, stops_at) != time { continue }
+      if @could_tell(more, next, untold, time, stops_at) { return true }
+      has_second =
+        known.any(other => other != next and @first_call(other, time + 3, stops_at) is not none)
+      if has_second and @spare_calls_of(id) >= 2 { return true }
+    }
+  }
+
+  false
+}
+
+// Every call in the plan can be made, and none that tells one person could tell two who are left
+// out, at any minute that its caller would have free without it.
 fn Situation.check_calls(self) {
   worth_calling = distances(@club, @notes, @names, 0)
   stops = make_plan(@club, @notes, worth_calling, @budget, @is_traded).stops
   left_out = @names.keys().filter(id => {
-    not @notes.is_told(id)
-      and @notes.misses_of(id) is none
-      and not stops.any(stop => stop.member() == id)
+    @notes.misses_of(id) is none and not stops.any(stop => stop.member() == id)
   })
 
   for at in 1..stops.size {
@@ -232,17 +274,9 @@ fn Situation.check_calls(self) {
     expect stop.parent == 0 or overlapping == 1
     expect told_below(stops, @notes, at) >= 1
     if told_below(stops, @notes, at) > 1 { continue }
-    for head in caller.knows.filter(id => left_out.has(id) and @club.members[id].limit >= 2) {
-      member = @club.members[head]
-      for start in max(planned, member.hours.from)..until {
-        is_busy = calls.any(
-          other => other.reached_at() >= planned + 6 and start < other.reached_at() < start + 6
-        )
-        if start > planned and is_busy { continue }
-        for second in member.knows.filter(id => id != head and left_out.has(id)) {
-          expect @first_call(second, start + 3, min(until, member.hours.to) - 6) is none
-        }
-      }
+    others = calls.filter(other => not planned < other.reached_at() < planned + 6)
+    for start in @free_minutes(stops, stop.parent, others) {
+      expect not caller.knows.any(head => @could_tell(2, head, left_out, start, until))
     }
   }
 }
@@ -254,20 +288,6 @@ test "no plan spends a call on one person that could tell two whom it leaves out
     game.check_calls()
     game.check_plan()
   }
-}
-
-// Every minute at which the stop could start a call, without running into any of these.
-fn Situation.free_minutes(self, stops: [Stop], at: Size, calls: [Stop]) -> List<Minute> {
-  var minutes = List<Minute>()
-  for start in stops[at].reached_at()..@stops_calling_at(stops, at) - 2 {
-    if not calls.any(call => start < call.reached_at() < start + 6) { minutes.push(start) }
-  }
-
-  minutes
-}
-
-fn Situation.spare_calls_of(self, id: Id) -> Int {
-  if id == 0 { @budget.calls } else { @club.members[id].limit - @notes.calls_made_by(id) - 1 }
 }
 
 // Nobody in the plan with a call to spare has a free minute in which to ring someone who is left
