@@ -11,8 +11,10 @@ None.
 5. Dividing a list never leaves anyone off it.
 6. The account is exact: every member is either told or on the secretary's list, and never both.
 7. A list whose report doesn't come back is taken over by whoever handed it out.
-8. No plan spends a call on one person when that call could tell two whom it leaves out, neither of
-   whom has had a miss. This goes for every caller in the plan.
+8. No plan spends a call on one person when that call could tell two whom it leaves out. A call to
+   someone untold tells two if they could tell one more. A call to someone who's already told, in
+   person or by phone, does if they could tell two, or one who then tells another. Each has to be
+   able to report, and none of them may have had a miss. This goes for every caller in the plan.
 9. With `--follow-up`, nobody gives up on a report while they still have a call, a try and the hours
    to ring the secretary.
 10. A list that's lent is chased at most once, and never before it's taken back.
@@ -48,9 +50,10 @@ None.
 - Calls that a plan leaves over go to untold people on the caller's list whose numbers they know.
   With a call still over, a caller doesn't wait or stop while a chain of others could reach someone.
 - A plan favors those who can be called soonest and have the most calls, and then trades calls to
-  keep rule 8, a caller's last ones first. It goes by its own times: the traded call is made when it
-  was planned, or in the caller's first three free minutes once the other person's hours start.
-  Whoever is passed over stays on the list, and is reached another way if there is one.
+  keep rule 8, a caller's last ones first, and for someone untold ahead of someone who's told. It
+  goes by its own times: the traded call takes the caller's first three free minutes once the other
+  person's hours start, counting those of the call that it replaces. Whoever is passed over stays on
+  the list, and is reached another way if there is one.
 - Whoever takes a list plans it afresh. If it's from a plan with a trade, they also trade a lone
   call for one that tells the same person through someone who is left out, so that the gain isn't
   lost.

@@ -275,6 +275,13 @@ fn with_meeting(take scenario: Scenario, member: Id, at: Minute) -> Scenario {
   scenario
 }
 
+// Member 1 is handed 3, 4 and 5 in place of 2. They know 4 too, whose hours may be ending.
+test "whoever takes a list doesn't undo a trade for someone who's already told" {
+  var club = with_limits(club_of([[1], [2, 3, 4], [], [5, 4], [], []]), [1, 2, 9, 3, 0, 0])
+  club.members[4].hours.to = each(609, 1200)
+  expect play(with_meeting(scenario_of(club), 3, 600)).told() == [1, 3, 4, 5]
+}
+
 // Her one call is kept for 2 and 3 at 10:30, when 1's hours are over.
 test "telling someone in person frees the call that was kept for them, at once" {
   var club = with_limits(club_of([[1, 2], [], [3], []]), [1, 5, 2, 0])

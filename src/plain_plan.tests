@@ -15,6 +15,7 @@ data Paper {
   budget: Budget,
   is_traded: Bool,
   calls: List<PaperCall> = [],
+  held: List<PaperCall> = [],  // A call to someone who is being passed over only holds its minutes.
 }
 
 fn Paper.calls_by(self, id: Id) -> List<PaperCall> { @calls.filter(call => call.caller == id) }
@@ -64,7 +65,7 @@ fn Paper.reached(self) -> List<Id> { [@budget.caller] + @calls.map(call => call.
 // Tries every minute for the end of the soonest call that overlaps none of the caller's others.
 fn Paper.soonest_call(self, caller: Id, callee: Id) -> PaperCall? {
   reached_at = @calls.first_where(call => call.callee == caller)?.end else 0
-  busy = @calls_by(caller)
+  busy = @calls_by(caller) + @held.filter(call => call.caller == caller)
   last = min(@stops_at(caller), @club.members[callee].hours.to)
   for end in max(reached_at, try @ready_at(callee)) + 3..=last {
     if not busy.any(other => end - 3 < other.end < end + 3) {
@@ -197,21 +198,46 @@ fn Paper.is_fresh(self, id: Id) -> Bool {
 
 fn Paper.is_left_out(self, id: Id) -> Bool { @is_fresh(id) and not @has_reached(id) }
 
+// The calls that this member could make next, from then on, to those whom a trade would gain.
+fn Paper.gains(self, caller: Id, from: Minute, stops_at: Minute, freed: Id?) -> List<PaperCall> {
+  @club.members[caller].knows
+    .filter(id => id != caller and (@is_left_out(id) or (freed == id and @is_fresh(id))))
+    .map(id => PaperCall { caller, callee: id, end: max(from, @club.members[id].hours.from) + 3 })
+    .filter(call => call.end <= min(stops_at, @club.members[call.callee].hours.to))
+}
+
+// Whether the call tells someone who is left out, and who could then tell another.
+fn Paper.starts_pair(self, call: PaperCall, stops_at: Minute, freed: Id?) -> Bool {
+  closes = min(stops_at, @club.members[call.callee].hours.to)
+  @is_left_out(call.callee)
+    and @calls_left(call.callee) >= 1
+    and not @gains(call.callee, call.end, closes - 6, freed).is_empty()
+}
+
 // Tries every minute at which this call could go to `head` instead, and everyone they could tell.
-fn Paper.instead_of(self, call: PaperCall, head: Id) -> PaperCall? {
-  if not @is_left_out(head) or @calls_left(head) < 1 { return none }
-  member = @club.members[head]
-  later = @calls_by(call.caller).filter(other => other.end >= call.end + 3)
-  stops_at = min(@stops_at(call.caller), member.hours.to) - 6
-  for end in max(call.end, member.hours.from + 3)..stops_at {
-    if later.any(other => end - 3 < other.end < end + 3) { continue }
-    for second in member.knows.filter(id => id != head) {
-      is_freed = @is_traded and second == call.callee and @is_fresh(second)
-      if not is_freed and not @is_left_out(second) { continue }
-      hours = @club.members[second].hours
-      if max(end, hours.from) + 3 <= min(stops_at, hours.to) {
-        return PaperCall { caller: call.caller, callee: head, end }
-      }
+// Returns that call, and the head's own first call if they're already told.
+fn Paper.instead_of(self, call: PaperCall, head: Id) -> List<PaperCall>? {
+  if @has_reached(head) or @notes.misses_of(head) is not none or @calls_left(head) < 1 {
+    return none
+  }
+
+  freed: Id? = if @is_traded { call.callee } else { none }
+  others = @calls_by(call.caller).filter(other => not call.end - 3 < other.end < call.end + 3)
+  reached_at = @calls.first_where(lent => lent.callee == call.caller)?.end else 0
+  stops_at = min(@stops_at(call.caller), @club.members[head].hours.to) - 6
+  for end in max(reached_at, try @ready_at(head)) + 3..stops_at {
+    if others.any(other => end - 3 < other.end < end + 3) { continue }
+    traded = PaperCall { caller: call.caller, callee: head, end }
+    if @starts_pair(traded, @stops_at(call.caller), freed) { return [traded] }
+    if not @notes.is_told(head) { continue }
+    firsts = @gains(head, end, stops_at, freed).filter(first => {
+      seconds = @gains(head, first.end, stops_at, freed)
+      @starts_pair(first, stops_at, freed)
+        or (@calls_left(head) >= 2 and seconds.any(second => second.callee != first.callee))
+    })
+
+    if firsts.min_by(first => (first.end, -@calls_left(first.callee))) is some(best) {
+      return [traded, best]
     }
   }
 
@@ -227,8 +253,8 @@ fn Paper.trade(edit self, distances: Map<Id, Int>) -> List<Id> {
   var traded = List<PaperCall>()
   for caller in @reached() {
     reached_at = @calls.first_where(call => call.callee == caller)?.end else @budget.from
-    heads = @club.members[caller].knows.filter(id => @is_left_out(id)).sorted_by(id => {
-      (max(reached_at, @club.members[id].hours.from), -@calls_left(id))
+    heads = @club.members[caller].knows.filter(id => distances.has(id)).sorted_by(id => {
+      (@notes.is_told(id), max(reached_at, @club.members[id].hours.from), -@calls_left(id))
     })
 
     for end in Set.of(@calls_by(caller).map(call => call.end).sorted().reversed()) {
@@ -236,8 +262,12 @@ fn Paper.trade(edit self, distances: Map<Id, Int>) -> List<Id> {
         call = lone.last_where(
           call => call.caller == caller and call.end == end and not traded.has(call)
         ) else break
-        @calls.push(@instead_of(call, head) else continue)
-        @spread(distances, @calls.size)
+        better = @instead_of(call, head) else continue
+        first = @calls.size + 1
+        @calls.extend(better.filter(other => other.callee != call.callee))
+        @held = better.filter(other => other.callee == call.callee)
+        @spread(distances, first)
+        @held = []
         traded.push(call)
       }
     }

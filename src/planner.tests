@@ -98,6 +98,24 @@ test "two calls that wait aren't put off to the same minute" {
     == if closes == 645 { "3:[3, 5] 4:[4, 6]" } else { "3:[3, 5] 1:[1]" }
 }
 
+test "a call that's kept for a late starter may be traded for one in an earlier minute" {
+  var club = with_dead_end([[1, 2], [], [3, 4], [], []])
+  club.members[1].hours.from = 1197
+  proposals = plan(club, told([2]), calls: 1)
+  expect shape(proposals) == "2:[2, 3, 4]" and proposals[0].branch.due == 639
+}
+
+test "a trade goes to someone untold ahead of a helper" {
+  club = with_dead_end([[1, 2, 3], [], [4, 5], [6], [], [], []])
+  expect shape(plan(club, told([2]), calls: 1)) == "3:[3, 6]"
+}
+
+// Each helper has one call, and knows a dead end whom a rehearsal would ring first.
+test "two helpers aren't traded for each other without end" {
+  club = club_of([[1, 2, 3], [], [1, 4], [1, 4], [5], []], limit: 2)
+  expect shape(plan(club, told([2, 3]), calls: 1)) == "2:[2, 4, 5]"
+}
+
 // What member 0 has to plan with.
 data Situation { club: Club, notes: Notes, names: Set<Id>, budget: Budget, is_traded: Bool = false }
 

@@ -46,26 +46,68 @@ spec fn Plan.wastes_no_call(self) -> Bool {
   }
 }
 
-// No call is traded for the sake of someone who has had a miss.
-fn Plan.deserves_call(self, id: Id) -> Bool {
-  not @notes.is_told(id) and @notes.misses_of(id) is none
+// Whether telling this member counts toward a trade. They have to be left out of the plan, or
+// `freed` by the trade itself. No call is traded for the sake of someone who has had a miss.
+fn Plan.is_gain(self, id: Id, freed: Id?) -> Bool {
+  (@unplaced.has(id) or freed == id) and not @notes.is_told(id) and @notes.misses_of(id) is none
 }
 
-// Whether a call to `head` that starts then would tell them, and someone else through them. Both
-// have to be left out of the plan, unless the second is `freed` by the trade itself.
+fn Plan.could_tell_second(self, caller: Budget, first: Id, freed: Id?) -> Bool {
+  caller.calls > 0 and @club.members[caller.caller].knows.any(id => {
+    id != first and @is_gain(id, freed) and first_chance(@club, @notes, caller, id) is not none
+  })
+}
+
+// Whether a call to `head` that starts then would tell them, and someone else through them.
 fn Plan.would_tell_two(self, caller: Budget, head: Id, start: Minute, freed: Id?) -> Bool {
   claim every later: Minute {
     if later >= start and @has_pair(caller, head, later) { result }
   }
 
-  if not @unplaced.has(head) or not @deserves_call(head) { return false }
-  handed = caller.handed_to(@club, @notes, head, start + call_length)
-  handed.calls > 0 and @club.members[head].knows.any(id => {
-    id != head
-      and (@unplaced.has(id) or freed == id)
-      and @deserves_call(id)
-      and first_chance(@club, @notes, handed, id) is not none
-  })
+  if not @is_gain(head, none) { return false }
+  @could_tell_second(caller.handed_to(@club, @notes, head, start + call_length), head, freed)
+}
+
+// Whom a helper should ring first, and when, so that either of them can then tell a second.
+fn Plan.first_of_two(self, helper: Budget, freed: Id?) -> (Id, Minute)? {
+  if helper.calls <= 0 { return none }
+  var choices = List<(Id, Minute)>()
+  for id in @club.members[helper.caller].knows {
+    if not @is_gain(id, freed) { continue }
+    start = first_chance(@club, @notes, helper, id) else continue
+    rest = Budget { ..helper, calls: helper.calls - 1, from: start + call_length }
+    if @could_tell_second(rest, id, freed) or @would_tell_two(helper, id, start, freed) {
+      choices.push((id, start))
+    }
+  }
+
+  choices.min_by(((id, start)) => (start, -spare_calls(@club, @notes, id)))
+}
+
+// If a call to `head` that starts then would tell two, writes it down with all that follows from
+// it.
+fn Plan.try_for_two(edit self, caller: Size, head: Id, start: Minute, freed: Id?) -> Bool {
+  if not @unplaced.has(head) { return false }
+  budget = @stops[caller].budget
+  if not @notes.is_told(head) {
+    if not @would_tell_two(budget, head, start, freed) { return false }
+    @rehearse(@add_call(caller, head, start))
+    return true
+  }
+
+  // A rehearsal might give the helper's one call to a dead end, and the trade would gain nothing.
+  handed = budget.handed_to(@club, @notes, head, start + call_length)
+  (first, time) = @first_of_two(handed, freed) else return false
+  helper = @add_call(caller, head, start)
+  if freed == first {
+    // They're still in the plan, so their minutes are kept until the next round.
+    @stops[helper].diary.book(time)
+  } else {
+    _ = @add_call(helper, first, time)
+  }
+
+  @rehearse(helper)
+  true
 }
 
 spec fn is_open(planned: Minute, time: Minute, busy: [Minute]) -> Bool {
@@ -74,25 +116,18 @@ spec fn is_open(planned: Minute, time: Minute, busy: [Minute]) -> Bool {
       and every other in busy { other < planned + 3 or not other - 3 < time < other + 3 })
 }
 
-// When a call that's planned for `start` could be made to someone whose hours begin at `opens`. If
-// it has to wait, it fits in around its caller's later calls, whose starts are in order in `busy`.
-fn put_off(start: Minute, opens: Minute, busy: [Minute]) -> Minute {
-  claim every time: Minute {
-    if opens <= time and is_open(start, time, busy) { result <= time }
-  }
-
-  if opens <= start { return start }
-  var gap = opens
+// The minutes that a caller would have free without what's planned for one of them.
+fn diary_without(planned: Minute, from: Minute, busy: [Minute]) -> Diary {
+  var diary = Diary(from)
   for other in busy {
-    if other >= start + call_length and (other - gap).abs() < call_length {
-      gap = other + call_length
-    }
+    if (other - planned).abs() >= call_length { diary.book(other) }
   }
 
-  gap
+  diary
 }
 
-// Those whom the stop might ring in a trade, with the soonest first, and then by their calls.
+// Those whom the stop might ring in a trade: the untold first, then the soonest, then by their
+// calls.
 fn Plan.prospects_of(self, stop: Stop) -> List<Id> {
   claim every id in result { @club.knows(stop.member(), id) }
   claim every head: Id {
@@ -102,9 +137,12 @@ fn Plan.prospects_of(self, stop: Stop) -> List<Id> {
   }
 
   @club.members[stop.member()].knows
-    .filter(id => @unplaced.has(id) and not @club.members[id].knows.is_empty())
+    .filter(id => {
+      @unplaced.has(id) and @notes.misses_of(id) is none and not @club.members[id].knows.is_empty()
+    })
     .sorted_by(id => {
-      (max(stop.reached_at(), @club.members[id].hours.from), -spare_calls(@club, @notes, id))
+      opens = max(stop.reached_at(), @club.members[id].hours.from)
+      (@notes.is_told(id), opens, -spare_calls(@club, @notes, id))
     })
 }
 
@@ -151,6 +189,8 @@ fn Plan.trade_minute(
   }
 
   var passed_over = List<Size>()
+  if lone.is_empty() { return passed_over }
+  var diary = diary_without(planned, @stops[caller].reached_at(), busy)
   for done, head in heads {
     // Until there's a trade, none of the heads that were tried makes a pair in an open minute.
     invariant if passed_over.is_empty() {
@@ -164,11 +204,11 @@ fn Plan.trade_minute(
     if passed_over.size == lone.size { break }
     at = lone[lone.size - 1 - passed_over.size]
     freed: Id? = if @is_list_traded { @stops[at].member() } else { none }
-    gap = put_off(planned, @club.members[head].hours.from, busy)
-    if not @would_tell_two(@stops[caller].budget, head, gap, freed) { continue }
+    gap = diary.first_free(@club.members[head].hours.from)
+    if not @try_for_two(caller, head, gap, freed) { continue }
     passed_over.push(at)
-    if gap != planned { busy.insert(busy.partition_point(other => other < gap), gap) }
-    @rehearse(@add_call(caller, head, gap))
+    busy.push_unique(gap)
+    diary = diary_without(planned, @stops[caller].reached_at(), busy)
   }
 
   passed_over
