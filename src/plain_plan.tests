@@ -236,9 +236,8 @@ fn Paper.instead_of(self, call: PaperCall, head: Id) -> List<PaperCall>? {
         or (@calls_left(head) >= 2 and seconds.any(second => second.callee != first.callee))
     })
 
-    if firsts.min_by(first => (first.end, -@calls_left(first.callee))) is some(best) {
-      return [traded, best]
-    }
+    best = firsts.min_by(first => (first.end, -@calls_left(first.callee), freed == first.callee))
+    if best is some(first) { return [traded, first] }
   }
 
   none

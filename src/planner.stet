@@ -163,6 +163,7 @@ type Plan {
   worth_calling: read Map<Id, Int>,
   unplaced: Map<Id, Int>,
   stops: List<Stop>,
+  leads: Map<Id, List<Id>> = Map(),  // These last from `find_leads` until a call is struck out.
   has_traded: Bool = false,
 }
   claim @stops.size > 0 and @stops[0].member() == @budget.caller
@@ -321,6 +322,7 @@ fn Plan.strike_out(edit self, passed_over: Set<Size>) {
   }
 
   @stops = kept
+  @leads.clear()
 }
 
 // When each stop's part should be finished.
@@ -482,15 +484,24 @@ fn Plan.look_for_way(edit self) {
   }
 }
 
+// Notes the untold people whom each helper knows, among those who are left out. Many callers may
+// ask what one helper could do, and this saves each of them from going through all the helper's
+// numbers.
+fn Plan.find_leads(edit self) {
+  for helper, _ in @unplaced {
+    if not @notes.is_told(helper) { continue }
+    @leads[helper] =
+      @club.members[helper].knows.filter(id => @unplaced.has(id) and not @notes.is_told(id))
+  }
+}
+
 // Whether the move's member is untold, or could go straight on to someone who is untold and left
 // out.
 fn Plan.tells_someone(self, move: Move) -> Bool {
   if not @notes.is_told(move.to) { return true }
   handed = @stops[move.from].budget.handed_to(@club, @notes, move.to, move.start + call_length)
-  handed.calls > 0 and @club.members[move.to].knows.any(id => {
-    @unplaced.has(id)
-      and not @notes.is_told(id)
-      and first_chance(@club, @notes, handed, id) is not none
+  handed.calls > 0 and @leads[move.to].any(id => {
+    @unplaced.has(id) and first_chance(@club, @notes, handed, id) is not none
   })
 }
 
@@ -536,6 +547,7 @@ fn make_plan(
     plan.strike_out(Set())
     plan.call_the_missed()
     plan.look_for_way()
+    plan.find_leads()
     plan.use_spare_calls()
     passed_over = plan.trade_calls()
     if passed_over.is_empty() { return plan }

@@ -52,8 +52,9 @@ fn Plan.is_gain(self, id: Id, freed: Id?) -> Bool {
   (@unplaced.has(id) or freed == id) and not @notes.is_told(id) and @notes.misses_of(id) is none
 }
 
-fn Plan.could_tell_second(self, caller: Budget, first: Id, freed: Id?) -> Bool {
-  caller.calls > 0 and @club.members[caller.caller].knows.any(id => {
+// Whether the caller could tell any of these names but `first`.
+fn Plan.could_tell_second(self, caller: Budget, names: [Id], first: Id, freed: Id?) -> Bool {
+  caller.calls > 0 and names.any(id => {
     id != first and @is_gain(id, freed) and first_chance(@club, @notes, caller, id) is not none
   })
 }
@@ -65,18 +66,21 @@ fn Plan.would_tell_two(self, caller: Budget, head: Id, start: Minute, freed: Id?
   }
 
   if not @is_gain(head, none) { return false }
-  @could_tell_second(caller.handed_to(@club, @notes, head, start + call_length), head, freed)
+  handed = caller.handed_to(@club, @notes, head, start + call_length)
+  @could_tell_second(handed, @club.members[head].knows, head, freed)
 }
 
 // Whom a helper should ring first, and when, so that either of them can then tell a second.
 fn Plan.first_of_two(self, helper: Budget, freed: Id?) -> (Id, Minute)? {
-  if helper.calls <= 0 { return none }
+  if helper.calls <= 0 or @leads[helper.caller].is_empty() { return none }
+  var names = copy @leads[helper.caller]
+  if freed is some(id) and @club.members[helper.caller].knows.has(id) { names.push(id) }
   var choices = List<(Id, Minute)>()
-  for id in @club.members[helper.caller].knows {
+  for id in names {
     if not @is_gain(id, freed) { continue }
     start = first_chance(@club, @notes, helper, id) else continue
     rest = Budget { ..helper, calls: helper.calls - 1, from: start + call_length }
-    if @could_tell_second(rest, id, freed) or @would_tell_two(helper, id, start, freed) {
+    if @could_tell_second(rest, names, id, freed) or @would_tell_two(helper, id, start, freed) {
       choices.push((id, start))
     }
   }
