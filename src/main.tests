@@ -90,6 +90,11 @@ test "control characters in the input don't reach the terminal" {
   expect not run(club.replace("Ann", "A\u{1b}n").replace("hall", "\u{1b}")).contains("\u{1b}")
 }
 
+test "each tab inside a notice prints as a space, and other control characters are replaced" {
+  output = run(club.replace(" has moved to the hall.", "\thas moved:\t\tto the \u{1b}hall.\t"))
+  expect output.lines()[1] == "  1  18:00  The picnic has moved:  to the \u{fffd}hall."
+}
+
 test "a confirmation that never gets back leaves the member on the list" {
   output = run(club + "\naway Bob 18:31-24:00")
   expect output.contains("  19:03  Ann         no report  takes back Cat from Bob\n")
