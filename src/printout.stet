@@ -120,7 +120,7 @@ pub fn render(notices: [Notice], day: Day, account: Account) -> Text {
   text += indented(List.filled_by(latest, at => [
     "{at + 1}",
     format_time(notices[at].issued_at),
-    notices[at].text,
+    notices[at].text.replace("\t", " "),
   ]))
   text += "\nCall schedule\n{schedule(day)}"
   text += "\nTold of notice {latest}: {account.told.size} of {club.members.size - 1}\n"
