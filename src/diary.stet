@@ -5,10 +5,24 @@ import ./hours { Hours, Minute }
 // They're free in the gaps between their calls, and for good once they're `done_at` the last.
 pub type Diary { gaps: List<Hours> = [], done_at: Minute }
 
-pub fn Diary.new(from: Minute) -> Diary { Diary { done_at: from } }
+// Whether a call could start then.
+pub spec fn Diary.is_free(self, start: Int) -> Bool {
+  @done_at <= start or any gap in @gaps { gap.from <= start and start + 3 <= gap.to }
+}
+
+pub fn Diary.new(from: Minute) -> Diary {
+  claim every time: Minute { result.is_free(time) == (from <= time) }
+
+  Diary { done_at: from }
+}
 
 // The first minute, from this one on, at which a call could start.
 pub fn Diary.first_free(self, from: Minute) -> Minute {
+  claim from <= result and @is_free(result)
+  claim every time: Minute {
+    if from <= time and @is_free(time) { result <= time }
+  }
+
   var first = max(from, @done_at)
   for gap in @gaps {
     start = max(from, gap.from)
@@ -24,6 +38,10 @@ fn Diary.add_gap(edit self, from: Minute, to: Minute) {
 
 // Takes the minutes for a call that starts then.
 pub fn Diary.book(edit self, start: Minute) {
+  claim every time: Minute {
+    @is_free(time) == ((old self).is_free(time) and not start - 3 < time < start + 3)
+  }
+
   end = start + call_length
   for gap in replace(edit @gaps, []) {
     @add_gap(gap.from, min(gap.to, start))

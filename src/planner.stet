@@ -35,6 +35,9 @@ pub spec fn share_no_names(proposals: [Proposal]) -> Bool {
 // How willing the plan is to make a call, from most to least.
 type Preference = ordinary | fallback | missed_before
 
+// Which calls to choose from: all, those that are sure to tell someone, or those to the untold.
+type Choice = all | sure | to_untold
+
 // Someone whom the rehearsal has reached, with the calls and the minutes that they have left.
 data Stop { parent: Size, budget: Budget, diary: Diary }
 
@@ -66,6 +69,10 @@ spec fn starts_with_known_numbers(stops: [Stop], club: Club, caller: Id) -> Bool
 data Move { from: Size, to: Id, start: Minute, rank: (Int, Int, Minute, Int) }
 
 fn is_better(a: Move, b: Move) -> Bool { (a.rank, a.from) < (b.rank, b.from) }
+
+spec fn has_move_by(moves: Heap<Move>, from: Int) -> Bool {
+  any move in moves.items() { move.from == from }
+}
 
 // The calls that a member could make for a list, keeping one for the report.
 fn spare_calls(club: Club, notes: Notes, id: Id) -> Int {
@@ -175,6 +182,14 @@ type Plan {
   claim every at in 1..@stops.size {
     @worth_calling.has(@stops[at].member()) and not @unplaced.has(@stops[at].member())
   }
+  claim every helper, leads in @leads {
+    every id: Id {
+      if @club.knows(helper, id) and @unplaced.has(id) and not @notes.is_told(id) { leads.has(id) }
+    }
+  }
+  claim every _, leads in @leads {
+    every id in leads { not @notes.is_told(id) }
+  }
 
 fn Plan.new(
   club: Club,
@@ -191,6 +206,10 @@ fn Plan.new(
 fn Plan.add_call(edit self, from: Size, to: Id, start: Minute) -> Size {
   proved require @unplaced.has(to)
   proved require if from == 0 { @club.knows(@budget.caller, to) }
+  claim result == old @stops.size and @stops.size == result + 1
+  claim every at, stop in old @stops {
+    if (old self).can_do_no_more(stop) { @can_do_no_more(@stops[at]) }
+  }
 
   @unplaced.swap_remove(to)
   edit caller = @stops[from]
@@ -203,15 +222,23 @@ fn Plan.add_call(edit self, from: Size, to: Id, start: Minute) -> Size {
 
 // When the stop could first ring this member, in between the calls that it has planned.
 fn Plan.first_free_chance(self, stop: Stop, to: Id) -> Minute? {
+  claim every start: Minute {
+    if stop.diary.is_free(start) and @can_ring(to, start, stop.budget.until) {
+      result is some(first) and first <= start
+    }
+  }
+
   from = stop.diary.first_free(try next_try(@club, @notes, to))
   first_chance(@club, @notes, Budget { ..stop.budget, from }, to)
 }
 
-// The best call that the stop could make next, of those that are wanted.
-fn Plan.best_move(self, from: Size, is_wanted: fn(Move) -> Bool) -> Move? {
+// The best call that the stop could make next.
+fn Plan.best_move(self, from: Size, choice: Choice) -> Move? {
   claim if result is some(move) {
-    move.from == from and @club.knows(@stops[from].member(), move.to)
+    move.from == from and @club.knows(@stops[from].member(), move.to) and @unplaced.has(move.to)
   }
+
+  claim if result is none and choice is :sure { @can_do_no_more(@stops[from]) }
 
   stop = @stops[from]
   if stop.budget.calls <= 0 { return none }
@@ -220,7 +247,15 @@ fn Plan.best_move(self, from: Size, is_wanted: fn(Move) -> Bool) -> Move? {
   // A third of each limit is held back if others can do the work, for retries and corrections.
   is_reserve = stop.budget.calls <= caller.limit / 3
   var best: Move? = none
-  for to in caller.knows {
+  for done, to in caller.knows {
+    invariant if best is none and choice is :sure {
+      every id in caller.knows[..done] {
+        every time: Minute {
+          not (stop.diary.is_free(time) and @is_of_use(id, time, stop.budget.until))
+        }
+      }
+    }
+
     distance = @unplaced.get(to) else continue
     start = @first_free_chance(stop, to) else continue
     preference: Preference = if @notes.misses_of(to) is not none {
@@ -234,14 +269,26 @@ fn Plan.best_move(self, from: Size, is_wanted: fn(Move) -> Bool) -> Move? {
     rank = (Int(preference), distance, start, -spare_calls(@club, @notes, to))
     move = Move { from, to, start, rank }
     if best is some(rival) and not is_better(move, rival) { continue }
-    if is_wanted(move) { best = move }
+    is_wanted = match choice {
+      :all => true
+      :sure => @tells_someone(stop.budget, to, start)
+      :to_untold => not @notes.is_told(to)
+    }
+
+    if is_wanted { best = move }
   }
 
   best
 }
 
-fn Plan.queue_move(self, at: Size, edit moves: Heap<Move>) {
-  if @best_move(at, _ => true) is some(move) { moves.push(move, is_better) }
+fn Plan.queue_move(self, at: Size, edit moves: Heap<Move>, choice: Choice = :all) {
+  claim every from: Int {
+    if has_move_by(old moves, from) { has_move_by(moves, from) }
+  }
+
+  claim if choice is :sure { has_move_by(moves, at) or @can_do_no_more(@stops[at]) }
+
+  if @best_move(at, choice) is some(move) { moves.push(move, is_better) }
 }
 
 // Spreads the news as far as it will go, from the stop at `first` and those after it.
@@ -495,38 +542,89 @@ fn Plan.find_leads(edit self) {
   }
 }
 
-// Whether the move's member is untold, or could go straight on to someone who is untold and left
+// Whether the member is left out, and could take a call that starts then and ends by `until`.
+spec fn Plan.can_ring(self, id: Id, start: Minute, until: Int) -> Bool {
+  member = @club.members.get(id) else return false
+  @unplaced.has(id)
+    and has_waited_for(id, @notes, start)
+    and member.hours.from <= start
+    and start + 3 <= min(until, member.hours.to)
+}
+
+// Whether such a call could tell them, or someone whom they'd then ring and report on.
+spec fn Plan.is_of_use(self, id: Id, start: Minute, until: Minute) -> Bool {
+  member = @club.members.get(id) else return false
+  if not @can_ring(id, start, until) { return false }
+  if not @notes.is_told(id) { return true }
+  member.limit - @notes.calls_made_by(id) >= 2 and any next in member.knows {
+    not @notes.is_told(next) and any time: Minute {
+      start + 3 <= time and @can_ring(next, time, min(until, member.hours.to) - 6)
+    }
+  }
+}
+
+spec fn Plan.can_do_no_more(self, stop: Stop) -> Bool {
+  stop.budget.calls <= 0 or every id: Id {
+    every start: Minute {
+      if @club.knows(stop.member(), id) and stop.diary.is_free(start) {
+        not @is_of_use(id, start, stop.budget.until)
+      }
+    }
+  }
+}
+
+// Whether the member is untold, or could go on from this call to someone who is untold and left
 // out.
-fn Plan.tells_someone(self, move: Move) -> Bool {
-  if not @notes.is_told(move.to) { return true }
-  handed = @stops[move.from].budget.handed_to(@club, @notes, move.to, move.start + call_length)
-  handed.calls > 0 and @leads[move.to].any(id => {
+fn Plan.tells_someone(self, caller: Budget, to: Id, start: Minute) -> Bool {
+  claim every later: Minute {
+    if later >= start and @is_of_use(to, later, caller.until) { result }
+  }
+
+  if not @notes.is_told(to) { return true }
+  handed = caller.handed_to(@club, @notes, to, start + call_length)
+  handed.calls > 0 and @leads[to].any(id => {
     @unplaced.has(id) and first_chance(@club, @notes, handed, id) is not none
   })
 }
 
-fn Plan.queue_telling_move(self, at: Size, edit moves: Heap<Move>) {
-  if @best_move(at, move => @tells_someone(move)) is some(best) { moves.push(best, is_better) }
+// A helper is only rung together with someone whom they tell, so the call won't be struck out.
+fn Plan.add_sure_call(edit self, move: Move) {
+  proved require if move.from == 0 { @club.knows(@budget.caller, move.to) }
+  claim @stops.size >= old @stops.size
+  claim every at, stop in old @stops {
+    if (old self).can_do_no_more(stop) { @can_do_no_more(@stops[at]) }
+  }
+
+  // A better move may have reached the same people since this one was queued.
+  if not @unplaced.has(move.to) { return }
+  if not @tells_someone(@stops[move.from].budget, move.to, move.start) { return }
+  head = @add_call(move.from, move.to, move.start)
+  if @notes.is_told(move.to) {
+    onward = @best_move(head, :to_untold) else panic("the helper has someone to tell")
+    _ = @add_call(head, onward.to, onward.start)
+  }
 }
 
-// Spends the calls that anyone in the plan still has. Unlike a rehearsal, it only rings a helper
-// together with someone whom they tell, so no call comes back to be struck out and go unused.
+// Spends the calls that anyone in the plan still has, the best first.
 fn Plan.use_spare_calls(edit self) {
-  var moves = Heap<Move>()
-  for at in 0..@stops.size { @queue_telling_move(at, edit moves) }
-  while moves.pop(is_better) is some(move) {
-    if @unplaced.has(move.to) and @tells_someone(move) {
-      head = @add_call(move.from, move.to, move.start)
-      if @notes.is_told(move.to) {
-        onward = @best_move(head, next => not @notes.is_told(next.to))
-          else panic("the helper has someone to tell")
-        @queue_telling_move(@add_call(head, onward.to, onward.start), edit moves)
-      }
+  claim every stop in @stops { @can_do_no_more(stop) }
 
-      @queue_telling_move(head, edit moves)
+  var moves = Heap<Move>(), asked: Size = 0
+  loop {
+    invariant asked <= @stops.size
+    invariant every at in 0..asked { has_move_by(moves, at) or @can_do_no_more(@stops[at]) }
+    invariant every queued in moves.items() {
+      if queued.from == 0 { @club.knows(@budget.caller, queued.to) }
     }
 
-    @queue_telling_move(move.from, edit moves)
+    if asked < @stops.size {
+      @queue_move(asked, edit moves, :sure)
+      asked += 1
+    } else {
+      move = moves.pop(is_better) else return
+      @add_sure_call(move)
+      @queue_move(move.from, edit moves, :sure)
+    }
   }
 }
 
@@ -540,6 +638,12 @@ fn make_plan(
 ) -> Plan {
   // No call is spent on one person that could tell two whom the plan leaves out.
   claim result.wastes_no_call()
+
+  // Nobody is left out whom a spare call and free minutes could tell, directly or through a helper.
+  claim every stop in result.stops { result.can_do_no_more(stop) }
+
+  claim identical(result.club, club) and identical(result.notes, notes)
+  claim identical(result.worth_calling, worth_calling) and result.budget == budget
 
   var plan = Plan(club, notes, worth_calling, budget, is_traded)
   loop {

@@ -1,33 +1,57 @@
 // How a plan trades a call that tells one person alone for one that tells two whom it left out.
 part of planner
 
-// Whether the caller could ring `head` at that time, who could then ring someone else and report,
-// and the plan leaves both of them out.
-spec fn Plan.has_pair(self, caller: Budget, head: Id, start: Minute) -> Bool {
+// Whether the member is untold, left out and without a miss, and could be rung between these times.
+spec fn Plan.can_tell(self, id: Id, from: Int, until: Int) -> Bool {
+  member = @club.members.get(id) else return false
+  @unplaced.has(id)
+    and is_fresh(@notes, id)
+    and max(from, member.hours.from) + 3 <= min(until, member.hours.to)
+}
+
+// Whether that goes for `head`, and for someone whom they could then ring and report on.
+spec fn Plan.has_pair(self, head: Id, from: Int, until: Int) -> Bool {
   first = @club.members.get(head) else return false
-  @club.knows(caller.caller, head)
-    and @unplaced.has(head)
-    and is_fresh(@notes, head)
-    and first.hours.from <= start
+  @can_tell(head, from, until)
     and first.limit - @notes.calls_made_by(head) >= 2
     and any id in first.knows {
-      id != head
-        and @unplaced.has(id)
-        and is_fresh(@notes, id)
-        and @club.members.get(id) is some(second)
-        and max(start + 3, second.hours.from) + 3
-          <= min(second.hours.to, min(caller.until, first.hours.to) - 6)
+      id != head and @can_tell(id, max(from, first.hours.from) + 3, min(until, first.hours.to) - 6)
     }
 }
 
-// Whether the call to this stop could be made then: as planned, or later if its caller is free.
-spec fn Plan.can_move(self, stop: Stop, start: Minute) -> Bool {
-  start == stop.reached_at() - 3
-    or (start > stop.reached_at() - 3 and every at in 1..@stops.size {
-      if @stops[at].parent == stop.parent and @stops[at].reached_at() >= stop.reached_at() + 3 {
-        not start < @stops[at].reached_at() < start + 6
-      }
+// Whether someone with these numbers and calls could ring `first`, and either of them then a
+// second.
+spec fn Plan.starts_two(self, first: Id, knows: [Id], calls: Int, from: Int, until: Int) -> Bool {
+  member = @club.members.get(first) else return false
+  (calls >= 1 and @has_pair(first, from, until))
+    or (calls >= 2 and @can_tell(first, from, until) and any id in knows {
+      id != first and @can_tell(id, max(from, member.hours.from) + 3, until)
     })
+}
+
+// Whether a call to `head` that starts then could tell two whom the plan leaves out.
+spec fn Plan.tells_two(self, caller: Budget, head: Id, start: Minute) -> Bool {
+  member = @club.members.get(head) else return false
+  calls = member.limit - @notes.calls_made_by(head) - 1
+  until = min(caller.until, member.hours.to) - 6
+  @club.knows(caller.caller, head)
+    and @unplaced.has(head)
+    and @notes.misses_of(head) is none
+    and member.hours.from <= start
+    and if @notes.is_told(head) {
+      any first in member.knows { @starts_two(first, member.knows, calls, start + 3, until) }
+    } else {
+      @has_pair(head, start, caller.until)
+    }
+}
+
+// Whether the call to this stop could be made then, without running into any more of its caller's.
+spec fn Plan.can_move(self, stop: Stop, start: Minute) -> Bool {
+  every at in 1..@stops.size {
+    if @stops[at].parent == stop.parent and start < @stops[at].reached_at() < start + 6 {
+      stop.reached_at() - 3 < @stops[at].reached_at() < stop.reached_at() + 3
+    }
+  }
 }
 
 spec fn Plan.has_no_better_call(self, at: Int) -> Bool {
@@ -35,7 +59,9 @@ spec fn Plan.has_no_better_call(self, at: Int) -> Bool {
   caller = @stops.get(stop.parent) else return true
   every head: Id {
     every start: Minute {
-      not (@can_move(stop, start) and @has_pair(caller.budget, head, start))
+      if caller.reached_at() <= start and @can_move(stop, start) {
+        not @tells_two(caller.budget, head, start)
+      }
     }
   }
 }
@@ -54,6 +80,10 @@ fn Plan.is_gain(self, id: Id, freed: Id?) -> Bool {
 
 // Whether the caller could tell any of these names but `first`.
 fn Plan.could_tell_second(self, caller: Budget, names: [Id], first: Id, freed: Id?) -> Bool {
+  claim every id in names {
+    if caller.calls > 0 and id != first and @can_tell(id, caller.from, caller.until) { result }
+  }
+
   caller.calls > 0 and names.any(id => {
     id != first and @is_gain(id, freed) and first_chance(@club, @notes, caller, id) is not none
   })
@@ -61,9 +91,7 @@ fn Plan.could_tell_second(self, caller: Budget, names: [Id], first: Id, freed: I
 
 // Whether a call to `head` that starts then would tell them, and someone else through them.
 fn Plan.would_tell_two(self, caller: Budget, head: Id, start: Minute, freed: Id?) -> Bool {
-  claim every later: Minute {
-    if later >= start and @has_pair(caller, head, later) { result }
-  }
+  claim if @has_pair(head, start, caller.until) { result }
 
   if not @is_gain(head, none) { return false }
   handed = caller.handed_to(@club, @notes, head, start + call_length)
@@ -72,11 +100,25 @@ fn Plan.would_tell_two(self, caller: Budget, head: Id, start: Minute, freed: Id?
 
 // Whom a helper should ring first, and when, so that either of them can then tell a second.
 fn Plan.first_of_two(self, helper: Budget, freed: Id?) -> (Id, Minute)? {
+  claim if result is some((first, _)) { @is_gain(first, freed) }
+  claim if result is none and @club.members.get(helper.caller) is some(member) {
+    every first in member.knows {
+      not @starts_two(first, member.knows, helper.calls, helper.from, helper.until)
+    }
+  }
+
   if helper.calls <= 0 or @leads[helper.caller].is_empty() { return none }
   var names = copy @leads[helper.caller]
   if freed is some(id) and @club.members[helper.caller].knows.has(id) { names.push(id) }
   var choices = List<(Id, Minute)>()
-  for id in names {
+  for done, id in names {
+    invariant every choice in choices { @is_gain(choice.0, freed) }
+    invariant if choices.is_empty() and @club.members.get(helper.caller) is some(member) {
+      every tried in names[..done] {
+        not @starts_two(tried, member.knows, helper.calls, helper.from, helper.until)
+      }
+    }
+
     if not @is_gain(id, freed) { continue }
     start = first_chance(@club, @notes, helper, id) else continue
     rest = Budget { ..helper, calls: helper.calls - 1, from: start + call_length }
@@ -91,8 +133,16 @@ fn Plan.first_of_two(self, helper: Budget, freed: Id?) -> (Id, Minute)? {
 // If a call to `head` that starts then would tell two, writes it down with all that follows from
 // it.
 fn Plan.try_for_two(edit self, caller: Size, head: Id, start: Minute, freed: Id?) -> Bool {
-  if not @unplaced.has(head) { return false }
+  proved require if caller == 0 { @club.knows(@budget.caller, head) }
+  claim if not result { identical(self, old self) }
+  claim if not result {
+    every later: Minute {
+      if later >= start { not @tells_two(@stops[caller].budget, head, later) }
+    }
+  }
+
   budget = @stops[caller].budget
+  if not @unplaced.has(head) { return false }
   if not @notes.is_told(head) {
     if not @would_tell_two(budget, head, start, freed) { return false }
     @rehearse(@add_call(caller, head, start))
@@ -115,13 +165,17 @@ fn Plan.try_for_two(edit self, caller: Size, head: Id, start: Minute, freed: Id?
 }
 
 spec fn is_open(planned: Minute, time: Minute, busy: [Minute]) -> Bool {
-  time == planned
-    or (time > planned
-      and every other in busy { other < planned + 3 or not other - 3 < time < other + 3 })
+  every other in busy {
+    planned - 3 < other < planned + 3 or not other - 3 < time < other + 3
+  }
 }
 
 // The minutes that a caller would have free without what's planned for one of them.
 fn diary_without(planned: Minute, from: Minute, busy: [Minute]) -> Diary {
+  claim every time: Minute {
+    result.is_free(time) == (from <= time and is_open(planned, time, busy))
+  }
+
   var diary = Diary(from)
   for other in busy {
     if (other - planned).abs() >= call_length { diary.book(other) }
@@ -136,7 +190,7 @@ fn Plan.prospects_of(self, stop: Stop) -> List<Id> {
   claim every id in result { @club.knows(stop.member(), id) }
   claim every head: Id {
     every start: Minute {
-      if @has_pair(stop.budget, head, start) { result.has(head) }
+      if @tells_two(stop.budget, head, start) { result.has(head) }
     }
   }
 
@@ -187,7 +241,9 @@ fn Plan.trade_minute(
   claim if result.is_empty() and not lone.is_empty() {
     every head in heads {
       every start: Minute {
-        not (is_open(planned, start, busy) and @has_pair(@stops[caller].budget, head, start))
+        if @stops[caller].reached_at() <= start and is_open(planned, start, busy) {
+          not @tells_two(@stops[caller].budget, head, start)
+        }
       }
     }
   }
@@ -196,11 +252,21 @@ fn Plan.trade_minute(
   if lone.is_empty() { return passed_over }
   var diary = diary_without(planned, @stops[caller].reached_at(), busy)
   for done, head in heads {
-    // Until there's a trade, none of the heads that were tried makes a pair in an open minute.
+    // Until there's a trade, none of the heads that were tried tells two in an open minute.
     invariant if passed_over.is_empty() {
       every tried in heads[..done] {
         every start: Minute {
-          not (is_open(planned, start, busy) and @has_pair(@stops[caller].budget, tried, start))
+          if @stops[caller].reached_at() <= start and is_open(planned, start, busy) {
+            not @tells_two(@stops[caller].budget, tried, start)
+          }
+        }
+      }
+    }
+
+    invariant if passed_over.is_empty() {
+      identical(self, old self) and identical(busy, old busy) and every time: Minute {
+        if @stops[caller].reached_at() <= time and is_open(planned, time, busy) {
+          diary.is_free(time)
         }
       }
     }
@@ -265,7 +331,7 @@ fn Plan.trade_calls_of(edit self, caller: Size, called: [Size], counts: [Int]) -
 // Wherever a call tells one person alone, and could tell two who are left out, writes that call
 // down beside it. Returns the stops that are to be passed over.
 fn Plan.trade_calls(edit self) -> List<Size> {
-  claim if result.is_empty() { @wastes_no_call() }
+  claim if result.is_empty() { identical(self, old self) and @wastes_no_call() }
 
   var passed_over = List<Size>()
   if @unplaced.is_empty() { return passed_over }
