@@ -202,11 +202,23 @@ fn Plan.new(
   Plan { club, notes, budget, is_list_traded, worth_calling, unplaced: copy worth_calling, stops }
 }
 
+// Whether each stop's diary has every minute free that none of its own calls takes.
+spec fn lose_no_minutes(stops: [Stop]) -> Bool {
+  every caller, stop in stops {
+    every start: Minute {
+      start < stop.reached_at() or stop.diary.is_free(start) or any at in 1..stops.size {
+        stops[at].parent == caller and start < stops[at].reached_at() < start + 6
+      }
+    }
+  }
+}
+
 // Writes down a call by the stop at `from`, and returns the stop that it reaches.
 fn Plan.add_call(edit self, from: Size, to: Id, start: Minute) -> Size {
   proved require @unplaced.has(to)
   proved require if from == 0 { @club.knows(@budget.caller, to) }
   claim result == old @stops.size and @stops.size == result + 1
+  claim if lose_no_minutes(old @stops) { lose_no_minutes(@stops) }
   claim every at, stop in old @stops {
     if (old self).can_do_no_more(stop) { @can_do_no_more(@stops[at]) }
   }
@@ -331,10 +343,13 @@ fn Plan.told_through(self) -> List<Int> {
 // Strikes out the calls to these stops, with all that follows from them, and the helpers who turned
 // out to lead to nobody. Their callers get the calls and the time back.
 fn Plan.strike_out(edit self, passed_over: Set<Size>) {
+  claim lose_no_minutes(@stops)
+
   counts = @told_through()
   var kept = List<Stop>(), moved_to = List<Size?>()
   for at, stop in @stops {
     invariant moved_to.size == at and (kept.size == 0) == (at == 0)
+    invariant lose_no_minutes(kept)
     invariant if at > 0 { kept[0].member() == @budget.caller }
     invariant every done in 1..at { moved_to[done] != 0 }
     invariant every moved in moved_to {
@@ -503,6 +518,8 @@ fn soonest_way(club: Club, notes: Notes, names: Set<Id>, budget: Budget) -> Way?
 // wait. So the calls that are really left go to those whom it missed, even in a minute that's
 // taken.
 fn Plan.call_the_missed(edit self) {
+  claim if lose_no_minutes(old @stops) { lose_no_minutes(@stops) }
+
   for id in @club.members[@budget.caller].knows {
     if @stops[0].budget.calls <= 0 { break }
     if not @unplaced.has(id) or @notes.is_told(id) { continue }
@@ -519,6 +536,8 @@ fn Plan.has_call_ready(self) -> Bool {
 
 // It can crowd out a way through helpers too. So a caller looks for one before they wait or stop.
 fn Plan.look_for_way(edit self) {
+  claim if lose_no_minutes(old @stops) { lose_no_minutes(@stops) }
+
   if @stops[0].budget.calls <= 0 or @has_call_ready() { return }
   way = soonest_way(@club, @notes, Set.of(@unplaced.keys()), @budget) else return
   var at: Size = 0
@@ -591,6 +610,7 @@ fn Plan.tells_someone(self, caller: Budget, to: Id, start: Minute) -> Bool {
 fn Plan.add_sure_call(edit self, move: Move) {
   proved require if move.from == 0 { @club.knows(@budget.caller, move.to) }
   claim @stops.size >= old @stops.size
+  claim if lose_no_minutes(old @stops) { lose_no_minutes(@stops) }
   claim every at, stop in old @stops {
     if (old self).can_do_no_more(stop) { @can_do_no_more(@stops[at]) }
   }
@@ -607,6 +627,7 @@ fn Plan.add_sure_call(edit self, move: Move) {
 
 // Spends the calls that anyone in the plan still has, the best first.
 fn Plan.use_spare_calls(edit self) {
+  claim if lose_no_minutes(old @stops) { lose_no_minutes(@stops) }
   claim every stop in @stops { @can_do_no_more(stop) }
 
   var moves = Heap<Move>(), asked: Size = 0
@@ -641,6 +662,7 @@ fn make_plan(
 
   // Nobody is left out whom a spare call and free minutes could tell, directly or through a helper.
   claim every stop in result.stops { result.can_do_no_more(stop) }
+  claim lose_no_minutes(result.stops)
 
   claim identical(result.club, club) and identical(result.notes, notes)
   claim identical(result.worth_calling, worth_calling) and result.budget == budget
