@@ -1,7 +1,12 @@
 # Notes
 
 ## Open questions about the spec
-None.
+- Should rule 8 count a call to someone untold, who could only tell a second through someone who's
+  already told? The ticket only describes a call to the told member, and says that plans needn't
+  look further, so it doesn't count.
+- Should rules 8 and 13 move a told member who is already elsewhere in the plan, if another caller
+  could give them more time? We take it that they needn't. Such a member is a caller in the plan,
+  and both rules go for the calls and minutes that they have there.
 
 ## Rules that must always hold
 1. Nobody is marked as told unless they confirmed the latest notice.
@@ -72,6 +77,7 @@ None.
   late call.
 - The reason beside each name on the secretary's list comes from the whole schedule, so it may be
   more than she could know.
+- Each tab inside a notice's text prints as one space. Other control characters print as U+FFFD.
 
 ### Telling someone in person
 - They confirm the notice that's the latest in that minute, even if it's issued in the same minute.

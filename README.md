@@ -8,13 +8,16 @@ Each caller divides their list along the numbers that people know, calls the lon
 and hands that branch to whoever answers, with a time to report back by. If someone doesn't answer,
 or their report doesn't come, the caller takes the names back and looks for another way to them.
 
-A plan looks ahead in just two ways, and may miss a schedule that reaches more:
+A plan looks ahead in just three ways, and may miss a schedule that reaches more:
 
-- It doesn't spend a call on one person alone, if that call could tell two whom it leaves out:
-  someone whose number the caller has, and someone whom they could then tell and report on. It goes
-  by its own times, and doesn't look for longer chains or favor anyone who has had a miss. Both
-  of the two must be untold, so telling someone in person can leave those behind them uncalled, as
-  REVIEWS.md shows.
+- It doesn't leave out someone whom any caller in it has a spare call and the free minutes to tell,
+  directly or through one member who's already told. A call that's planned for later takes only its
+  own three minutes.
+- It doesn't spend a call on one person alone, if that call could tell two whom it leaves out. That
+  may be a call to someone untold who could tell one more, or to someone who's already told and
+  could tell two, or one who then tells another. It goes by its own times, and doesn't look for
+  longer chains or favor anyone who has had a miss. A call that already tells two isn't traded, so
+  where calls are scarce, a `told` line can still leave fewer told.
 - Of branches that are as long, and ready, the one whose head's hours end soonest is called first.
   That only orders a caller's branches, and doesn't change who is in them.
 
@@ -100,11 +103,17 @@ each failed call and its time, and gives them their turns on time.
 - A caller's branches share no names, come from the names in their hands, and are sorted with the
   longest first, and then by whose head's hours end soonest. That they're called in that order is
   only tested.
-- No plan spends a call on an untold member who calls nobody, if the caller could instead ring
-  someone who'd tell one more, then or in a later free minute. Both of those must be untold, left
-  out of the plan, and without a miss. So a plan may pass over someone who's already told, however
-  many they could tell. It's only tested that the plan's times are right, that the branches follow
-  the plan, and that the rule holds for a call that tells one person through others.
+- Nobody in a plan has a spare call and three free minutes in which to tell someone whom it leaves
+  out, directly or through one told member who is left out too. Every minute counts as free that
+  none of their own calls takes, from when they're reached.
+- No plan spends a call on an untold member who calls nobody, if that call could tell two in one of
+  the ways above, then or in any other free minute. The two, and any told member who'd be rung, must
+  be left out of the plan and without a miss. It's only tested that the rule holds for a call that
+  tells one person through others.
+- Those two rules go by the plan's own count of calls, its times, and the names that it considers.
+  It considers every untold name in hand that has had no miss. It's only tested that it considers
+  those who have a try left after a miss or who are told and could help, that its counts and times
+  are right, and that the branches follow it.
 - Whoever takes a branch gets all of it. Each name on a list is in its caller's hands or in just one
   branch that they've lent.
 - A branch is taken with the due time that its lender set. Except in a direct report, a phone only
@@ -154,8 +163,10 @@ these, both with `--follow-up` and without:
 
 Other random clubs check that the news spreads. With hours and calls to spare, it gets to everyone
 who can be reached through people who are in. Where calls are scarce, and each number is known to
-one member, no call on the schedule tells one person where it could have told two. Drawn plans with
-tight hours check that each planned call can be made, and try every pair in place of each lone one.
+one member, no call on the schedule tells one person where it could have told two, with `told` lines
+or without. In trees with just enough calls, everyone is told despite a late starter, missed heads
+and `told` lines. Drawn plans with tight hours check that each planned call can be made, try every
+call that could tell two in place of each lone one, and try each spare call in every free minute.
 The options, the messages about mistakes and the exit codes have fixed examples.
 
 A club of 100,000 who each know five numbers takes about 4 seconds and 400 MB for one notice.
@@ -168,8 +179,8 @@ her news. With that in every minute until an evening call, it takes about 40 sec
 
 ## The code
 src/phone.stet has the rules that each member follows, with planner.stet, trades.stet,
-calling_list.stet and notes.stet. exchange.stet connects the phones and holds most of the claims,
-network.stet and faults.stet simulate the day, and account.stet draws up the result.
+diary.stet, calling_list.stet and notes.stet. exchange.stet connects the phones and holds most of
+the claims, network.stet and faults.stet simulate the day, and account.stet draws up the result.
 
 The random days come from samples.tests. audit.tests and replay.tests check them, with the plain
 versions in plain_plan.tests and plain_output.tests, which must stay apart from the code they check.

@@ -2,7 +2,7 @@
 
 ## 2027-01-08, at 70fb252
 
-### Bug: a `told` line for someone who holds numbers leaves the people behind them uncalled
+### Bug, since fixed: a `told` line for someone who holds numbers leaves the people behind them uncalled
 
     secretary Ann
     member Ann 17:00-21:00 limit 1 knows Bob Cat
@@ -68,7 +68,7 @@ program, and the tests catch each one. README.md now says that these parts are o
 The review above checked that the accounts are true, and tried `told` lines. This one asked whether
 the news gets as far as it should when hours differ and a call fails.
 
-### Bug: after one missed call, a member whose hours start late makes a branch go out in pieces
+### Bug, since fixed: after one missed call, a member whose hours start late makes a branch go out in pieces
 
     secretary Ann
     member Ann 17:00-21:00 limit 10 knows Bob Cat

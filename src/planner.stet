@@ -551,8 +551,7 @@ fn Plan.look_for_way(edit self) {
 }
 
 // Notes the untold people whom each helper knows, among those who are left out. Many callers may
-// ask what one helper could do, and this saves each of them from going through all the helper's
-// numbers.
+// ask what one helper could do, and this saves each from going through all the helper's numbers.
 fn Plan.find_leads(edit self) {
   for helper, _ in @unplaced {
     if not @notes.is_told(helper) { continue }
@@ -592,8 +591,7 @@ spec fn Plan.can_do_no_more(self, stop: Stop) -> Bool {
   }
 }
 
-// Whether the member is untold, or could go on from this call to someone who is untold and left
-// out.
+// Whether the member is untold, or could go on from this call to tell someone who is left out.
 fn Plan.tells_someone(self, caller: Budget, to: Id, start: Minute) -> Bool {
   claim every later: Minute {
     if later >= start and @is_of_use(to, later, caller.until) { result }

@@ -19,8 +19,7 @@ spec fn Plan.has_pair(self, head: Id, from: Int, until: Int) -> Bool {
     }
 }
 
-// Whether someone with these numbers and calls could ring `first`, and either of them then a
-// second.
+// Whether a helper with these numbers and calls could tell `first`, and either of them a second.
 spec fn Plan.starts_two(self, first: Id, knows: [Id], calls: Int, from: Int, until: Int) -> Bool {
   member = @club.members.get(first) else return false
   (calls >= 1 and @has_pair(first, from, until))
@@ -130,8 +129,7 @@ fn Plan.first_of_two(self, helper: Budget, freed: Id?) -> (Id, Minute)? {
   choices.min_by(((id, start)) => (start, -spare_calls(@club, @notes, id)))
 }
 
-// If a call to `head` that starts then would tell two, writes it down with all that follows from
-// it.
+// If a call to `head` that starts then would tell two, writes it down with all that follows.
 fn Plan.try_for_two(edit self, caller: Size, head: Id, start: Minute, freed: Id?) -> Bool {
   proved require if caller == 0 { @club.knows(@budget.caller, head) }
   claim if not result { identical(self, old self) }
@@ -184,8 +182,7 @@ fn diary_without(planned: Minute, from: Minute, busy: [Minute]) -> Diary {
   diary
 }
 
-// Those whom the stop might ring in a trade: the untold first, then the soonest, then by their
-// calls.
+// Those whom the stop might ring in a trade: the untold first, then the soonest, then by calls.
 fn Plan.prospects_of(self, stop: Stop) -> List<Id> {
   claim every id in result { @club.knows(stop.member(), id) }
   claim every head: Id {
