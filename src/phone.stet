@@ -385,6 +385,8 @@ pub fn Phone.answer(edit self, club: Club, message: Message, now: Minute) -> Rep
       and identical(@lent(), (old self).lent().filter(branch => branch.head != message.from))
   }
 
+  claim every branch in @to_chase() { (old self).to_chase().has(branch) }
+
   @hear(message.notes.notice)
   @notes.merge(message.notes)
 
@@ -456,6 +458,10 @@ pub fn Phone.hang_up(edit self, dial: Dial, reply: Reply) {
     identical(@direct, old @direct)
   }
 
+  claim every branch in @to_chase() {
+    (old self).to_chase().has(branch) and not (dial.purpose is :chase and branch.head == dial.to)
+  }
+
   @hear(reply.notes.notice)
   @notes.merge(reply.notes)
   match dial.purpose {
@@ -473,6 +479,10 @@ pub fn Phone.give_up(edit self, club: Club, dial: Dial, now: Minute) {
     @notes.has_miss(dial.to, now)
   } else {
     identical(@notes, old @notes)
+  }
+
+  claim every branch in @to_chase() {
+    (old self).to_chase().has(branch) and not (dial.purpose is :chase and branch.head == dial.to)
   }
 
   // The report is still owed, and only a direct one uses up a try.
