@@ -1,15 +1,7 @@
-// Whole days on which a plan has to make the most of its calls, through the real main.
-import server/scenarios { CommandResult, run_command }
-import ./main
-
-// No report goes astray on these days, so `--follow-up` makes no difference.
-fn expect_output(input: Str, stdout: Str) {
-  scenarios.run(main.main, autostart: false, () => {
-    for options in ["", "--follow-up"] {
-      expect run_command(options, input: input) == CommandResult { stdout }
-    }
-  })
-}
+// Whole days on which a plan has to make the most of its calls, through the real main. No report
+// goes astray on these days, so `--follow-up` makes no difference.
+import server/scenarios
+import ./days/helpers { expect_output }
 
 test "a head who missed a call gets the whole branch, ahead of a late starter" with scenarios {
   input = """
@@ -49,7 +41,7 @@ test "a head who missed a call gets the whole branch, ahead of a late starter" w
 
     """
 
-  expect_output(input, stdout)
+  expect_output(each("", "--follow-up"), input, stdout)
 }
 
 test "so does a head who was told in person" with scenarios {
@@ -89,7 +81,7 @@ test "so does a head who was told in person" with scenarios {
 
     """
 
-  expect_output(input, stdout)
+  expect_output(each("", "--follow-up"), input, stdout)
 }
 
 test "so does a head whose lender is further down the tree" with scenarios {
@@ -130,7 +122,7 @@ test "so does a head whose lender is further down the tree" with scenarios {
 
     """
 
-  expect_output(input, stdout)
+  expect_output(each("", "--follow-up"), input, stdout)
 }
 
 test "a last call goes to someone who's already told, if they could tell two" with scenarios {
@@ -168,7 +160,7 @@ test "a last call goes to someone who's already told, if they could tell two" wi
 
     """
 
-  expect_output(input, stdout)
+  expect_output(each("", "--follow-up"), input, stdout)
 }
 
 test "or if they could tell one who then tells another" with scenarios {
@@ -204,7 +196,7 @@ test "or if they could tell one who then tells another" with scenarios {
 
     """
 
-  expect_output(input, stdout)
+  expect_output(each("", "--follow-up"), input, stdout)
 }
 
 test "so does the last call of someone further down" with scenarios {
@@ -243,7 +235,7 @@ test "so does the last call of someone further down" with scenarios {
 
     """
 
-  expect_output(input, stdout)
+  expect_output(each("", "--follow-up"), input, stdout)
 }
 
 test "nobody is passed over for someone who's already told, and could only tell one"
@@ -276,5 +268,5 @@ test "nobody is passed over for someone who's already told, and could only tell 
 
     """
 
-  expect_output(input, stdout)
+  expect_output(each("", "--follow-up"), input, stdout)
 }

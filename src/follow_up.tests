@@ -1,12 +1,6 @@
 // Whole days with `--follow-up`, through the real main.
-import server/scenarios { CommandResult, run_command }
-import ./main
-
-fn expect_output(options: Str, input: Str, stdout: Str) {
-  scenarios.run(main.main, autostart: false, () => {
-    expect run_command(options, input: input) == CommandResult { stdout }
-  })
-}
+import server/scenarios
+import ./days/helpers { expect_output }
 
 test "a report that rings out goes straight to the secretary" with scenarios {
   input = """

@@ -1,12 +1,6 @@
 // Whole days with `told` lines, through the real main.
-import server/scenarios { CommandResult, run_command }
-import ./main
-
-fn expect_result(options: Str, input: Str, expected: CommandResult) {
-  scenarios.run(main.main, autostart: false, () => {
-    expect run_command(options, input: input) == expected
-  })
-}
+import server/scenarios
+import ./days/helpers { expect_output }
 
 test "someone who is told in person isn't rung, which leaves the call for another" with scenarios {
   input = """
@@ -34,7 +28,7 @@ test "someone who is told in person isn't rung, which leaves the call for anothe
 
     """
 
-  expect_result("", input, CommandResult { stdout })
+  expect_output("", input, stdout)
 }
 
 test "hours, absences and numbers make no difference, and the first of two meetings counts"
@@ -68,7 +62,7 @@ test "hours, absences and numbers make no difference, and the first of two meeti
 
     """
 
-  expect_result("", input, CommandResult { stdout })
+  expect_output("", input, stdout)
 }
 
 test "she may still ring them, to hand them a list" with scenarios {
@@ -99,7 +93,7 @@ test "she may still ring them, to hand them a list" with scenarios {
 
     """
 
-  expect_result("", input, CommandResult { stdout })
+  expect_output("", input, stdout)
 }
 
 test "someone who has the name on a list still rings, and the account shows what she had first"
@@ -132,7 +126,7 @@ test "someone who has the name on a list still rings, and the account shows what
 
     """
 
-  expect_result("", input, CommandResult { stdout })
+  expect_output("", input, stdout)
 }
 
 test "a list isn't chased if she has had the rest of its confirmations in person" with scenarios {
@@ -163,25 +157,5 @@ test "a list isn't chased if she has had the rest of its confirmations in person
 
     """
 
-  expect_result("--follow-up", input, CommandResult { stdout })
-}
-
-test "a told line that's too early, or names the secretary or a stranger, is refused"
-    with scenarios {
-  club = """
-    secretary Ann
-    member Ann 17:00-21:00 limit 4 knows Bob
-    member Bob 17:00-21:00 limit 3 knows Dev
-    member Dev 17:00-21:00 limit 0
-    notice 18:00 The picnic has moved.
-    """
-
-  (line, message) = each(
-    ("told Dev 17:59", "nobody can be told before the first notice"),
-    ("told Ann 18:10", "the secretary can't tell herself"),
-    ("told Zed 18:10", "Zed isn't a member"),
-  )
-
-  stderr = "phone-tree: line 6: {message}\n"
-  expect_result("", "{club}\n{line}\n", CommandResult { exit_code: 1, stderr })
+  expect_output("--follow-up", input, stdout)
 }

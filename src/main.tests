@@ -56,6 +56,28 @@ test "input that's wrong or missing is refused" with scenarios {
   expect run([0xff]) fails Mistake { line_number: none, message: "the input isn't UTF-8" }
 }
 
+test "a told line that's too early, or names the secretary or a stranger, is refused"
+    with scenarios {
+  chain = """
+    secretary Ann
+    member Ann 17:00-21:00 limit 4 knows Bob
+    member Bob 17:00-21:00 limit 3 knows Dev
+    member Dev 17:00-21:00 limit 0
+    notice 18:00 The picnic has moved.
+    """
+
+  (line, message) = each(
+    ("told Dev 17:59", "nobody can be told before the first notice"),
+    ("told Ann 18:10", "the secretary can't tell herself"),
+    ("told Zed 18:10", "Zed isn't a member"),
+  )
+
+  stderr = "phone-tree: line 6: {message}\n"
+  with_tool(() => {
+    expect run_command("", input: "{chain}\n{line}\n") == CommandResult { exit_code: 1, stderr }
+  })
+}
+
 test "those who only have an old notice are on the secretary's list" {
   output = run(club + "\nnotice 19:00 It's off.")
   expect output.contains("Told of notice 2: 1 of 4\n  Bob  confirmed to Ann at 19:00\n")
