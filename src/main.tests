@@ -56,6 +56,29 @@ test "input that's wrong or missing is refused" with scenarios {
   expect run([0xff]) fails Mistake { line_number: none, message: "the input isn't UTF-8" }
 }
 
+test "two notices in one minute are refused" with scenarios {
+  input = """
+    secretary Ann
+    member Ann 17:00-21:00 limit 9 knows Bob
+    member Bob 17:00-21:00 limit 3 knows Cat
+    member Cat 17:00-21:00 limit 0
+    notice 18:00 The picnic has moved.
+    notice 18:00 The picnic is off.
+    """
+
+  stderr = "phone-tree: line 6: a notice has to be later than the one before it\n"
+  with_tool(() => {
+    expect run_command("", input: input) == CommandResult { exit_code: 1, stderr }
+  })
+}
+
+test "a chance over 100 is refused, with the name of its option" with scenarios {
+  with_tool(() => {
+    refusal = run_command("--no-answer 101", input: club)
+    expect refusal.exit_code == 2 and refusal.stdout == "" and refusal.stderr.contains("no-answer")
+  })
+}
+
 test "a told line that's too early, or names the secretary or a stranger, is refused"
     with scenarios {
   chain = """
@@ -106,6 +129,35 @@ test "a correction at midnight still voids every confirmation" {
 test "a club of one needs no calls" {
   output = run("secretary A\nmember A 1:00-2:00 limit 1\nnotice 1:00 Hello")
   expect output.ends_with("Told of notice 1: 0 of 0\n  (none)\n\nA must still reach: 0\n  (none)\n")
+}
+
+test "a club of one is read from a file with comments and CR LF" with scenarios {
+  lines = """
+    # A club of one.
+    secretary Ann
+    member Ann 9:00-21:00 limit 1  # for now
+    notice 9:05 Meet in room #2.
+
+    """
+
+  stdout = """
+    Notices
+      1  09:05  Meet in room #2.
+
+    Call schedule
+      (none)
+
+    Told of notice 1: 0 of 0
+      (none)
+
+    Ann must still reach: 0
+      (none)
+
+    """
+
+  scenarios.run(main, autostart: false, files: [("club.txt", lines.replace("\n", "\r\n"))], () => {
+    expect run_command("club.txt") == CommandResult { stdout }
+  })
 }
 
 test "control characters in the input don't reach the terminal" {
