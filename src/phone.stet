@@ -3,11 +3,12 @@
 //
 // A list is lent until a set time. Parts of it are lent on for less than that, so by the time a
 // list is reclaimed everyone below has stopped, and no two callers ever work on the same name.
+import ./budget { Budget, has_waited_for, report_time }
 import ./calling_list { Branch, CallingList }
 import ./club { Club, Id, call_length }
 import ./hours { Minute }
 import ./notes { Confirmation, Notes, NoticeNumber }
-import ./planner { Budget, has_waited_for, report_time }
+import ./planner
 
 // A call gives just the news, or the news and a list, or reports on a list. A direct report goes to
 // the secretary, in place of one that didn't get through, and a chase asks for one that's overdue.

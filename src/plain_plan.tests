@@ -1,10 +1,11 @@
 // A slow, plain version of the planner, for the random days to compare it with. It shares none of
 // the planner's code or constants.
+import ./budget { Budget }
 import ./calling_list { Branch }
 import ./club { Club, Id }
 import ./hours { Minute }
 import ./notes { Notes }
-import ./planner { Budget, Proposal }
+import ./planner { Proposal }
 
 data PaperCall { caller: Id, callee: Id, end: Minute }
 

@@ -5,24 +5,17 @@
 // This is a heuristic, and it only proposes. The rules about hours and limits are in phone.stet.
 part trades
 
+import ./budget { Budget, first_chance, has_waited_for, next_try, report_time, spare_calls }
 import ./calling_list { Branch }
 import ./club { Club, Id, call_length }
 import ./diary { Diary }
 import ./hours { Minute }
 import ./notes { Notes }
-
-// Callers stop this long before their report is due, as they may find the line engaged once.
-pub const report_time = 2 * call_length
+import ./planner/ways { soonest_way }
 
 // A branch is given the time that it took on paper, some for each level of reports, and some grace.
 const time_per_level = 10
 const grace = 20
-
-// The waits before a member's second and third tries. After three misses they're left alone.
-const retry_waits = [15, 45]
-
-// What a caller has to work with, not counting the call and the time for their own report.
-pub data Budget { caller: Id, calls: Int, from: Minute, until: Minute }
 
 pub data Proposal { branch: Branch, ready_at: Minute }
 
@@ -72,39 +65,6 @@ fn is_better(a: Move, b: Move) -> Bool { (a.rank, a.from) < (b.rank, b.from) }
 
 spec fn has_move_by(moves: Heap<Move>, from: Int) -> Bool {
   any move in moves.items() { move.from == from }
-}
-
-// The calls that a member could make for a list, keeping one for the report.
-fn spare_calls(club: Club, notes: Notes, id: Id) -> Int {
-  club.members[id].limit - notes.calls_made_by(id) - 1
-}
-
-// What a member has to work with, once this caller has handed them a list in a call that ends then.
-// Their report has to fit both people's hours, and arrive before the caller's own is made.
-fn Budget.handed_to(self, club: Club, notes: Notes, id: Id, end: Minute) -> Budget {
-  until = min(@until, club.members[id].hours.to) - report_time
-  Budget { caller: id, calls: spare_calls(club, notes, id), from: end, until }
-}
-
-// A member is left for 15 minutes after a first miss, 45 after a second, and for good after a
-// third.
-pub spec fn has_waited_for(id: Id, notes: Notes, now: Minute) -> Bool {
-  misses = notes.misses_of(id) else return true
-  (misses.count == 1 and now >= misses.last_at + 15)
-    or (misses.count == 2 and now >= misses.last_at + 45)
-}
-
-// When the member may next be tried, or none if they've had all their tries.
-fn next_try(club: Club, notes: Notes, id: Id) -> Minute? {
-  opens = club.members[id].hours.from
-  misses = notes.misses_of(id) else return opens
-  max(opens, misses.last_at + try retry_waits.get(misses.count - 1))
-}
-
-// When the caller could first ring this member, if there's still time for it.
-fn first_chance(club: Club, notes: Notes, budget: Budget, to: Id) -> Minute? {
-  start = max(budget.from, try next_try(club, notes, to))
-  if start + call_length <= budget.until and club.can_talk(to, start) { start } else { none }
 }
 
 spec fn is_fresh(notes: Notes, id: Id) -> Bool {
@@ -452,66 +412,6 @@ fn branches_of(
   }
 
   proposals
-}
-
-// A chain of members who each call the next, and what the last of them has to work with.
-data Way { names: List<Id>, last: Budget }
-
-spec fn Way.runs_from(self, head: Id, through: Set<Id>) -> Bool {
-  @names.first() == head
-    and every at, id in @names { (id == head or through.has(id)) and not @names[..at].has(id) }
-}
-
-// Finds the shortest way on from `first`, through these names, to someone who hasn't been told.
-// `tried` has how each has been reached before. Reaching them again only helps with other times.
-fn shortest_way(
-  club: Club,
-  notes: Notes,
-  names: Set<Id>,
-  first: Budget,
-  edit tried: Map<Id, List<Budget>>,
-) -> Way? {
-  claim if result is some(way) { way.runs_from(first.caller, names) }
-
-  var queue = Deque<Way>()
-  queue.push_back(Way { names: [first.caller], last: first })
-  while queue.pop_front() is some(way) {
-    invariant every queued in queue.items() { queued.runs_from(first.caller, names) }
-
-    if not notes.is_told(way.last.caller) { return way }
-    if way.last.calls <= 0 { continue }
-    for id in club.members[way.last.caller].knows {
-      if not names.has(id) or way.names.has(id) { continue }
-      start = first_chance(club, notes, way.last, id) else continue
-      last = way.last.handed_to(club, notes, id, start + call_length)
-      edit earlier = tried.get_or_insert(id, [])
-      if earlier.any(other => other.from <= last.from and last.until <= other.until) { continue }
-      earlier.push(last)
-      queue.push_back(Way { names: way.names + [id], last })
-    }
-  }
-
-  none
-}
-
-// Finds the way that the caller can start on soonest, if there's one among these names.
-fn soonest_way(club: Club, notes: Notes, names: Set<Id>, budget: Budget) -> Way? {
-  claim if result is some(way) {
-    way.names.first() is some(head)
-      and club.knows(budget.caller, head)
-      and names.has(head)
-      and way.runs_from(head, names)
-  }
-
-  var tried = Map<Id, List<Budget>>()
-  heads = club.members[budget.caller].knows.filter(id => names.has(id))
-  for head in heads.sorted_by(id => first_chance(club, notes, budget, id) else budget.until) {
-    ready_at = first_chance(club, notes, budget, head) else continue
-    first = budget.handed_to(club, notes, head, ready_at + call_length)
-    if shortest_way(club, notes, names, first, edit tried) is some(way) { return way }
-  }
-
-  none
 }
 
 // A rehearsal spends calls on helpers who lead to nobody, and early minutes on people who could

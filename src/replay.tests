@@ -1,6 +1,7 @@
 // Follows the record of a day a minute at a time, working out what each member has been told and
 // handed. That says what they should do next, so it catches what's done late or never, as well as
 // what's done wrong. It's written from NOTES.md, and shares no code with the phones.
+import ./budget { Budget }
 import ./calling_list { Branch }
 import ./club { Club, Id }
 import ./exchange { Call }
@@ -10,7 +11,7 @@ import ./network { Day, play }
 import ./notes { Confirmation, Notes }
 import ./phone { Dial, Step }
 import ./plain_plan { plain_divide }
-import ./planner { Budget, divide }
+import ./planner { divide }
 import ./samples { RandomDay, club_of }
 import ./scenario { Absence, Notice, Scenario }
 
