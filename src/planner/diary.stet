@@ -1,6 +1,6 @@
 // When a caller in a plan is free. A call takes its own three minutes, and not the time before it.
-import ./club { call_length }
-import ./hours { Hours, Minute }
+import ../club { call_length }
+import ../hours { Hours, Minute }
 
 // They're free in the gaps between their calls, and for good once they're `done_at` the last.
 pub type Diary { gaps: List<Hours> = [], done_at: Minute }

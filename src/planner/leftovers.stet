@@ -1,0 +1,125 @@
+// How a plan spends the calls that its rehearsal left over.
+part of planner
+
+// A rehearsal spends calls on helpers who lead to nobody, and early minutes on people who could
+// wait. So the calls that are really left go to those whom it missed, even in a minute that's
+// taken.
+fn Plan.call_the_missed(edit self) {
+  claim if lose_no_minutes(old @stops) { lose_no_minutes(@stops) }
+
+  for id in @club.members[@budget.caller].knows {
+    if @stops[0].budget.calls <= 0 { break }
+    if not @unplaced.has(id) or @notes.is_told(id) { continue }
+    start = first_chance(@club, @notes, @budget, id) else continue
+    _ = @add_call(0, id, start)
+  }
+}
+
+fn Plan.has_call_ready(self) -> Bool {
+  @stops[1..].any(stop => {
+    stop.parent == 0 and first_chance(@club, @notes, @budget, stop.member()) == @budget.from
+  })
+}
+
+// It can crowd out a way through helpers too. So a caller looks for one before they wait or stop.
+fn Plan.look_for_way(edit self) {
+  claim if lose_no_minutes(old @stops) { lose_no_minutes(@stops) }
+
+  if @stops[0].budget.calls <= 0 or @has_call_ready() { return }
+  way = soonest_way(@club, @notes, Set.of(@unplaced.keys()), @budget) else return
+  var at: Size = 0
+  for done, id in way.names {
+    invariant every later in done..way.names.size { @unplaced.has(way.names[later]) }
+
+    budget = @stops[at].budget
+    start = first_chance(@club, @notes, budget, id) else panic("a way has time for each call")
+    at = @add_call(at, id, start)
+  }
+}
+
+// Whether the member is left out, and could take a call that starts then and ends by `until`.
+spec fn Plan.can_ring(self, id: Id, start: Minute, until: Int) -> Bool {
+  member = @club.members.get(id) else return false
+  @unplaced.has(id)
+    and has_waited_for(id, @notes, start)
+    and member.hours.from <= start
+    and start + 3 <= min(until, member.hours.to)
+}
+
+// Whether such a call could tell them, or someone whom they'd then ring and report on.
+spec fn Plan.is_of_use(self, id: Id, start: Minute, until: Minute) -> Bool {
+  member = @club.members.get(id) else return false
+  if not @can_ring(id, start, until) { return false }
+  if not @notes.is_told(id) { return true }
+  member.limit - @notes.calls_made_by(id) >= 2 and any next in member.knows {
+    not @notes.is_told(next) and any time: Minute {
+      start + 3 <= time and @can_ring(next, time, min(until, member.hours.to) - 6)
+    }
+  }
+}
+
+spec fn Plan.can_do_no_more(self, stop: Stop) -> Bool {
+  stop.budget.calls <= 0 or every id: Id {
+    every start: Minute {
+      if @club.knows(stop.member(), id) and stop.diary.is_free(start) {
+        not @is_of_use(id, start, stop.budget.until)
+      }
+    }
+  }
+}
+
+// Whether the member is untold, or could go on from this call to tell someone who is left out.
+fn Plan.tells_someone(self, caller: Budget, to: Id, start: Minute) -> Bool {
+  claim every later: Minute {
+    if later >= start and @is_of_use(to, later, caller.until) { result }
+  }
+
+  if not @notes.is_told(to) { return true }
+  handed = caller.handed_to(@club, @notes, to, start + call_length)
+  handed.calls > 0 and @leads[to].any(id => {
+    @unplaced.has(id) and first_chance(@club, @notes, handed, id) is not none
+  })
+}
+
+// A helper is only rung together with someone whom they tell, so the call won't be struck out.
+fn Plan.add_sure_call(edit self, move: Move) {
+  proved require if move.from == 0 { @club.knows(@budget.caller, move.to) }
+  claim @stops.size >= old @stops.size
+  claim if lose_no_minutes(old @stops) { lose_no_minutes(@stops) }
+  claim every at, stop in old @stops {
+    if (old self).can_do_no_more(stop) { @can_do_no_more(@stops[at]) }
+  }
+
+  // A better move may have reached the same people since this one was queued.
+  if not @unplaced.has(move.to) { return }
+  if not @tells_someone(@stops[move.from].budget, move.to, move.start) { return }
+  head = @add_call(move.from, move.to, move.start)
+  if @notes.is_told(move.to) {
+    onward = @best_move(head, :to_untold) else panic("the helper has someone to tell")
+    _ = @add_call(head, onward.to, onward.start)
+  }
+}
+
+// Spends the calls that anyone in the plan still has, the best first.
+fn Plan.use_spare_calls(edit self) {
+  claim if lose_no_minutes(old @stops) { lose_no_minutes(@stops) }
+  claim every stop in @stops { @can_do_no_more(stop) }
+
+  var moves = Heap<Move>(), asked: Size = 0
+  loop {
+    invariant asked <= @stops.size
+    invariant every at in 0..asked { has_move_by(moves, at) or @can_do_no_more(@stops[at]) }
+    invariant every queued in moves.items() {
+      if queued.from == 0 { @club.knows(@budget.caller, queued.to) }
+    }
+
+    if asked < @stops.size {
+      @queue_move(asked, edit moves, :sure)
+      asked += 1
+    } else {
+      move = moves.pop(is_better) else return
+      @add_sure_call(move)
+      @queue_move(move.from, edit moves, :sure)
+    }
+  }
+}

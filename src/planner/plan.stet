@@ -1,0 +1,176 @@
+// A plan on paper, and how calls are written into it and struck out.
+part of planner
+
+// Someone whom the rehearsal has reached, with the calls and the minutes that they have left.
+data Stop { parent: Size, budget: Budget, diary: Diary }
+
+fn Stop.new(parent: Size, budget: Budget) -> Stop {
+  Stop { parent, budget, diary: Diary(budget.from) }
+}
+
+fn Stop.member(self) -> Id { @budget.caller }
+fn Stop.reached_at(self) -> Minute { @budget.from }
+fn Stop.called_at(self) -> Minute { @reached_at() - call_length }
+
+spec fn reaches_nobody_twice(stops: [Stop]) -> Bool {
+  every at in 1..stops.size {
+    every earlier in 1..at { stops[earlier].member() != stops[at].member() }
+  }
+}
+
+spec fn has_stop_for(stops: [Stop], id: Id) -> Bool {
+  any at in 1..stops.size { stops[at].member() == id }
+}
+
+spec fn starts_with_known_numbers(stops: [Stop], club: Club, caller: Id) -> Bool {
+  every at in 1..stops.size {
+    if stops[at].parent == 0 { club.knows(caller, stops[at].member()) }
+  }
+}
+
+// A tree of calls in which the caller is first, and every stop comes after its parent.
+type Plan {
+  club: read Club,
+  notes: read Notes,
+  budget: Budget,
+  is_list_traded: Bool,  // Whether the caller's own list is from a plan with a trade.
+  worth_calling: read Map<Id, Int>,
+  unplaced: Map<Id, Int>,
+  stops: List<Stop>,
+  leads: Map<Id, List<Id>> = Map(),  // These last from `find_leads` until a call is struck out.
+  has_traded: Bool = false,
+}
+  claim @stops.size > 0 and @stops[0].member() == @budget.caller
+  claim reaches_nobody_twice(@stops)
+  claim starts_with_known_numbers(@stops, @club, @budget.caller)
+  claim every at in 1..@stops.size { @stops[at].parent < at }
+  claim every id, _ in @unplaced { @worth_calling.has(id) }
+  claim every id, _ in @worth_calling { @unplaced.has(id) or has_stop_for(@stops, id) }
+  claim every at in 1..@stops.size {
+    @worth_calling.has(@stops[at].member()) and not @unplaced.has(@stops[at].member())
+  }
+  claim every helper, leads in @leads {
+    every id: Id {
+      if @club.knows(helper, id) and @unplaced.has(id) and not @notes.is_told(id) { leads.has(id) }
+    }
+  }
+  claim every _, leads in @leads {
+    every id in leads { not @notes.is_told(id) }
+  }
+
+fn Plan.new(
+  club: Club,
+  notes: Notes,
+  worth_calling: Map<Id, Int>,
+  budget: Budget,
+  is_list_traded: Bool,
+) -> Plan {
+  stops: List<Stop> = [Stop(0, budget)]
+  Plan { club, notes, budget, is_list_traded, worth_calling, unplaced: copy worth_calling, stops }
+}
+
+// Whether each stop's diary has every minute free that none of its own calls takes.
+spec fn lose_no_minutes(stops: [Stop]) -> Bool {
+  every caller, stop in stops {
+    every start: Minute {
+      start < stop.reached_at() or stop.diary.is_free(start) or any at in 1..stops.size {
+        stops[at].parent == caller and start < stops[at].reached_at() < start + 6
+      }
+    }
+  }
+}
+
+// Writes down a call by the stop at `from`, and returns the stop that it reaches.
+fn Plan.add_call(edit self, from: Size, to: Id, start: Minute) -> Size {
+  proved require @unplaced.has(to)
+  proved require if from == 0 { @club.knows(@budget.caller, to) }
+  claim result == old @stops.size and @stops.size == result + 1
+  claim if lose_no_minutes(old @stops) { lose_no_minutes(@stops) }
+  claim every at, stop in old @stops {
+    if (old self).can_do_no_more(stop) { @can_do_no_more(@stops[at]) }
+  }
+
+  @unplaced.swap_remove(to)
+  edit caller = @stops[from]
+  caller.budget.calls -= 1
+  caller.diary.book(start)
+  handed = caller.budget.handed_to(@club, @notes, to, start + call_length)
+  @stops.push(Stop(from, handed))
+  @stops.size - 1
+}
+
+// Whether the call to this stop tells its member, who then calls nobody.
+spec fn Plan.is_lone(self, at: Int) -> Bool {
+  @stops.get(at) is some(stop)
+    and not @notes.is_told(stop.member())
+    and every other in 1..@stops.size { @stops[other].parent != at }
+}
+
+// How many people are told through each stop, counting its own member.
+fn Plan.told_through(self) -> List<Int> {
+  claim result.size == @stops.size
+  claim every at in 1..@stops.size {
+    if @is_lone(at) { result[at] == 1 }
+  }
+
+  var counts = @stops.map(stop => if @notes.is_told(stop.member()) { 0 } else { 1 })
+  for at in reverse 1..@stops.size { counts[@stops[at].parent] += counts[at] }
+  counts
+}
+
+// Strikes out the calls to these stops, with all that follows from them, and the helpers who turned
+// out to lead to nobody. Their callers get the calls and the time back.
+fn Plan.strike_out(edit self, passed_over: Set<Size>) {
+  claim lose_no_minutes(@stops)
+
+  counts = @told_through()
+  var kept = List<Stop>(), moved_to = List<Size?>()
+  for at, stop in @stops {
+    invariant moved_to.size == at and (kept.size == 0) == (at == 0)
+    invariant lose_no_minutes(kept)
+    invariant if at > 0 { kept[0].member() == @budget.caller }
+    invariant every done in 1..at { moved_to[done] != 0 }
+    invariant every moved in moved_to {
+      if moved is some(index) { index < kept.size }
+    }
+
+    invariant reaches_nobody_twice(kept) and starts_with_known_numbers(kept, @club, @budget.caller)
+    invariant every index in 1..kept.size { kept[index].parent < index }
+    invariant every id, _ in @unplaced { @worth_calling.has(id) }
+    invariant every id, _ in old @unplaced { @unplaced.has(id) }
+    invariant every done in 1..at {
+      @unplaced.has(@stops[done].member()) or has_stop_for(kept, @stops[done].member())
+    }
+
+    invariant every later in max(at, 1)..@stops.size { not @unplaced.has(@stops[later].member()) }
+    invariant every index in 1..kept.size {
+      @worth_calling.has(kept[index].member())
+        and not @unplaced.has(kept[index].member())
+        and every later in at..@stops.size { @stops[later].member() != kept[index].member() }
+    }
+
+    parent: Size? = if at == 0 { 0 } else { moved_to[stop.parent] }
+    if parent is some(caller) and (at == 0 or (counts[at] > 0 and not passed_over.has(at))) {
+      moved_to.push(kept.size)
+      kept.push(Stop(caller, stop.budget))
+      if at > 0 { kept[caller].diary.book(stop.called_at()) }
+    } else {
+      moved_to.push(none)
+      @unplaced[stop.member()] = @worth_calling[stop.member()]
+      if parent is some(caller) { kept[caller].budget.calls += 1 }
+    }
+  }
+
+  @stops = kept
+  @leads.clear()
+}
+
+// Notes the untold people whom each helper knows, among those who are left out. Many callers may
+// ask what one helper could do, and this saves each from going through all the helper's numbers.
+fn Plan.find_leads(edit self) {
+  for helper, _ in @unplaced {
+    if not @notes.is_told(helper) { continue }
+    @leads[helper] =
+      @club.members[helper].knows.filter(id => @unplaced.has(id) and not @notes.is_told(id))
+  }
+}
