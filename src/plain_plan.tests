@@ -168,7 +168,7 @@ fn Paper.drop_dead_ends(edit self) {
   @calls = @calls.filter(call => @part_below(call) is not none)
 }
 
-fn Paper.use_spare_calls(edit self, distances: Map<Id, Int>) {
+fn Paper.ring_untold_directly(edit self) {
   caller = @budget.caller
   for callee in copy @club.members[caller].knows {
     if @calls_left(caller) <= 0 or @notes.is_told(callee) or @has_reached(callee) { continue }
@@ -176,7 +176,10 @@ fn Paper.use_spare_calls(edit self, distances: Map<Id, Int>) {
     if end > min(@budget.until, @club.members[callee].hours.to) { continue }
     @calls.push(PaperCall { caller, callee, end })
   }
+}
 
+fn Paper.add_way_through_helpers(edit self, distances: Map<Id, Int>) {
+  caller = @budget.caller
   is_ready = @calls_by(caller).any(call => @ready_at(call.callee) == @budget.from)
   if @calls_left(caller) <= 0 or is_ready { return }
   ruled_out = @names.keys().filter(id => @has_reached(id) or not distances.has(id))
@@ -184,7 +187,7 @@ fn Paper.use_spare_calls(edit self, distances: Map<Id, Int>) {
   if chains.min_by(chain => chain.calls[0].end) is some(soonest) { @calls.extend(soonest.calls) }
 }
 
-fn Paper.fill_in(edit self, distances: Map<Id, Int>) {
+fn Paper.use_everyones_spare_calls(edit self, distances: Map<Id, Int>) {
   while @best_call(distances, 0, choice => @is_sure(choice)) is some(call) {
     @calls.push(call)
     if not @notes.is_told(call.callee) { continue }
@@ -293,8 +296,9 @@ pub fn plain_divide(
   loop {
     paper.spread(distances, 0)
     paper.drop_dead_ends()
-    paper.use_spare_calls(distances)
-    paper.fill_in(distances)
+    paper.ring_untold_directly()
+    paper.add_way_through_helpers(distances)
+    paper.use_everyones_spare_calls(distances)
     passed_over = paper.trade(distances)
     if passed_over.is_empty() { break }
     has_traded = true

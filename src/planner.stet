@@ -1,6 +1,14 @@
-// How a caller divides the names in their hands into branches. They rehearse the spread of the news
-// on paper, always writing down the best call that anyone reached so far could make next. Then they
-// trade each call that tells one person alone for one that tells two, wherever they can.
+// How a caller divides the names in their hands into branches. They work out on paper who could
+// ring whom, in these stages, each of which has a file in planner/:
+//
+// 1. rehearsal.stet spreads the news greedily, the best call first.
+// 2. leftovers.stet spends the calls that are left over, in three passes: the caller's own calls to
+//    the untold, then a way through several helpers, and then everyone's spare calls.
+// 3. trades.stet replaces calls that tell one person with calls that tell two. If it finds any, the
+//    plan goes round again from the first stage.
+// 4. branches.stet makes a branch of each of the caller's own calls.
+//
+// A helper is a member who has already been told, and is only rung to carry a list to others.
 //
 // This is a heuristic, and it only proposes. The rules about hours and limits are in phone.stet.
 part planner/plan, planner/rehearsal, planner/leftovers, planner/trades, planner/branches
@@ -8,9 +16,9 @@ part planner/plan, planner/rehearsal, planner/leftovers, planner/trades, planner
 import ./budget { Budget, first_chance, has_waited_for, next_try, report_time, spare_calls }
 import ./calling_list { Branch }
 import ./club { Club, Id, call_length }
-import ./planner/diary { Diary }
 import ./hours { Minute }
 import ./notes { Notes }
+import ./planner/diary { Diary }
 import ./planner/ways { soonest_way }
 
 pub data Proposal { branch: Branch, ready_at: Minute }
@@ -96,16 +104,13 @@ fn make_plan(
   var plan = Plan(club, notes, worth_calling, budget, is_traded)
   loop {
     plan.rehearse(0)
-    plan.strike_out(Set())
-    plan.call_the_missed()
-    plan.look_for_way()
-    plan.find_leads()
-    plan.use_spare_calls()
+    plan.drop_dead_ends()
+    plan.spend_leftover_calls()
     passed_over = plan.trade_calls()
     if passed_over.is_empty() { return plan }
 
     // The next round may find another way to them.
-    plan.strike_out(Set.of(passed_over))
+    plan.pass_over(passed_over)
     plan.has_traded = true
   }
 }

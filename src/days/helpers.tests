@@ -1,6 +1,6 @@
 // What the tests of whole days share.
 import server/scenarios { CommandResult, run_command }
-import /src/main
+import ../main
 
 // Runs the real main, which has to succeed and print exactly this.
 pub fn expect_output(options: Str, input: Str, stdout: Str) {

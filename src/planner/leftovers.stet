@@ -1,10 +1,29 @@
-// How a plan spends the calls that its rehearsal left over.
+// How a plan spends the calls that its rehearsal left over. A rehearsal gives calls to helpers who
+// lead to nobody, and early minutes to people who could wait, so it leaves out some whom it
+// needn't.
 part of planner
 
-// A rehearsal spends calls on helpers who lead to nobody, and early minutes on people who could
-// wait. So the calls that are really left go to those whom it missed, even in a minute that's
-// taken.
-fn Plan.call_the_missed(edit self) {
+// Each pass reaches people whom the others can't.
+fn Plan.spend_leftover_calls(edit self) {
+  claim if lose_no_minutes(old @stops) { lose_no_minutes(@stops) }
+  claim every stop in @stops { @can_do_no_more(stop) }
+
+  // This is first because it's the cheapest: each call tells someone, with no list or report.
+  @ring_untold_directly()
+
+  // Only this goes through more than one helper. It's for a caller who has nobody to ring at once,
+  // which isn't known until the first pass is done.
+  @add_way_through_helpers()
+
+  // Only this spends the calls of everyone in the plan. It's last because those whom the other two
+  // have added have calls too, and would otherwise be rung without their branches.
+  @find_leads()
+  @use_everyones_spare_calls()
+}
+
+// The plan's own caller rings those whom they know and have left out, even in a minute that's taken
+// on paper. They plan afresh after each call, so those minutes don't bind them.
+fn Plan.ring_untold_directly(edit self) {
   claim if lose_no_minutes(old @stops) { lose_no_minutes(@stops) }
 
   for id in @club.members[@budget.caller].knows {
@@ -21,8 +40,9 @@ fn Plan.has_call_ready(self) -> Bool {
   })
 }
 
-// It can crowd out a way through helpers too. So a caller looks for one before they wait or stop.
-fn Plan.look_for_way(edit self) {
+// Before the plan's own caller waits or stops, they look for a chain of any length to someone
+// untold.
+fn Plan.add_way_through_helpers(edit self) {
   claim if lose_no_minutes(old @stops) { lose_no_minutes(@stops) }
 
   if @stops[0].budget.calls <= 0 or @has_call_ready() { return }
@@ -100,8 +120,9 @@ fn Plan.add_sure_call(edit self, move: Move) {
   }
 }
 
-// Spends the calls that anyone in the plan still has, the best first.
-fn Plan.use_spare_calls(edit self) {
+// Fills each caller's free minutes with calls that are sure to tell someone, directly or through
+// one helper, the best first.
+fn Plan.use_everyones_spare_calls(edit self) {
   claim if lose_no_minutes(old @stops) { lose_no_minutes(@stops) }
   claim every stop in @stops { @can_do_no_more(stop) }
 

@@ -33,9 +33,9 @@ type Plan {
   club: read Club,
   notes: read Notes,
   budget: Budget,
-  is_list_traded: Bool,  // Whether the caller's own list is from a plan with a trade.
-  worth_calling: read Map<Id, Int>,
-  unplaced: Map<Id, Int>,
+  is_list_traded: Bool,              // Whether the caller's own list is from a plan with a trade.
+  worth_calling: read Map<Id, Int>,  // How many calls each name is from someone untold.
+  unplaced: Map<Id, Int>,            // Those of them whom the plan leaves out so far.
   stops: List<Stop>,
   leads: Map<Id, List<Id>> = Map(),  // These last from `find_leads` until a call is struck out.
   has_traded: Bool = false,
@@ -118,12 +118,11 @@ fn Plan.told_through(self) -> List<Int> {
   counts
 }
 
-// Strikes out the calls to these stops, with all that follows from them, and the helpers who turned
-// out to lead to nobody. Their callers get the calls and the time back.
-fn Plan.strike_out(edit self, passed_over: Set<Size>) {
+// Strikes out the calls to the stops that are marked, with all that follows from them. Their
+// callers get the calls and the time back.
+fn Plan.strike_out(edit self, is_marked: [Bool]) {
   claim lose_no_minutes(@stops)
 
-  counts = @told_through()
   var kept = List<Stop>(), moved_to = List<Size?>()
   for at, stop in @stops {
     invariant moved_to.size == at and (kept.size == 0) == (at == 0)
@@ -150,7 +149,7 @@ fn Plan.strike_out(edit self, passed_over: Set<Size>) {
     }
 
     parent: Size? = if at == 0 { 0 } else { moved_to[stop.parent] }
-    if parent is some(caller) and (at == 0 or (counts[at] > 0 and not passed_over.has(at))) {
+    if parent is some(caller) and (at == 0 or not is_marked[at]) {
       moved_to.push(kept.size)
       kept.push(Stop(caller, stop.budget))
       if at > 0 { kept[caller].diary.book(stop.called_at()) }
@@ -163,6 +162,18 @@ fn Plan.strike_out(edit self, passed_over: Set<Size>) {
 
   @stops = kept
   @leads.clear()
+}
+
+// Marks the helpers who turned out to lead to nobody.
+fn Plan.mark_dead_ends(self) -> List<Bool> { @told_through().map(count => count == 0) }
+
+fn Plan.drop_dead_ends(edit self) { @strike_out(@mark_dead_ends()) }
+
+// Strikes out the calls that were traded, and any dead ends in what has replaced them.
+fn Plan.pass_over(edit self, traded: [Size]) {
+  var is_marked = @mark_dead_ends()
+  for at in traded { is_marked[at] = true }
+  @strike_out(is_marked)
 }
 
 // Notes the untold people whom each helper knows, among those who are left out. Many callers may

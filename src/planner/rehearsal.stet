@@ -3,7 +3,7 @@
 part of planner
 
 // How willing the plan is to make a call, from most to least.
-type Preference = ordinary | fallback | missed_before
+type Preference = ordinary | fallback | after_miss
 
 // Which calls to choose from: all, those that are sure to tell someone, or those to the untold.
 type Choice = all | sure | to_untold
@@ -56,7 +56,7 @@ fn Plan.best_move(self, from: Size, choice: Choice) -> Move? {
     distance = @unplaced.get(to) else continue
     start = @first_free_chance(stop, to) else continue
     preference: Preference = if @notes.misses_of(to) is not none {
-      :missed_before
+      :after_miss
     } else if is_reserve or distance > 0 {
       :fallback
     } else {

@@ -1,7 +1,7 @@
 // The search for a chain of calls to someone untold, through members who have already been told.
-import /src/budget { Budget, first_chance }
-import /src/club { Club, Id, call_length }
-import /src/notes { Notes }
+import ../budget { Budget, first_chance }
+import ../club { Club, Id, call_length }
+import ../notes { Notes }
 
 // A chain of members who each call the next, and what the last of them has to work with.
 pub data Way { names: List<Id>, last: Budget }
