@@ -28,7 +28,7 @@ fn Plan.ring_untold_directly(edit self) {
 
   for id in @club.members[@budget.caller].knows {
     if @stops[0].budget.calls <= 0 { break }
-    if not @unplaced.has(id) or @notes.is_told(id) { continue }
+    if not @is_left_untold(id) { continue }
     start = first_chance(@club, @notes, @budget, id) else continue
     _ = @add_call(0, id, start)
   }
@@ -96,8 +96,8 @@ fn Plan.tells_someone(self, caller: Budget, to: Id, start: Minute) -> Bool {
 
   if not @notes.is_told(to) { return true }
   handed = caller.handed_to(@club, @notes, to, start + call_length)
-  handed.calls > 0 and @leads[to].any(id => {
-    @unplaced.has(id) and first_chance(@club, @notes, handed, id) is not none
+  handed.calls > 0 and @leads_of(to).any(id => {
+    @is_left_untold(id) and first_chance(@club, @notes, handed, id) is not none
   })
 }
 

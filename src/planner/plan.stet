@@ -37,7 +37,7 @@ type Plan {
   worth_calling: read Map<Id, Int>,  // How many calls each name is from someone untold.
   unplaced: Map<Id, Int>,            // Those of them whom the plan leaves out so far.
   stops: List<Stop>,
-  leads: Map<Id, List<Id>> = Map(),  // These last from `find_leads` until a call is struck out.
+  leads: Map<Id, List<Id>> = Map(),  // A cache, which is read through `leads_of`.
   has_traded: Bool = false,
 }
   claim @stops.size > 0 and @stops[0].member() == @budget.caller
@@ -68,6 +68,8 @@ fn Plan.new(
   stops: List<Stop> = [Stop(0, budget)]
   Plan { club, notes, budget, is_list_traded, worth_calling, unplaced: copy worth_calling, stops }
 }
+
+fn Plan.is_left_untold(self, id: Id) -> Bool { @unplaced.has(id) and not @notes.is_told(id) }
 
 // Whether each stop's diary has every minute free that none of its own calls takes.
 spec fn lose_no_minutes(stops: [Stop]) -> Bool {
@@ -181,7 +183,16 @@ fn Plan.pass_over(edit self, traded: [Size]) {
 fn Plan.find_leads(edit self) {
   for helper, _ in @unplaced {
     if not @notes.is_told(helper) { continue }
-    @leads[helper] =
-      @club.members[helper].knows.filter(id => @unplaced.has(id) and not @notes.is_told(id))
+    @leads[helper] = @club.members[helper].knows.filter(id => @is_left_untold(id))
   }
+}
+
+// The names to look through for someone whom a helper could tell. Those whose leads haven't been
+// found since calls were last struck out have all their numbers to try.
+fn Plan.leads_of(self, helper: Id) -> [Id] {
+  claim every id: Id {
+    if @club.knows(helper, id) and @unplaced.has(id) and not @notes.is_told(id) { result.has(id) }
+  }
+
+  if @leads.get(helper) is some(leads) { leads } else { @club.members[helper].knows }
 }

@@ -106,8 +106,8 @@ fn Plan.first_of_two(self, helper: Budget, freed: Id?) -> (Id, Minute)? {
     }
   }
 
-  if helper.calls <= 0 or @leads[helper.caller].is_empty() { return none }
-  var names = copy @leads[helper.caller]
+  if helper.calls <= 0 or @leads_of(helper.caller).is_empty() { return none }
+  var names = copy @leads_of(helper.caller)
   if freed is some(id) and @club.members[helper.caller].knows.has(id) { names.push(id) }
   var choices = List<(Id, Minute)>()
   for done, id in names {
