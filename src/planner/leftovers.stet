@@ -5,7 +5,7 @@ part of planner
 
 // Each pass reaches people whom the others can't.
 fn Plan.spend_leftover_calls(edit self) {
-  claim if lose_no_minutes(old @stops) { lose_no_minutes(@stops) }
+  claim if book_only_their_calls(old @stops) { book_only_their_calls(@stops) }
   claim every stop in @stops { @can_do_no_more(stop) }
 
   // This is first because it's the cheapest: each call tells someone, with no list or report.
@@ -24,7 +24,7 @@ fn Plan.spend_leftover_calls(edit self) {
 // The plan's own caller rings those whom they know and have left out, even in a minute that's taken
 // on paper. They plan afresh after each call, so those minutes don't bind them.
 fn Plan.ring_untold_directly(edit self) {
-  claim if lose_no_minutes(old @stops) { lose_no_minutes(@stops) }
+  claim if book_only_their_calls(old @stops) { book_only_their_calls(@stops) }
 
   for id in @club.members[@budget.caller].knows {
     if @stops[0].budget.calls <= 0 { break }
@@ -43,7 +43,7 @@ fn Plan.has_call_ready(self) -> Bool {
 // Before the plan's own caller waits or stops, they look for a chain of any length to someone
 // untold.
 fn Plan.add_way_through_helpers(edit self) {
-  claim if lose_no_minutes(old @stops) { lose_no_minutes(@stops) }
+  claim if book_only_their_calls(old @stops) { book_only_their_calls(@stops) }
 
   if @stops[0].budget.calls <= 0 or @has_call_ready() { return }
   way = soonest_way(@club, @notes, Set.of(@unplaced.keys()), @budget) else return
@@ -105,7 +105,7 @@ fn Plan.tells_someone(self, caller: Budget, to: Id, start: Minute) -> Bool {
 fn Plan.add_sure_call(edit self, move: Move) {
   proved require if move.from == 0 { @club.knows(@budget.caller, move.to) }
   claim @stops.size >= old @stops.size
-  claim if lose_no_minutes(old @stops) { lose_no_minutes(@stops) }
+  claim if book_only_their_calls(old @stops) { book_only_their_calls(@stops) }
   claim every at, stop in old @stops {
     if (old self).can_do_no_more(stop) { @can_do_no_more(@stops[at]) }
   }
@@ -123,7 +123,7 @@ fn Plan.add_sure_call(edit self, move: Move) {
 // Fills each caller's free minutes with calls that are sure to tell someone, directly or through
 // one helper, the best first.
 fn Plan.use_everyones_spare_calls(edit self) {
-  claim if lose_no_minutes(old @stops) { lose_no_minutes(@stops) }
+  claim if book_only_their_calls(old @stops) { book_only_their_calls(@stops) }
   claim every stop in @stops { @can_do_no_more(stop) }
 
   var moves = Heap<Move>(), asked: Size = 0

@@ -65,7 +65,8 @@ fn Plan.new(
   budget: Budget,
   is_list_traded: Bool,
 ) -> Plan {
-  stops: List<Stop> = [Stop(0, budget)]
+  var stops: List<Stop> = [Stop(0, budget)]
+  stops.reserve(worth_calling.size)
   Plan { club, notes, budget, is_list_traded, worth_calling, unplaced: copy worth_calling, stops }
 }
 
@@ -82,12 +83,24 @@ spec fn lose_no_minutes(stops: [Stop]) -> Bool {
   }
 }
 
+// Whether each stop's diary starts when it's reached, and has no calls in it but the stop's own.
+// Such diaries lose no minutes.
+spec fn book_only_their_calls(stops: [Stop]) -> Bool {
+  every caller, stop in stops {
+    stop.diary.from == stop.reached_at() and every start in stop.diary.booked {
+      any at in 1..stops.size {
+        stops[at].parent == caller and stops[at].reached_at() == start + 3
+      }
+    }
+  }
+}
+
 // Writes down a call by the stop at `from`, and returns the stop that it reaches.
 fn Plan.add_call(edit self, from: Size, to: Id, start: Minute) -> Size {
   proved require @unplaced.has(to)
   proved require if from == 0 { @club.knows(@budget.caller, to) }
   claim result == old @stops.size and @stops.size == result + 1
-  claim if lose_no_minutes(old @stops) { lose_no_minutes(@stops) }
+  claim if book_only_their_calls(old @stops) { book_only_their_calls(@stops) }
   claim every at, stop in old @stops {
     if (old self).can_do_no_more(stop) { @can_do_no_more(@stops[at]) }
   }
@@ -123,12 +136,14 @@ fn Plan.told_through(self) -> List<Int> {
 // Strikes out the calls to the stops that are marked, with all that follows from them. Their
 // callers get the calls and the time back.
 fn Plan.strike_out(edit self, is_marked: [Bool]) {
-  claim lose_no_minutes(@stops)
+  claim book_only_their_calls(@stops)
 
   var kept = List<Stop>(), moved_to = List<Size?>()
+  kept.reserve(@stops.size)
+  moved_to.reserve(@stops.size)
   for at, stop in @stops {
     invariant moved_to.size == at and (kept.size == 0) == (at == 0)
-    invariant lose_no_minutes(kept)
+    invariant book_only_their_calls(kept)
     invariant if at > 0 { kept[0].member() == @budget.caller }
     invariant every done in 1..at { moved_to[done] != 0 }
     invariant every moved in moved_to {

@@ -8,10 +8,23 @@ type Preference = ordinary | fallback | after_miss
 // Which calls to choose from: all, those that are sure to tell someone, or those to the untold.
 type Choice = all | sure | to_untold
 
-// A call that the stop at `from` could make. The lowest rank is best.
-data Move { from: Size, to: Id, start: Minute, rank: (Int, Int, Minute, Int) }
+// A call that the stop at `from` could make.
+data Move {
+  from: Size,
+  to: Id,
+  start: Minute,
+  preference: Preference,
+  distance: Int,  // How many calls the callee is from someone untold.
+  calls: Int,     // How many calls the callee could make.
+}
 
-fn is_better(a: Move, b: Move) -> Bool { (a.rank, a.from) < (b.rank, b.from) }
+fn is_better(a: Move, b: Move) -> Bool {
+  if a.preference != b.preference { return Int(a.preference) < Int(b.preference) }
+  if a.distance != b.distance { return a.distance < b.distance }
+  if a.start != b.start { return a.start < b.start }
+  if a.calls != b.calls { return a.calls > b.calls }
+  a.from < b.from
+}
 
 spec fn has_move_by(moves: Heap<Move>, from: Int) -> Bool {
   any move in moves.items() { move.from == from }
@@ -63,8 +76,7 @@ fn Plan.best_move(self, from: Size, choice: Choice) -> Move? {
       :ordinary
     }
 
-    rank = (Int(preference), distance, start, -spare_calls(@club, @notes, to))
-    move = Move { from, to, start, rank }
+    move = Move { from, to, start, preference, distance, calls: spare_calls(@club, @notes, to) }
     if best is some(rival) and not is_better(move, rival) { continue }
     is_wanted = match choice {
       :all => true

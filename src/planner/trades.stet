@@ -162,26 +162,6 @@ fn Plan.try_for_two(edit self, caller: Size, head: Id, start: Minute, freed: Id?
   true
 }
 
-spec fn is_open(planned: Minute, time: Minute, busy: [Minute]) -> Bool {
-  every other in busy {
-    planned - 3 < other < planned + 3 or not other - 3 < time < other + 3
-  }
-}
-
-// The minutes that a caller would have free without what's planned for one of them.
-fn diary_without(planned: Minute, from: Minute, busy: [Minute]) -> Diary {
-  claim every time: Minute {
-    result.is_free(time) == (from <= time and is_open(planned, time, busy))
-  }
-
-  var diary = Diary(from)
-  for other in busy {
-    if (other - planned).abs() >= call_length { diary.book(other) }
-  }
-
-  diary
-}
-
 // Those whom the stop might ring in a trade: the untold first, then the soonest, then by calls.
 fn Plan.prospects_of(self, stop: Stop) -> List<Id> {
   claim every id in result { @club.knows(stop.member(), id) }
@@ -215,6 +195,16 @@ fn callees_of(stops: [Stop]) -> List<List<Size>> {
   callees
 }
 
+// Whether none of these heads would tell two, in a call that replaces one that the stop has
+// planned.
+spec fn Plan.has_no_trade(self, stop: Stop, planned: Int, heads: [Id]) -> Bool {
+  every head in heads {
+    every start: Minute {
+      if stop.diary.is_free_without(planned, start) { not @tells_two(stop.budget, head, start) }
+    }
+  }
+}
+
 // Trades what it can of the lone calls that a caller has planned for one minute, from the last to
 // the first. Leftover calls can share a minute by the thousand, so they share one pass through the
 // heads.
@@ -228,54 +218,34 @@ fn Plan.trade_minute(
   planned: Minute,
   lone: [Size],
   heads: [Id],
-  edit busy: List<Minute>,
 ) -> List<Size> {
   proved require if caller == 0 {
     every head in heads { @club.knows(@budget.caller, head) }
   }
 
-  claim if result.is_empty() { identical(self, old self) and identical(busy, old busy) }
+  claim if result.is_empty() { identical(self, old self) }
   claim if result.is_empty() and not lone.is_empty() {
-    every head in heads {
-      every start: Minute {
-        if @stops[caller].reached_at() <= start and is_open(planned, start, busy) {
-          not @tells_two(@stops[caller].budget, head, start)
-        }
-      }
-    }
+    @has_no_trade(@stops[caller], planned, heads)
   }
 
   var passed_over = List<Size>()
   if lone.is_empty() { return passed_over }
-  var diary = diary_without(planned, @stops[caller].reached_at(), busy)
+  var diary = @stops[caller].diary.without(planned)
   for done, head in heads {
-    // Until there's a trade, none of the heads that were tried tells two in an open minute.
+    invariant if passed_over.is_empty() { @has_no_trade(@stops[caller], planned, heads[..done]) }
     invariant if passed_over.is_empty() {
-      every tried in heads[..done] {
-        every start: Minute {
-          if @stops[caller].reached_at() <= start and is_open(planned, start, busy) {
-            not @tells_two(@stops[caller].budget, tried, start)
-          }
-        }
-      }
-    }
-
-    invariant if passed_over.is_empty() {
-      identical(self, old self) and identical(busy, old busy) and every time: Minute {
-        if @stops[caller].reached_at() <= time and is_open(planned, time, busy) {
-          diary.is_free(time)
-        }
+      identical(self, old self) and every time: Minute {
+        if @stops[caller].diary.is_free_without(planned, time) { diary.is_free(time) }
       }
     }
 
     if passed_over.size == lone.size { break }
     at = lone[lone.size - 1 - passed_over.size]
     freed: Id? = if @is_list_traded { @stops[at].member() } else { none }
-    gap = diary.first_free(@club.members[head].hours.from)
-    if not @try_for_two(caller, head, gap, freed) { continue }
+    start = diary.first_free(@club.members[head].hours.from)
+    if not @try_for_two(caller, head, start, freed) { continue }
     passed_over.push(at)
-    busy.push_unique(gap)
-    diary = diary_without(planned, @stops[caller].reached_at(), busy)
+    diary = @stops[caller].diary.without(planned)
   }
 
   passed_over
@@ -288,29 +258,22 @@ spec fn Plan.are_called_by(self, called: [Size], caller: Size) -> Bool {
 // Trades what it can of one caller's calls. The last go first, as the rehearsal wanted them least.
 fn Plan.trade_calls_of(edit self, caller: Size, called: [Size], counts: [Int]) -> List<Size> {
   claim if result.is_empty() { identical(self, old self) }
-  claim if result.is_empty() and @are_called_by(called, caller) {
+  claim if result.is_empty() and @are_called_by(called, caller) and book_only_their_calls(@stops) {
     every at in called {
       if counts.get(at) == 1 { @has_no_better_call(at) }
     }
   }
 
   var passed_over = List<Size>()
-  if called.is_empty() { return passed_over }
+  if not called.any(at => counts[at] == 1) { return passed_over }
   heads = @prospects_of(@stops[caller])
   if heads.is_empty() { return passed_over }
   minutes = Set.of(called.map(at => @stops[at].called_at())).keys().sorted()
-  var busy = copy minutes
-  prove if @are_called_by(called, caller) {
-    every at in called {
-      minutes.has(@stops[at].reached_at() - 3) and every start: Minute {
-        if @can_move(@stops[at], start) { is_open(@stops[at].reached_at() - 3, start, minutes) }
-      }
-    }
-  }
-
   for index, planned in reverse minutes {
-    invariant if passed_over.is_empty() { identical(self, old self) and identical(busy, minutes) }
-    invariant if passed_over.is_empty() and @are_called_by(called, caller) {
+    invariant if passed_over.is_empty() { identical(self, old self) }
+    invariant if passed_over.is_empty()
+        and @are_called_by(called, caller)
+        and book_only_their_calls(@stops) {
       every at in called {
         if counts.get(at) == 1 and minutes[index..].has(@stops[at].reached_at() - 3) {
           @has_no_better_call(at)
@@ -319,7 +282,7 @@ fn Plan.trade_calls_of(edit self, caller: Size, called: [Size], counts: [Int]) -
     }
 
     lone = called.filter(at => counts[at] == 1 and @stops[at].called_at() == planned)
-    passed_over += @trade_minute(caller, planned, lone, heads, edit busy)
+    passed_over += @trade_minute(caller, planned, lone, heads)
   }
 
   passed_over
@@ -328,6 +291,7 @@ fn Plan.trade_calls_of(edit self, caller: Size, called: [Size], counts: [Int]) -
 // Wherever a call tells one person alone, and could tell two who are left out, writes that call
 // down beside it. Returns the stops that are to be passed over.
 fn Plan.trade_calls(edit self) -> List<Size> {
+  proved require book_only_their_calls(@stops)
   claim if result.is_empty() { identical(self, old self) and @wastes_no_call() }
 
   var passed_over = List<Size>()
