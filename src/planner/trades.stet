@@ -1,4 +1,10 @@
-// How a plan trades a call that tells one person alone for one that tells two whom it left out.
+// How a plan trades a lone call, which tells just one person, for one that tells two whom it left
+// out. The new call goes to one of two kinds of head:
+//
+// - Someone untold, who is one of the two and rings the other: `finds_two_by_untold`.
+// - A helper, who rings both, or rings one who rings the other: `find_two_by_helper`.
+//
+// Each of those searches answers to the `can_tell_two_by_` spec function with the same ending.
 part of planner
 
 // Whether the member is untold, left out and without a miss, and could be rung between these times.
@@ -9,8 +15,8 @@ spec fn Plan.can_tell(self, id: Id, from: Int, until: Int) -> Bool {
     and max(from, member.hours.from) + 3 <= min(until, member.hours.to)
 }
 
-// Whether that goes for `head`, and for someone whom they could then ring and report on.
-spec fn Plan.has_pair(self, head: Id, from: Int, until: Int) -> Bool {
+// Whether an untold `head` can be told, and so can someone whom they could then ring and report on.
+spec fn Plan.can_tell_two_by_untold(self, head: Id, from: Int, until: Int) -> Bool {
   first = @club.members.get(head) else return false
   @can_tell(head, from, until)
     and first.limit - @notes.calls_made_by(head) >= 2
@@ -20,16 +26,23 @@ spec fn Plan.has_pair(self, head: Id, from: Int, until: Int) -> Bool {
 }
 
 // Whether a helper with these numbers and calls could tell `first`, and either of them a second.
-spec fn Plan.starts_two(self, first: Id, knows: [Id], calls: Int, from: Int, until: Int) -> Bool {
+spec fn Plan.can_tell_two_by_helper(
+  self,
+  first: Id,
+  knows: [Id],
+  calls: Int,
+  from: Int,
+  until: Int,
+) -> Bool {
   member = @club.members.get(first) else return false
-  (calls >= 1 and @has_pair(first, from, until))
+  (calls >= 1 and @can_tell_two_by_untold(first, from, until))
     or (calls >= 2 and @can_tell(first, from, until) and any id in knows {
       id != first and @can_tell(id, max(from, member.hours.from) + 3, until)
     })
 }
 
 // Whether a call to `head` that starts then could tell two whom the plan leaves out.
-spec fn Plan.tells_two(self, caller: Budget, head: Id, start: Minute) -> Bool {
+spec fn Plan.can_tell_two(self, caller: Budget, head: Id, start: Minute) -> Bool {
   member = @club.members.get(head) else return false
   calls = member.limit - @notes.calls_made_by(head) - 1
   until = min(caller.until, member.hours.to) - 6
@@ -38,9 +51,11 @@ spec fn Plan.tells_two(self, caller: Budget, head: Id, start: Minute) -> Bool {
     and @notes.misses_of(head) is none
     and member.hours.from <= start
     and if @notes.is_told(head) {
-      any first in member.knows { @starts_two(first, member.knows, calls, start + 3, until) }
+      any first in member.knows {
+        @can_tell_two_by_helper(first, member.knows, calls, start + 3, until)
+      }
     } else {
-      @has_pair(head, start, caller.until)
+      @can_tell_two_by_untold(head, start, caller.until)
     }
 }
 
@@ -59,7 +74,7 @@ spec fn Plan.has_no_better_call(self, at: Int) -> Bool {
   every head: Id {
     every start: Minute {
       if caller.reached_at() <= start and @can_move(stop, start) {
-        not @tells_two(caller.budget, head, start)
+        not @can_tell_two(caller.budget, head, start)
       }
     }
   }
@@ -71,57 +86,67 @@ spec fn Plan.wastes_no_call(self) -> Bool {
   }
 }
 
-// Whether telling this member counts toward a trade. They have to be left out of the plan, or
-// `freed` by the trade itself. No call is traded for the sake of someone who has had a miss.
-fn Plan.is_gain(self, id: Id, freed: Id?) -> Bool {
-  (@unplaced.has(id) or freed == id) and not @notes.is_told(id) and @notes.misses_of(id) is none
+// No call is traded for the sake of someone who has had a miss.
+fn Plan.is_worth_a_trade(self, id: Id) -> Bool {
+  not @notes.is_told(id) and @notes.misses_of(id) is none
+}
+
+// Whether this member counts as one of the two, in a trade that takes the call from `displaced`.
+//
+// As a rule only those who are left out count. But a list from a plan with a trade lacks the name
+// that the lender passed over, so the lone call here may be to one of the very two whom the lender
+// traded for. On such a list the displaced member counts too, or that trade would be undone.
+fn Plan.is_gain(self, id: Id, displaced: Id) -> Bool {
+  (@unplaced.has(id) or (@is_list_traded and id == displaced)) and @is_worth_a_trade(id)
 }
 
 // Whether the caller could tell any of these names but `first`.
-fn Plan.could_tell_second(self, caller: Budget, names: [Id], first: Id, freed: Id?) -> Bool {
+fn Plan.finds_second(self, caller: Budget, names: [Id], first: Id, displaced: Id) -> Bool {
   claim every id in names {
     if caller.calls > 0 and id != first and @can_tell(id, caller.from, caller.until) { result }
   }
 
   caller.calls > 0 and names.any(id => {
-    id != first and @is_gain(id, freed) and first_chance(@club, @notes, caller, id) is not none
+    id != first and @is_gain(id, displaced) and first_chance(@club, @notes, caller, id) is not none
   })
 }
 
-// Whether a call to `head` that starts then would tell them, and someone else through them.
-fn Plan.would_tell_two(self, caller: Budget, head: Id, start: Minute, freed: Id?) -> Bool {
-  claim if @has_pair(head, start, caller.until) { result }
+// Whether a call to an untold `head` that starts then would tell them, and someone else through
+// them.
+fn Plan.finds_two_by_untold(self, caller: Budget, head: Id, start: Minute, displaced: Id) -> Bool {
+  claim if @can_tell_two_by_untold(head, start, caller.until) { result }
 
-  if not @is_gain(head, none) { return false }
+  if not @unplaced.has(head) or not @is_worth_a_trade(head) { return false }
   handed = caller.handed_to(@club, @notes, head, start + call_length)
-  @could_tell_second(handed, @club.members[head].knows, head, freed)
+  @finds_second(handed, @club.members[head].knows, head, displaced)
 }
 
 // Whom a helper should ring first, and when, so that either of them can then tell a second.
-fn Plan.first_of_two(self, helper: Budget, freed: Id?) -> (Id, Minute)? {
-  claim if result is some((first, _)) { @is_gain(first, freed) }
+fn Plan.find_two_by_helper(self, helper: Budget, displaced: Id) -> (Id, Minute)? {
+  claim if result is some((first, _)) { @is_gain(first, displaced) }
   claim if result is none and @club.members.get(helper.caller) is some(member) {
     every first in member.knows {
-      not @starts_two(first, member.knows, helper.calls, helper.from, helper.until)
+      not @can_tell_two_by_helper(first, member.knows, helper.calls, helper.from, helper.until)
     }
   }
 
   if helper.calls <= 0 or @leads_of(helper.caller).is_empty() { return none }
   var names = copy @leads_of(helper.caller)
-  if freed is some(id) and @club.members[helper.caller].knows.has(id) { names.push(id) }
+  if @is_list_traded and @club.members[helper.caller].knows.has(displaced) { names.push(displaced) }
   var choices = List<(Id, Minute)>()
   for done, id in names {
-    invariant every choice in choices { @is_gain(choice.0, freed) }
+    invariant every choice in choices { @is_gain(choice.0, displaced) }
     invariant if choices.is_empty() and @club.members.get(helper.caller) is some(member) {
       every tried in names[..done] {
-        not @starts_two(tried, member.knows, helper.calls, helper.from, helper.until)
+        not @can_tell_two_by_helper(tried, member.knows, helper.calls, helper.from, helper.until)
       }
     }
 
-    if not @is_gain(id, freed) { continue }
+    if not @is_gain(id, displaced) { continue }
     start = first_chance(@club, @notes, helper, id) else continue
     rest = Budget { ..helper, calls: helper.calls - 1, from: start + call_length }
-    if @could_tell_second(rest, names, id, freed) or @would_tell_two(helper, id, start, freed) {
+    if @finds_second(rest, names, id, displaced)
+        or @finds_two_by_untold(helper, id, start, displaced) {
       choices.push((id, start))
     }
   }
@@ -130,28 +155,28 @@ fn Plan.first_of_two(self, helper: Budget, freed: Id?) -> (Id, Minute)? {
 }
 
 // If a call to `head` that starts then would tell two, writes it down with all that follows.
-fn Plan.try_for_two(edit self, caller: Size, head: Id, start: Minute, freed: Id?) -> Bool {
+fn Plan.try_to_tell_two(edit self, caller: Size, head: Id, start: Minute, displaced: Id) -> Bool {
   proved require if caller == 0 { @club.knows(@budget.caller, head) }
   claim if not result { identical(self, old self) }
   claim if not result {
     every later: Minute {
-      if later >= start { not @tells_two(@stops[caller].budget, head, later) }
+      if later >= start { not @can_tell_two(@stops[caller].budget, head, later) }
     }
   }
 
   budget = @stops[caller].budget
   if not @unplaced.has(head) { return false }
   if not @notes.is_told(head) {
-    if not @would_tell_two(budget, head, start, freed) { return false }
+    if not @finds_two_by_untold(budget, head, start, displaced) { return false }
     @rehearse(@add_call(caller, head, start))
     return true
   }
 
   // A rehearsal might give the helper's one call to a dead end, and the trade would gain nothing.
   handed = budget.handed_to(@club, @notes, head, start + call_length)
-  (first, time) = @first_of_two(handed, freed) else return false
+  (first, time) = @find_two_by_helper(handed, displaced) else return false
   helper = @add_call(caller, head, start)
-  if freed == first {
+  if first == displaced {
     // They're still in the plan, so their minutes are kept until the next round.
     @stops[helper].diary.book(time)
   } else {
@@ -167,7 +192,7 @@ fn Plan.prospects_of(self, stop: Stop) -> List<Id> {
   claim every id in result { @club.knows(stop.member(), id) }
   claim every head: Id {
     every start: Minute {
-      if @tells_two(stop.budget, head, start) { result.has(head) }
+      if @can_tell_two(stop.budget, head, start) { result.has(head) }
     }
   }
 
@@ -200,7 +225,7 @@ fn callees_of(stops: [Stop]) -> List<List<Size>> {
 spec fn Plan.has_no_trade(self, stop: Stop, planned: Int, heads: [Id]) -> Bool {
   every head in heads {
     every start: Minute {
-      if stop.diary.is_free_without(planned, start) { not @tells_two(stop.budget, head, start) }
+      if stop.diary.is_free_without(planned, start) { not @can_tell_two(stop.budget, head, start) }
     }
   }
 }
@@ -208,10 +233,6 @@ spec fn Plan.has_no_trade(self, stop: Stop, planned: Int, heads: [Id]) -> Bool {
 // Trades what it can of the lone calls that a caller has planned for one minute, from the last to
 // the first. Leftover calls can share a minute by the thousand, so they share one pass through the
 // heads.
-//
-// A list from a plan with a trade lacks the name that was passed over, so the lone call here may be
-// to the second of the two. On such a list that's traded too, or the lender's trade would be
-// undone.
 fn Plan.trade_minute(
   edit self,
   caller: Size,
@@ -241,9 +262,8 @@ fn Plan.trade_minute(
 
     if passed_over.size == lone.size { break }
     at = lone[lone.size - 1 - passed_over.size]
-    freed: Id? = if @is_list_traded { @stops[at].member() } else { none }
     start = diary.first_free(@club.members[head].hours.from)
-    if not @try_for_two(caller, head, start, freed) { continue }
+    if not @try_to_tell_two(caller, head, start, displaced: @stops[at].member()) { continue }
     passed_over.push(at)
     diary = @stops[caller].diary.without(planned)
   }
