@@ -8,7 +8,7 @@ pub data Branch {
   head: Id,
   names: Set<Id>,
   due: Minute,
-  is_traded: Bool = false,  // Whether the plan that it's from passed someone over.
+  is_from_trade: Bool = false,  // Whether it's from a plan with a trade.
 }
 
 pub type CallingList { pub readonly in_hand: Set<Id>, pub readonly handed_out: List<Branch> = [] }

@@ -56,7 +56,7 @@ test "a last call goes to someone who can pass the news on" {
 test "so does the last call of someone further down" {
   day = play(scenario_of(with_limits(club_of([[1], [2, 3], [], [4], []]), [1, 2, 9, 2, 0])))
   expect day.exchange.calls[0].purpose
-    == :list(Branch { head: 1, names: Set.of([1, 3, 4]), due: 649, is_traded: true })
+    == :list(Branch { head: 1, names: Set.of([1, 3, 4]), due: 649, is_from_trade: true })
   expect day.told() == [1, 3, 4]
 }
 

@@ -42,7 +42,7 @@ data Job {
   list: CallingList,
   report_to: Id?,
   due: Minute,
-  is_traded: Bool = false,
+  is_from_trade: Bool = false,
   next_report_at: Minute = 0,
   to_chase: List<Branch> = [],  // In the order that they were taken back.
 }
@@ -272,7 +272,8 @@ pub fn Phone.next_step(self, club: Club, now: Minute) -> Step {
   }
 
   if @next_to_chase(club, job, now) is some(to) { return :dial(Dial { to, purpose: :chase }) }
-  proposals = planner.divide(club, @notes, job.list.in_hand, @budget(club, job, now), job.is_traded)
+  proposals =
+    planner.divide(club, @notes, job.list.in_hand, @budget(club, job, now), job.is_from_trade)
   for proposal in proposals {
     branch = proposal.branch
     if proposal.ready_at <= now and @may_call(club, branch.head, now) {
@@ -415,7 +416,7 @@ pub fn Phone.answer(edit self, club: Club, message: Message, now: Minute) -> Rep
       list: CallingList(branch.names),
       report_to: message.from,
       due: branch.due,
-      is_traded: branch.is_traded,
+      is_from_trade: branch.is_from_trade,
     }
 
     // From then on, a report would end after it's due.

@@ -14,7 +14,7 @@ data Paper {
   notes: Notes,
   names: Set<Id>,
   budget: Budget,
-  is_traded: Bool,
+  is_from_trade: Bool,
   calls: List<PaperCall> = [],
   held: List<PaperCall> = [],  // A call to someone who is being passed over only holds its minutes.
 }
@@ -225,7 +225,7 @@ fn Paper.instead_of(self, call: PaperCall, head: Id) -> List<PaperCall>? {
     return none
   }
 
-  freed: Id? = if @is_traded { call.callee } else { none }
+  freed: Id? = if @is_from_trade { call.callee } else { none }
   others = @calls_by(call.caller).filter(other => not call.end - 3 < other.end < call.end + 3)
   reached_at = @calls.first_where(lent => lent.callee == call.caller)?.end else 0
   stops_at = min(@stops_at(call.caller), @club.members[head].hours.to) - 6
@@ -289,9 +289,9 @@ pub fn plain_divide(
   notes: Notes,
   names: Set<Id>,
   budget: Budget,
-  is_traded: Bool,
+  is_from_trade: Bool,
 ) -> List<Proposal> {
-  var paper = Paper { club, notes, names, budget, is_traded }, has_traded = false
+  var paper = Paper { club, notes, names, budget, is_from_trade }, has_traded = false
   distances = paper.distances()
   loop {
     paper.spread(distances, 0)
@@ -309,7 +309,7 @@ pub fn plain_divide(
   proposals = paper.calls_by(budget.caller).filter_map(call => {
     (below, finish) = try paper.part_below(call)
     due = min(finish + 20, min(budget.until, club.members[call.callee].hours.to))
-    branch = Branch { head: call.callee, names: Set.of(below), due, is_traded: has_traded }
+    branch = Branch { head: call.callee, names: Set.of(below), due, is_from_trade: has_traded }
     Proposal { branch, ready_at: try paper.ready_at(call.callee) }
   })
 

@@ -89,7 +89,7 @@ fn make_plan(
   notes: Notes,
   worth_calling: Map<Id, Int>,
   budget: Budget,
-  is_traded: Bool,
+  is_from_trade: Bool,
 ) -> Plan {
   // No call is spent on one person that could tell two whom the plan leaves out.
   claim result.wastes_no_call()
@@ -101,7 +101,7 @@ fn make_plan(
   claim identical(result.club, club) and identical(result.notes, notes)
   claim identical(result.worth_calling, worth_calling) and result.budget == budget
 
-  var plan = Plan(club, notes, worth_calling, budget, is_traded)
+  var plan = Plan(club, notes, worth_calling, budget, is_from_trade)
   loop {
     plan.rehearse(0)
     plan.drop_dead_ends()
@@ -122,7 +122,7 @@ pub fn divide(
   notes: Notes,
   names: Set<Id>,
   budget: Budget,
-  is_traded: Bool = false,
+  is_from_trade: Bool = false,
 ) -> List<Proposal> {
   claim share_no_names(result)
 
@@ -151,7 +151,7 @@ pub fn divide(
   }
 
   worth_calling = distances(club, notes, names, budget.caller)
-  plan = make_plan(club, notes, worth_calling, budget, is_traded)
+  plan = make_plan(club, notes, worth_calling, budget, is_from_trade)
   var proposals = branches_of(club, notes, plan.stops, budget, plan.has_traded)
   proposals.sort_by(proposal => {
     (-proposal.branch.names.size, club.members[proposal.branch.head].hours.to)

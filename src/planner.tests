@@ -117,7 +117,13 @@ test "two helpers aren't traded for each other without end" {
 }
 
 // What member 0 has to plan with.
-data Situation { club: Club, notes: Notes, names: Set<Id>, budget: Budget, is_traded: Bool = false }
+data Situation {
+  club: Club,
+  notes: Notes,
+  names: Set<Id>,
+  budget: Budget,
+  is_from_trade: Bool = false,
+}
 
 // Most have been told, and hours and calls are short.
 fn random_endgame(edit rng: random.Rng) -> Situation {
@@ -166,8 +172,8 @@ fn Situation.leads_to_untold(self, id: Id, names: Set<Id>, from: Minute, until: 
 }
 
 fn Situation.check_plan(self) {
-  proposals = divide(@club, @notes, @names, @budget, @is_traded)
-  expect proposals == plain_divide(@club, @notes, @names, @budget, @is_traded)
+  proposals = divide(@club, @notes, @names, @budget, @is_from_trade)
+  expect proposals == plain_divide(@club, @notes, @names, @budget, @is_from_trade)
   expect proposals.size <= @budget.calls
   var left = @names.difference(Set.of([0]))
   for proposal in proposals {
@@ -207,7 +213,7 @@ fn random_midgame(edit rng: random.Rng) -> Situation {
   var notes = told(everyone.filter(_ => rng.chance(share_told)))
   for id in everyone.filter(_ => rng.chance(0.1)) { notes.note_miss(id, rng.between(580, 599)) }
   budget = Budget { caller: 0, calls: rng.between(1, 5), from: 600, until: rng.between(610, 700) }
-  Situation { club, notes, names: Set.of(everyone), budget, is_traded: rng.chance(0.3) }
+  Situation { club, notes, names: Set.of(everyone), budget, is_from_trade: rng.chance(0.3) }
 }
 
 fn told_below(stops: [Stop], notes: Notes, at: Size) -> Int {
@@ -272,7 +278,7 @@ fn Situation.could_tell(
 // out, at any minute that its caller would have free without it.
 fn Situation.check_calls(self) {
   worth_calling = distances(@club, @notes, @names, 0)
-  stops = make_plan(@club, @notes, worth_calling, @budget, @is_traded).stops
+  stops = make_plan(@club, @notes, worth_calling, @budget, @is_from_trade).stops
   left_out = @names.keys().filter(id => {
     @notes.misses_of(id) is none and not stops.any(stop => stop.member() == id)
   })
@@ -312,7 +318,7 @@ test "no plan spends a call on one person that could tell two whom it leaves out
 // out, and who is untold or could ring someone untold.
 fn Situation.check_spare_calls(self) {
   worth_calling = distances(@club, @notes, @names, 0)
-  stops = make_plan(@club, @notes, worth_calling, @budget, @is_traded).stops
+  stops = make_plan(@club, @notes, worth_calling, @budget, @is_from_trade).stops
   left_out = @names.difference(Set.of(stops.map(stop => stop.member())))
   for at, stop in stops {
     calls = stops[1..].filter(other => other.parent == at)

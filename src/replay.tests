@@ -20,7 +20,7 @@ data Duty {
   lender: Id?,
   due: Minute,
   in_hand: Set<Id>,
-  is_traded: Bool = false,
+  is_from_trade: Bool = false,
   lent: List<Branch> = [],
   unchased: List<Branch> = [],
   report_missed_at: Minute? = none,
@@ -197,8 +197,8 @@ fn Replay.next_step(self, id: Id, now: Minute) -> Step {
     Budget { caller: id, calls: person.calls_left - 1, from, until: duty.due - 6 }
   }
 
-  proposals = plain_divide(@club, person.notes(), duty.in_hand, budget, duty.is_traded)
-  expect divide(@club, person.notes(), duty.in_hand, budget, duty.is_traded) == proposals
+  proposals = plain_divide(@club, person.notes(), duty.in_hand, budget, duty.is_from_trade)
+  expect divide(@club, person.notes(), duty.in_hand, budget, duty.is_from_trade) == proposals
   choices = proposals.map(proposal => {
     head = proposal.branch.head
     (max(max(from, @club.members[head].hours.from), person.heard[head].next_try()), proposal.branch)
@@ -280,7 +280,7 @@ fn Replay.follow_offer(edit self, call: Call, branch: Branch) {
     lender: call.caller,
     due: branch.due,
     in_hand: branch.names,
-    is_traded: branch.is_traded,
+    is_from_trade: branch.is_from_trade,
   }
 
   edit duty = @people[call.caller].duty else panic("a branch came from someone with no list")

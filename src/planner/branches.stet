@@ -27,7 +27,7 @@ fn branches_of(
   notes: Notes,
   stops: [Stop],
   budget: Budget,
-  is_traded: Bool,
+  has_traded: Bool,
 ) -> List<Proposal> {
   proved require reaches_nobody_twice(stops)
   proved require starts_with_known_numbers(stops, club, budget.caller)
@@ -59,7 +59,7 @@ fn branches_of(
       first_try = next_try(club, notes, id) else panic("everyone in the tree has a try left")
       proposal_of[at] = proposals.size
       proposals.push(Proposal {
-        branch: Branch { head: id, names: Set(), due, is_traded },
+        branch: Branch { head: id, names: Set(), due, is_from_trade: has_traded },
         ready_at: max(budget.from, first_try),
       })
     } else {

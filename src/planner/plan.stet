@@ -33,12 +33,12 @@ type Plan {
   club: read Club,
   notes: read Notes,
   budget: Budget,
-  is_list_traded: Bool,              // Whether the caller's own list is from a plan with a trade.
+  is_from_trade: Bool,               // Whether the caller's own list is from a plan with a trade.
   worth_calling: read Map<Id, Int>,  // How many calls each name is from someone untold.
   unplaced: Map<Id, Int>,            // Those of them whom the plan leaves out so far.
   stops: List<Stop>,
   leads: Map<Id, List<Id>> = Map(),  // A cache, which is read through `leads_of`.
-  has_traded: Bool = false,
+  has_traded: Bool = false,          // Whether this plan has made a trade.
 }
   claim @stops.size > 0 and @stops[0].member() == @budget.caller
   claim reaches_nobody_twice(@stops)
@@ -63,11 +63,11 @@ fn Plan.new(
   notes: Notes,
   worth_calling: Map<Id, Int>,
   budget: Budget,
-  is_list_traded: Bool,
+  is_from_trade: Bool,
 ) -> Plan {
   var stops: List<Stop> = [Stop(0, budget)]
   stops.reserve(worth_calling.size)
-  Plan { club, notes, budget, is_list_traded, worth_calling, unplaced: copy worth_calling, stops }
+  Plan { club, notes, budget, is_from_trade, worth_calling, unplaced: copy worth_calling, stops }
 }
 
 fn Plan.is_left_untold(self, id: Id) -> Bool { @unplaced.has(id) and not @notes.is_told(id) }

@@ -97,7 +97,7 @@ fn Plan.is_worth_a_trade(self, id: Id) -> Bool {
 // that the lender passed over, so the lone call here may be to one of the very two whom the lender
 // traded for. On such a list the displaced member counts too, or that trade would be undone.
 fn Plan.is_gain(self, id: Id, displaced: Id) -> Bool {
-  (@unplaced.has(id) or (@is_list_traded and id == displaced)) and @is_worth_a_trade(id)
+  (@unplaced.has(id) or (@is_from_trade and id == displaced)) and @is_worth_a_trade(id)
 }
 
 // Whether the caller could tell any of these names but `first`.
@@ -132,7 +132,7 @@ fn Plan.find_two_by_helper(self, helper: Budget, displaced: Id) -> (Id, Minute)?
 
   if helper.calls <= 0 or @leads_of(helper.caller).is_empty() { return none }
   var names = copy @leads_of(helper.caller)
-  if @is_list_traded and @club.members[helper.caller].knows.has(displaced) { names.push(displaced) }
+  if @is_from_trade and @club.members[helper.caller].knows.has(displaced) { names.push(displaced) }
   var choices = List<(Id, Minute)>()
   for done, id in names {
     invariant every choice in choices { @is_gain(choice.0, displaced) }
