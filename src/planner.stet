@@ -8,10 +8,13 @@
 //    plan goes round again from the first stage.
 // 4. branches.stet makes a branch of each of the caller's own calls.
 //
+// plan.stet has the Plan that they all work on, and rules.stet says what's claimed of it.
+//
 // A helper is a member who has already been told, and is only rung to carry a list to others.
 //
 // This is a heuristic, and it only proposes. The rules about hours and limits are in phone.stet.
 part planner/plan, planner/rehearsal, planner/leftovers, planner/trades, planner/branches
+part planner/rules
 
 import ./budget { Budget, first_chance, has_waited_for, next_try, report_time, spare_calls }
 import ./calling_list { Branch }
@@ -27,10 +30,6 @@ pub spec fn share_no_names(proposals: [Proposal]) -> Bool {
   every id: Id {
     proposals.count(proposal => proposal.branch.names.has(id)) <= 1
   }
-}
-
-spec fn is_fresh(notes: Notes, id: Id) -> Bool {
-  not notes.is_told(id) and notes.misses_of(id) is none
 }
 
 // Finds who is worth calling, and how many calls each is from someone who hasn't been told. Those

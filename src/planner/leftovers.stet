@@ -57,37 +57,6 @@ fn Plan.add_way_through_helpers(edit self) {
   }
 }
 
-// Whether the member is left out, and could take a call that starts then and ends by `until`.
-spec fn Plan.can_ring(self, id: Id, start: Minute, until: Int) -> Bool {
-  member = @club.members.get(id) else return false
-  @unplaced.has(id)
-    and has_waited_for(id, @notes, start)
-    and member.hours.from <= start
-    and start + 3 <= min(until, member.hours.to)
-}
-
-// Whether such a call could tell them, or someone whom they'd then ring and report on.
-spec fn Plan.is_of_use(self, id: Id, start: Minute, until: Minute) -> Bool {
-  member = @club.members.get(id) else return false
-  if not @can_ring(id, start, until) { return false }
-  if not @notes.is_told(id) { return true }
-  member.limit - @notes.calls_made_by(id) >= 2 and any next in member.knows {
-    not @notes.is_told(next) and any time: Minute {
-      start + 3 <= time and @can_ring(next, time, min(until, member.hours.to) - 6)
-    }
-  }
-}
-
-spec fn Plan.can_do_no_more(self, stop: Stop) -> Bool {
-  stop.budget.calls <= 0 or every id: Id {
-    every start: Minute {
-      if @club.knows(stop.member(), id) and stop.diary.is_free(start) {
-        not @is_of_use(id, start, stop.budget.until)
-      }
-    }
-  }
-}
-
 // Whether the member is untold, or could go on from this call to tell someone who is left out.
 fn Plan.tells_someone(self, caller: Budget, to: Id, start: Minute) -> Bool {
   claim every later: Minute {

@@ -72,17 +72,6 @@ fn Plan.new(
 
 fn Plan.is_left_untold(self, id: Id) -> Bool { @unplaced.has(id) and not @notes.is_told(id) }
 
-// Whether each stop's diary has every minute free that none of its own calls takes.
-spec fn lose_no_minutes(stops: [Stop]) -> Bool {
-  every caller, stop in stops {
-    every start: Minute {
-      start < stop.reached_at() or stop.diary.is_free(start) or any at in 1..stops.size {
-        stops[at].parent == caller and start < stops[at].reached_at() < start + 6
-      }
-    }
-  }
-}
-
 // Whether each stop's diary starts when it's reached, and has no calls in it but the stop's own.
 // Such diaries lose no minutes.
 spec fn book_only_their_calls(stops: [Stop]) -> Bool {
@@ -112,13 +101,6 @@ fn Plan.add_call(edit self, from: Size, to: Id, start: Minute) -> Size {
   handed = caller.budget.handed_to(@club, @notes, to, start + call_length)
   @stops.push(Stop(from, handed))
   @stops.size - 1
-}
-
-// Whether the call to this stop tells its member, who then calls nobody.
-spec fn Plan.is_lone(self, at: Int) -> Bool {
-  @stops.get(at) is some(stop)
-    and not @notes.is_told(stop.member())
-    and every other in 1..@stops.size { @stops[other].parent != at }
 }
 
 // How many people are told through each stop, counting its own member.

@@ -4,87 +4,8 @@
 // - Someone untold, who is one of the two and rings the other: `finds_two_by_untold`.
 // - A helper, who rings both, or rings one who rings the other: `find_two_by_helper`.
 //
-// Each of those searches answers to the `can_tell_two_by_` spec function with the same ending.
+// Each of those searches answers to the spec function in rules.stet whose name has the same ending.
 part of planner
-
-// Whether the member is untold, left out and without a miss, and could be rung between these times.
-spec fn Plan.can_tell(self, id: Id, from: Int, until: Int) -> Bool {
-  member = @club.members.get(id) else return false
-  @unplaced.has(id)
-    and is_fresh(@notes, id)
-    and max(from, member.hours.from) + 3 <= min(until, member.hours.to)
-}
-
-// Whether an untold `head` can be told, and so can someone whom they could then ring and report on.
-spec fn Plan.can_tell_two_by_untold(self, head: Id, from: Int, until: Int) -> Bool {
-  first = @club.members.get(head) else return false
-  @can_tell(head, from, until)
-    and first.limit - @notes.calls_made_by(head) >= 2
-    and any id in first.knows {
-      id != head and @can_tell(id, max(from, first.hours.from) + 3, min(until, first.hours.to) - 6)
-    }
-}
-
-// Whether a helper with these numbers and calls could tell `first`, and either of them a second.
-spec fn Plan.can_tell_two_by_helper(
-  self,
-  first: Id,
-  knows: [Id],
-  calls: Int,
-  from: Int,
-  until: Int,
-) -> Bool {
-  member = @club.members.get(first) else return false
-  (calls >= 1 and @can_tell_two_by_untold(first, from, until))
-    or (calls >= 2 and @can_tell(first, from, until) and any id in knows {
-      id != first and @can_tell(id, max(from, member.hours.from) + 3, until)
-    })
-}
-
-// Whether a call to `head` that starts then could tell two whom the plan leaves out.
-spec fn Plan.can_tell_two(self, caller: Budget, head: Id, start: Minute) -> Bool {
-  member = @club.members.get(head) else return false
-  calls = member.limit - @notes.calls_made_by(head) - 1
-  until = min(caller.until, member.hours.to) - 6
-  @club.knows(caller.caller, head)
-    and @unplaced.has(head)
-    and @notes.misses_of(head) is none
-    and member.hours.from <= start
-    and if @notes.is_told(head) {
-      any first in member.knows {
-        @can_tell_two_by_helper(first, member.knows, calls, start + 3, until)
-      }
-    } else {
-      @can_tell_two_by_untold(head, start, caller.until)
-    }
-}
-
-// Whether the call to this stop could be made then, without running into any more of its caller's.
-spec fn Plan.can_move(self, stop: Stop, start: Minute) -> Bool {
-  every at in 1..@stops.size {
-    if @stops[at].parent == stop.parent and start < @stops[at].reached_at() < start + 6 {
-      stop.reached_at() - 3 < @stops[at].reached_at() < stop.reached_at() + 3
-    }
-  }
-}
-
-spec fn Plan.has_no_better_call(self, at: Int) -> Bool {
-  stop = @stops.get(at) else return true
-  caller = @stops.get(stop.parent) else return true
-  every head: Id {
-    every start: Minute {
-      if caller.reached_at() <= start and @can_move(stop, start) {
-        not @can_tell_two(caller.budget, head, start)
-      }
-    }
-  }
-}
-
-spec fn Plan.wastes_no_call(self) -> Bool {
-  every at in 1..@stops.size {
-    if @is_lone(at) { @has_no_better_call(at) }
-  }
-}
 
 // No call is traded for the sake of someone who has had a miss.
 fn Plan.is_worth_a_trade(self, id: Id) -> Bool {
