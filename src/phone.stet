@@ -53,6 +53,9 @@ const direct_waits = [15, 45]
 // A report that goes to the secretary `from` that time, unless it has been delivered.
 data DirectReport { from: Minute, tried_at: List<Minute> = [] }
 
+// It starts in the first minute in which a report to the lender would end after it's due.
+fn DirectReport.new(due: Minute) -> DirectReport { DirectReport { from: due - call_length + 1 } }
+
 fn DirectReport.next_try(self) -> Minute? {
   latest = @tried_at.last() else return @from
   latest + try direct_waits.get(@tried_at.size - 1)
@@ -318,12 +321,6 @@ pub fn Phone.place(edit self, dial: Dial) -> Message {
   Message { from: @id, purpose: dial.purpose, notes }
 }
 
-// It takes one call to pass the news on, and one to report.
-fn Phone.can_take_list(self, club: Club, now: Minute) -> Bool {
-  is_working = @job is some(job) and now + call_length <= job.due
-  @calls_left(club) >= 2 and not is_working
-}
-
 pub fn Phone.answer(edit self, club: Club, message: Message, now: Minute) -> Reply {
   // The only confirmation that a phone makes is its own, of the notice that it's just been given.
   claim every mark: Confirmation {
@@ -393,43 +390,56 @@ pub fn Phone.answer(edit self, club: Club, message: Message, now: Minute) -> Rep
   @notes.merge(message.notes)
 
   // A caller with old news gets no confirmation, and learns from the reply that there's newer.
-  notice = @notes.notice
-  if message.notes.notice < notice {
-    return Reply { takes_list: false, notes: @notes.about(Set()) }
-  }
+  if message.notes.notice < @notes.notice { return @brief_reply() }
 
-  // A direct report only brings a branch back if it's the secretary who has lent it.
-  if message.purpose is :report | :direct {
-    if edit @job is some(job) { job.list.take_back(message.from) }
-    return Reply { takes_list: false, notes: @notes.about(Set()) }
-  }
-
-  if message.purpose is :chase {
-    @direct = none
-    return Reply { takes_list: false, notes: @notes }
-  }
-
-  @notes.mark_told(Confirmation { member: @id, notice, caller: message.from, at: now })
-  var takes_list = false
-  if message.purpose is :list(branch) and @can_take_list(club, now) {
-    @job = Job {
-      list: CallingList(branch.names),
-      report_to: message.from,
-      due: branch.due,
-      is_from_trade: branch.is_from_trade,
+  match message.purpose {
+    :news => @confirm(message.from, now, takes_list: false)
+    :list(branch) => {
+      takes_list = @can_take_list(club, now)
+      if takes_list { @take_list(branch, message.from) }
+      @confirm(message.from, now, takes_list)
     }
-
-    // From then on, a report would end after it's due.
-    if @follows_up {
-      @direct = DirectReport { from: branch.due - call_length + 1 }
-    }
-
-    takes_list = true
+    :report | :direct => @receive_report(message.from)
+    :chase => @answer_chase()
   }
+}
 
-  // All the notes go back, which rescues any confirmations that an earlier report failed to
-  // deliver.
+// This only says which notice the member has.
+fn Phone.brief_reply(self) -> Reply { Reply { takes_list: false, notes: @notes.about(Set()) } }
+
+// All the notes go back, which rescues any confirmations that an earlier report failed to deliver.
+fn Phone.confirm(edit self, caller: Id, now: Minute, takes_list: Bool) -> Reply {
+  @notes.mark_told(Confirmation { member: @id, notice: @notes.notice, caller, at: now })
   Reply { takes_list, notes: @notes }
+}
+
+// It takes one call to pass the news on, and one to report.
+fn Phone.can_take_list(self, club: Club, now: Minute) -> Bool {
+  is_working = @job is some(job) and now + call_length <= job.due
+  @calls_left(club) >= 2 and not is_working
+}
+
+fn Phone.take_list(edit self, branch: Branch, lender: Id) {
+  @job = Job {
+    list: CallingList(branch.names),
+    report_to: lender,
+    due: branch.due,
+    is_from_trade: branch.is_from_trade,
+  }
+
+  if @follows_up { @direct = DirectReport(branch.due) }
+}
+
+// A direct report only brings a branch back if it's the secretary who has lent it.
+fn Phone.receive_report(edit self, head: Id) -> Reply {
+  if edit @job is some(job) { job.list.take_back(head) }
+  @brief_reply()
+}
+
+// A head who is chased hands over all that a report would carry, and owes nothing more.
+fn Phone.answer_chase(edit self) -> Reply {
+  @direct = none
+  Reply { takes_list: false, notes: @notes }
 }
 
 // A list is chased once, whatever comes of it.
