@@ -289,7 +289,7 @@ pub fn Exchange.connect(edit self, caller: Id, dial: Dial, connection: Connectio
       outcome_of(dial, notice, reply)
     }
     :no_answer | :cut_off => {
-      @phones[caller].give_up(@club, dial, now)
+      @phones[caller].end_failed_call(@club, dial, now)
       if connection is :no_answer { :no_answer } else { :cut_off }
     }
   }

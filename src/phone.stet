@@ -3,6 +3,8 @@
 //
 // A list is lent until a set time. Parts of it are lent on for less than that, so by the time a
 // list is reclaimed everyone below has stopped, and no two callers ever work on the same name.
+part phone/reports, phone/chases
+
 import ./budget { Budget, has_waited_for, report_time }
 import ./calling_list { Branch, CallingList }
 import ./club { Club, Id, call_length }
@@ -45,29 +47,6 @@ data Job {
   is_from_trade: Bool = false,
   next_report_at: Minute = 0,
   to_chase: List<Branch> = [],  // In the order that they were taken back.
-}
-
-// The waits from the start of one try of a direct report to the next. There's none after the third.
-const direct_waits = [15, 45]
-
-// A report that goes to the secretary `from` that time, unless it has been delivered.
-data DirectReport { from: Minute, tried_at: List<Minute> = [] }
-
-// It starts in the first minute in which a report to the lender would end after it's due.
-fn DirectReport.new(due: Minute) -> DirectReport { DirectReport { from: due - call_length + 1 } }
-
-fn DirectReport.next_try(self) -> Minute? {
-  latest = @tried_at.last() else return @from
-  latest + try direct_waits.get(@tried_at.size - 1)
-}
-
-spec fn DirectReport.is_ready(self, now: Minute) -> Bool {
-  match @tried_at.size {
-    0 => now >= @from
-    1 => now >= @tried_at[0] + 15
-    2 => now >= @tried_at[1] + 45
-    else => false
-  }
 }
 
 pub type Phone {
@@ -199,29 +178,7 @@ fn Phone.budget(self, club: Club, job: Job, now: Minute) -> Budget {
   Budget { caller: @id, calls: @calls_left(club) - 1, from, until: job.due - report_time }
 }
 
-// A chase comes out of the same calls and time as the list, so it spares those for the report.
-fn Phone.next_to_chase(self, club: Club, job: Job, now: Minute) -> Id? {
-  budget = @budget(club, job, now)
-  if budget.calls <= 0 or now + call_length > budget.until { return none }
-  job.to_chase.first_where(branch => {
-    @may_call(club, branch.head, now) and branch.names.any(id => not @notes.is_told(id))
-  })?.head
-}
-
-// What's left to do once the lender can't be reported to.
-fn Phone.direct_step(self, club: Club, now: Minute) -> Step {
-  direct = @direct else return :idle
-  start = max(now, direct.next_try() else return :idle)
-  if not @may_call(club, club.secretary, start) { return :idle }
-  if now < start {
-    :wait_until(start)
-  } else {
-    :dial(Dial { to: club.secretary, purpose: :direct })
-  }
-}
-
-// The list is divided afresh before each call. That's all it takes to cover for someone who didn't
-// answer or report, as the notes now count against them.
+// A member works through their job. When that has no step left, they may still owe a direct report.
 pub fn Phone.next_step(self, club: Club, now: Minute) -> Step {
   claim if result is :dial(dial) {
     @calls_made < club.members[@id].limit
@@ -269,12 +226,21 @@ pub fn Phone.next_step(self, club: Club, now: Minute) -> Step {
     }
   }
 
-  job = @job else return @direct_step(club, now)
-  if @direct is some(direct) and direct.from <= now and job.list.handed_out.is_empty() {
-    return @direct_step(club, now)
-  }
+  @job_step(club, now) else @direct_step(club, now) else :idle
+}
 
-  if @next_to_chase(club, job, now) is some(to) { return :dial(Dial { to, purpose: :chase }) }
+// Chases come first, then the list's own calls, and the report once there's nothing left to wait
+// for.
+fn Phone.job_step(self, club: Club, now: Minute) -> Step? {
+  job = try @job
+  if @has_turned_to_secretary(now) and job.list.handed_out.is_empty() { return none }
+  @chase_step(club, job, now) else @list_step(club, job, now) else @report_step(club, job, now)
+}
+
+// The list is divided afresh before each call. That's all it takes to cover for someone who didn't
+// answer or report, as the notes now count against them. Returns none if there's nobody left whom
+// this member can reach in time, and no report to wait for.
+fn Phone.list_step(self, club: Club, job: Job, now: Minute) -> Step? {
   proposals =
     planner.divide(club, @notes, job.list.in_hand, @budget(club, job, now), job.is_from_trade)
   for proposal in proposals {
@@ -289,15 +255,8 @@ pub fn Phone.next_step(self, club: Club, now: Minute) -> Step {
 
   var waits = proposals.map(proposal => proposal.ready_at)
   if job.list.next_due() is some(due) { waits.push(due) }
-  if waits.min() is some(time) {
-    return if proposals.is_empty() { :await_report(time) } else { :wait_until(time) }
-  }
-
-  // There's nobody left whom this member can reach in time, and no report to wait for.
-  to = job.report_to else return :idle
-  if now < job.next_report_at { return :wait_until(job.next_report_at) }
-  if now + call_length > job.due or not @may_call(club, to, now) { return @direct_step(club, now) }
-  :dial(Dial { to, purpose: :report })
+  time = try waits.min()
+  if proposals.is_empty() { :await_report(time) } else { :wait_until(time) }
 }
 
 // Counts a call against the limit, and returns what to say if it's answered.
@@ -430,23 +389,6 @@ fn Phone.take_list(edit self, branch: Branch, lender: Id) {
   if @follows_up { @direct = DirectReport(branch.due) }
 }
 
-// A direct report only brings a branch back if it's the secretary who has lent it.
-fn Phone.receive_report(edit self, head: Id) -> Reply {
-  if edit @job is some(job) { job.list.take_back(head) }
-  @brief_reply()
-}
-
-// A head who is chased hands over all that a report would carry, and owes nothing more.
-fn Phone.answer_chase(edit self) -> Reply {
-  @direct = none
-  Reply { takes_list: false, notes: @notes }
-}
-
-// A list is chased once, whatever comes of it.
-fn Phone.end_chase(edit self, head: Id) {
-  if edit @job is some(job) { job.to_chase.retain(branch => branch.head != head) }
-}
-
 // Ends a call that was answered. A branch only leaves this phone's hands once it's been accepted.
 pub fn Phone.hang_up(edit self, dial: Dial, reply: Reply) {
   proved require @list_allows(dial)
@@ -484,8 +426,8 @@ pub fn Phone.hang_up(edit self, dial: Dial, reply: Reply) {
   }
 }
 
-// Ends a call that got no reply.
-pub fn Phone.give_up(edit self, club: Club, dial: Dial, now: Minute) {
+// Ends a call that rang out or was cut off.
+pub fn Phone.end_failed_call(edit self, club: Club, dial: Dial, now: Minute) {
   claim @has_same_names_as(old self) and identical(@lent(), (old self).lent())
   claim if dial.purpose.gives_news() {
     @notes.has_miss(dial.to, now)
@@ -506,13 +448,8 @@ pub fn Phone.give_up(edit self, club: Club, dial: Dial, now: Minute) {
 
   match dial.purpose {
     :news | :list(_) => @notes.note_miss(dial.to, now)
-    :report => if dial.to != club.secretary and edit @direct is some(direct) {
-      direct.from = now
-    } else if edit @job is some(job) {
-      // Waiting for half of the time that's left spends few calls on someone who has gone out.
-      job.next_report_at = now + (job.due - now) / 2
-    }
-    :direct => if edit @direct is some(direct) { direct.tried_at.push(now) }
+    :report => @report_failed(club, dial.to, now)
+    :direct => @direct_report_failed(now)
     :chase => @end_chase(dial.to)
   }
 }

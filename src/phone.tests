@@ -41,7 +41,7 @@ test "the longest branch is first, and goes to another if its head doesn't answe
   dial = top.next_dial(club, 600)
   expect dial.to == 1
   _ = top.place(dial)
-  top.give_up(club, dial, 600)
+  top.end_failed_call(club, dial, 600)
   expect top.next_dial(club, 601).purpose is :list(branch) and branch.names == Set.of([2, 3])
   expect top.notes.confirmations.is_empty()
 }
@@ -88,7 +88,7 @@ test "a report that isn't answered is tried again before it's due" {
   var top = secretary(club), middle = Phone(1), last = Phone(2)
   _ = talk(club, edit top, edit middle, 600)
   _ = talk(club, edit middle, edit last, 603)
-  middle.give_up(club, middle.next_dial(club, 606), 606)
+  middle.end_failed_call(club, middle.next_dial(club, 606), 606)
   expect middle.next_step(club, 607) == :wait_until(621)
   expect talk(club, edit middle, edit top, 621) == :report
 }
