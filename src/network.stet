@@ -4,6 +4,7 @@ import ./club { Id }
 import ./exchange { Call, Exchange, InPerson }
 import ./faults { Faults, Odds }
 import ./hours { Minute, end_of_day }
+import ./phone { Step }
 import ./scenario { Absence, Meeting, Notice, Scenario, are_in_order }
 
 pub data Reclaim { at: Minute, by: Id, branch: Branch }
@@ -42,8 +43,8 @@ type Network {
   exchange: Exchange,
   faults: Faults,
   wake_at: List<Minute>,
-  holding: List<Id> = [],  // Those who found a line engaged.
-  waiting: List<Id> = [],  // Those who have a direct report to make this minute.
+  on_hold: List<Id> = [],       // Those who found a line engaged.
+  direct_queue: List<Id> = [],  // Those who have a direct report to make this minute.
   reclaims: List<Reclaim> = [],
   is_secretary_stuck: Bool = false,  // Whether her last plan could reach nobody.
 }
@@ -51,52 +52,81 @@ type Network {
 
 const asleep = end_of_day + 1
 
-// A direct report has to wait for the minute's last turn.
-fn Network.take_turn(edit self, id: Id, now: Minute, is_last: Bool = false) {
-  proved require every at, notice in @notices {
+spec fn Network.has_no_notice_after(self, now: Minute) -> Bool {
+  every at, notice in @notices {
     if at < @exchange.latest { notice.issued_at <= now }
   }
+}
 
+fn Network.can_act(self, id: Id, now: Minute) -> Bool {
+  @wake_at[id] <= now and @exchange.is_free(id, now) and not @faults.is_away(id, now)
+}
+
+// The member takes back what's overdue, and then calls, holds, queues or sleeps.
+fn Network.take_turn(edit self, id: Id, now: Minute) {
+  proved require @has_no_notice_after(now) and @exchange.is_free(id, now)
   claim @exchange.latest == old @exchange.latest and identical(@notices, old @notices)
 
-  if now < @wake_at[id] or not @exchange.is_free(id, now) or @faults.is_away(id, now) { return }
   for branch in @exchange.reclaim(id, now) { @reclaims.push(Reclaim { at: now, by: id, branch }) }
   step = @exchange.phones[id].next_step(@exchange.club, now)
-  if id == @exchange.club.secretary { @is_secretary_stuck = step is :idle | :await_report(_) }
+  @note_if_stuck(id, step)
   match step {
     :idle => @wake_at[id] = asleep
     :wait_until(time) | :await_report(time) => @wake_at[id] = time
-    :dial(dial) if dial.purpose is :direct and not is_last => @waiting.push(id)
-    :dial(dial) => if @exchange.is_free(dial.to, now) {
+    :dial(dial) if dial.purpose is :direct => @direct_queue.push(id)
+    :dial(dial) if @exchange.is_free(dial.to, now) => {
       @exchange.connect(id, dial, @faults.connection_to(dial.to, now), now)
       if @exchange.calls.last() is some(call) and call.outcome is :took_list {
         @faults.after_taking_list(call.callee, call.end)
       }
 
-      // More confirmations, misses and calls open no way to anyone, so a secretary who is stuck
-      // needn't plan again. If a direct report brings names back, they're due before it ends.
-      if not (dial.purpose is :direct and @is_secretary_stuck) { @wake_at[dial.to] = now }
-    } else {
-      @holding.push(id)
+      @wake_at[dial.to] = now
+    }
+    :dial(_) => {
+      @on_hold.push(id)
       @wake_at[id] = now + 1
     }
   }
 }
 
-// A confirmation that's new to the secretary may free a call that she had planned for later.
-fn Network.meet(edit self, member: Id, now: Minute) {
-  secretary = @exchange.club.secretary
-  is_new = not @exchange.phones[secretary].notes.is_told(member)
-  @exchange.tell_in_person(member, now)
-  if is_new and not @is_secretary_stuck { @wake_at[secretary] = now }
-}
+// If no other call has taken the secretary's line this minute, it goes to whoever in the queue
+// holds the most confirmations. The others queue again on their next turn.
+fn Network.put_direct_report_through(edit self, now: Minute) {
+  proved require @has_no_notice_after(now)
+  claim @exchange.latest == old @exchange.latest and identical(@notices, old @notices)
 
-// If no other call has taken the secretary's line, it goes to whoever holds the most confirmations.
-fn Network.next_to_ring_secretary(self, now: Minute) -> Id? {
-  if not @exchange.is_free(@exchange.club.secretary, now) { return none }
-  @waiting
+  queue = replace(edit @direct_queue, [])
+  if not @exchange.is_free(@exchange.club.secretary, now) { return }
+  first = queue
     .filter(id => @exchange.is_free(id, now))
     .min_by(id => (-@exchange.phones[id].notes.confirmations.size, id))
+  caller = first else return
+  match @exchange.phones[caller].next_step(@exchange.club, now) {
+    :dial(dial) if dial.purpose is :direct => {
+      @exchange.connect(caller, dial, @faults.connection_to(dial.to, now), now)
+      @wake_secretary_unless_stuck(now)
+    }
+    else => panic("only a call could have changed their step since they queued")
+  }
+}
+
+// A confirmation that's new to the secretary may free a call that she had planned for later.
+fn Network.meet(edit self, member: Id, now: Minute) {
+  is_new = not @exchange.phones[@exchange.club.secretary].notes.is_told(member)
+  @exchange.tell_in_person(member, now)
+  if is_new { @wake_secretary_unless_stuck(now) }
+}
+
+// The next two are only a shortcut for speed, as the secretary's plans take longest. If her last
+// one could reach nobody, more confirmations, misses and calls open no way to anyone, so she
+// needn't plan again. If a direct report brings names back, they're due before it ends, which wakes
+// her.
+fn Network.note_if_stuck(edit self, id: Id, step: Step) {
+  if id == @exchange.club.secretary { @is_secretary_stuck = step is :idle | :await_report(_) }
+}
+
+fn Network.wake_secretary_unless_stuck(edit self, now: Minute) {
+  if not @is_secretary_stuck { @wake_at[@exchange.club.secretary] = now }
 }
 
 pub fn play(scenario: Scenario, odds: Odds = Odds {}, follows_up: Bool = false) -> Day {
@@ -150,10 +180,15 @@ pub fn play(scenario: Scenario, odds: Odds = Odds {}, follows_up: Bool = false) 
     }
 
     // Those who are holding go first, or no report could reach a caller who dials without a pause.
-    for id in replace(edit network.holding, []) { network.take_turn(id, now) }
-    for id in 0..club.members.size { network.take_turn(id, now) }
-    if network.next_to_ring_secretary(now) is some(id) { network.take_turn(id, now, is_last: true) }
-    network.waiting.clear()
+    for id in replace(edit network.on_hold, []) {
+      if network.can_act(id, now) { network.take_turn(id, now) }
+    }
+
+    for id in 0..club.members.size {
+      if network.can_act(id, now) { network.take_turn(id, now) }
+    }
+
+    network.put_direct_report_through(now)
   }
 
   Day { exchange: network.exchange, reclaims: network.reclaims, silences: network.faults.silences }
