@@ -6,8 +6,10 @@ import ./club { Club, Id, Member }
 import ./faults { Odds }
 import ./hours { Hours }
 import ./network { Day, play }
-import ./samples { ClubSize, RandomDay, club_of, notice_at, random_numbers }
-import ./scenario { Absence, Meeting, Notice, Scenario }
+import ./samples {
+  ClubSize, RandomDay, club_of, notice_at, random_numbers, random_tree, scenario_of,
+}
+import ./scenario { Absence, Meeting, Scenario }
 
 fn check_calls(scenario: Scenario, day: Day) {
   calls = day.exchange.calls
@@ -242,7 +244,7 @@ test "with time and calls to spare, all are told who can be reached through peop
   for edit member in club.members { member.hours = Hours { from: 0, to: 1440 } }
   out = List.filled_by(size, id => Id(id)).filter(id => id != 0 and rng.chance(0.15))
   absences = out.map(member => Absence { member, hours: Hours { from: 0, to: 1440 } })
-  scenario = Scenario { club, notices: [Notice { issued_at: 0, text: "Moved." }], absences }
+  scenario = Scenario { ..scenario_of(club, [0]), absences }
 
   var reachable = Set<Id>.of([0])
   for _ in 0..size {
@@ -260,8 +262,7 @@ test "with time and calls to spare, all are told who can be reached through peop
 // left out.
 fn thin_club(seed: Int, size: ClubSize) -> Club {
   var rng = random.new(seed)
-  var club = club_of(List.filled(size, List<Id>()))
-  for id in 1..size { club.members[rng.below(id / 2 + 1)].knows.push(id) }
+  var club = random_tree(edit rng, size)
   for edit member in club.members { member.limit = rng.between(1, 4) }
   for edit member in club.members[1..] {
     if rng.chance(0.3) { member.hours.from = rng.between(600, 700) }
@@ -276,8 +277,7 @@ test "no call tells one person alone, where it could have told two who were neve
   size: ClubSize,
 ) {
   club = thin_club(seed, size)
-  calls =
-    play(Scenario { club, notices: [Notice { issued_at: 600, text: "Moved." }] }).exchange.calls
+  calls = play(scenario_of(club)).exchange.calls
   left_out = List
     .filled_by(size, id => Id(id))
     .filter(id => club.members[id].hours.to > 600 and not calls.any(call => call.callee == id))
@@ -289,7 +289,7 @@ test "no call tells one person alone, where it could have told two who were neve
   }
 }
 
-test "nor where it could have told them through someone who was told in person" (
+test "no call tells one person alone, where it could have told two through someone told in person" (
   seed: Int,
   size: ClubSize,
 ) {
@@ -297,12 +297,8 @@ test "nor where it could have told them through someone who was told in person" 
   var rng = random.new(~seed)
   everyone = List.filled_by(size, id => Id(id))
   met = everyone.filter(id => id != 0 and rng.chance(0.3))
-  calls = play(Scenario {
-    club,
-    notices: [Notice { issued_at: 600, text: "Moved." }],
-    meetings: met.map(member => Meeting { member, at: 600 }),
-  }).exchange.calls
-
+  meetings = met.map(member => Meeting { member, at: 600 })
+  calls = play(Scenario { ..scenario_of(club), meetings }).exchange.calls
   uncalled = everyone.filter(
     id => club.members[id].hours.to > 600 and not calls.any(call => call.callee == id)
   )
@@ -321,8 +317,7 @@ test "nor where it could have told them through someone who was told in person" 
 // Each number is known to one member, who has just the calls to ring each once and report once. So
 // a branch that goes out in pieces loses someone.
 fn exact_tree(edit rng: random.Rng, size: ClubSize) -> Club {
-  var club = club_of(List.filled(size, List<Id>()))
-  for id in 1..size { club.members[rng.below(id / 2 + 1)].knows.push(id) }
+  var club = random_tree(edit rng, size)
   for edit member in club.members { member.limit = member.knows.size + 1 }
   club
 }
@@ -349,9 +344,8 @@ test "nobody goes uncalled for the sake of a late starter, a missed call or a me
   club.members[waiter].limit += 1
   club.members[0].limit += absences.size
 
-  notices: List<Notice> = [Notice { issued_at: 600, text: "Moved." }]
   for follows_up in [false, true] {
-    day = play(Scenario { club, notices, absences, meetings }, follows_up: follows_up)
+    day = play(Scenario { ..scenario_of(club), absences, meetings }, follows_up: follows_up)
     expect draw_up(day.exchange).to_reach == []
   }
 }

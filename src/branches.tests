@@ -44,7 +44,7 @@ test "a head who missed a call gets the whole branch, ahead of a late starter" w
   expect_output(each("", "--follow-up"), input, stdout)
 }
 
-test "so does a head who was told in person" with scenarios {
+test "a head who was told in person gets the whole branch, ahead of a late starter" with scenarios {
   input = """
     secretary Ann
     member Ann 17:00-21:00 limit 4 knows Bob Cat
@@ -84,7 +84,8 @@ test "so does a head who was told in person" with scenarios {
   expect_output(each("", "--follow-up"), input, stdout)
 }
 
-test "so does a head whose lender is further down the tree" with scenarios {
+test "a told head further down the tree gets the whole branch, ahead of a late starter"
+    with scenarios {
   input = """
     secretary Ann
     member Ann 17:00-21:00 limit 10 knows Bob
@@ -163,7 +164,7 @@ test "a last call goes to someone who's already told, if they could tell two" wi
   expect_output(each("", "--follow-up"), input, stdout)
 }
 
-test "or if they could tell one who then tells another" with scenarios {
+test "a last call goes to a told member who could tell one who then tells another" with scenarios {
   input = """
     secretary Ann
     member Ann 17:00-21:00 limit 1 knows Bob Cat
@@ -199,7 +200,8 @@ test "or if they could tell one who then tells another" with scenarios {
   expect_output(each("", "--follow-up"), input, stdout)
 }
 
-test "so does the last call of someone further down" with scenarios {
+test "the last call of someone further down goes to a told member who could tell two"
+    with scenarios {
   input = """
     secretary Ann
     member Ann 17:00-21:00 limit 1 knows Bob

@@ -41,7 +41,7 @@ test "a report that rings out goes straight to the secretary" with scenarios {
   expect_output("--follow-up", input, stdout)
 }
 
-test "without the option, it's tried on the lender again" with scenarios {
+test "without --follow-up, a report that rings out is tried on the lender again" with scenarios {
   input = """
     secretary Ann
     member Ann 17:00-21:00 limit 4 knows Bob

@@ -31,7 +31,7 @@ test "someone who is told in person isn't rung, which leaves the call for anothe
   expect_output("", input, stdout)
 }
 
-test "hours, absences and numbers make no difference, and the first of two meetings counts"
+test "hours, absences and numbers make no difference to a meeting, and the first of two counts"
     with scenarios {
   input = """
     secretary Ann
@@ -65,7 +65,7 @@ test "hours, absences and numbers make no difference, and the first of two meeti
   expect_output("", input, stdout)
 }
 
-test "she may still ring them, to hand them a list" with scenarios {
+test "the secretary may ring someone whom she told in person, to hand them a list" with scenarios {
   input = """
     secretary Ann
     member Ann 17:00-21:00 limit 4 knows Bob
@@ -96,7 +96,7 @@ test "she may still ring them, to hand them a list" with scenarios {
   expect_output("", input, stdout)
 }
 
-test "someone who has the name on a list still rings, and the account shows what she had first"
+test "a head still rings someone told in person, and the account shows the first confirmation back"
     with scenarios {
   input = """
     secretary Ann
@@ -129,7 +129,7 @@ test "someone who has the name on a list still rings, and the account shows what
   expect_output("", input, stdout)
 }
 
-test "a list isn't chased if she has had the rest of its confirmations in person" with scenarios {
+test "a list isn't chased if the rest of its confirmations were given in person" with scenarios {
   input = """
     secretary Ann
     member Ann 17:00-21:00 limit 4 knows Bob

@@ -1,11 +1,5 @@
-import ./club { Club }
 import ./hours { Hours, format_time }
-import ./samples { club_of }
-import ./scenario { Absence, Meeting, Notice }
-
-fn scenario_of(club: Club, notice_times: [Minute] = [600]) -> Scenario {
-  Scenario { club, notices: notice_times.map(issued_at => Notice { issued_at, text: "Moved." }) }
-}
+import ./samples { club_of, scenario_of, with_absence, with_limits, with_meeting }
 
 fn Day.log(self) -> List<Text> {
   @exchange.calls.map(
@@ -41,11 +35,6 @@ test "a longer branch goes ahead of one whose head's hours end sooner" {
     == ["10:00 0>1 took_list", "10:03 0>2 confirmed", "10:03 1>3 confirmed", "10:06 1>0 reported"]
 }
 
-fn with_limits(take club: Club, limits: [Size]) -> Club {
-  for id, limit in limits { club.members[id].limit = limit }
-  club
-}
-
 test "a last call goes to someone who can pass the news on" {
   day = play(scenario_of(with_limits(club_of([[1, 2], [], [3, 4], [], []]), [1, 5, 4, 0, 0])))
   expect day.log()
@@ -53,7 +42,7 @@ test "a last call goes to someone who can pass the news on" {
   expect day.told() == [2, 3, 4]
 }
 
-test "so does the last call of someone further down" {
+test "the last call of someone further down goes to someone who can pass the news on" {
   day = play(scenario_of(with_limits(club_of([[1], [2, 3], [], [4], []]), [1, 2, 9, 2, 0])))
   expect day.exchange.calls[0].purpose
     == :list(Branch { head: 1, names: Set.of([1, 3, 4]), due: 649, is_from_trade: true })
@@ -101,12 +90,8 @@ test "the last call of the day may end at midnight" {
   expect play(scenario_of(club, [1437])).log() == ["23:57 0>1 confirmed"]
 }
 
-fn with_absence(club: Club, member: Id, from: Minute, to: Minute) -> Scenario {
-  Scenario { ..scenario_of(club), absences: [Absence { member, hours: Hours { from, to } }] }
-}
-
 test "another member takes over for one who doesn't answer, who is tried again later" {
-  day = play(with_absence(club_of([[1, 2], [3], [3], []]), 1, 600, 630))
+  day = play(with_absence(scenario_of(club_of([[1, 2], [3], [3], []])), 1, 600, 630))
   expect day.log() == [
     "10:00 0>1 no_answer",
     "10:01 0>2 took_list",
@@ -122,7 +107,7 @@ test "another member takes over for one who doesn't answer, who is tried again l
 test "a helper who leads to nobody doesn't use up the call for a retry" {
   var club = club_of([[1, 2], [3], [], []], limit: 3)
   club.members[3].hours = Hours { from: 0, to: 60 }
-  expect play(with_absence(club, 2, 600, 610)).log()
+  expect play(with_absence(scenario_of(club), 2, 600, 610)).log()
     == ["10:00 0>1 confirmed", "10:03 0>2 no_answer", "10:18 0>2 confirmed"]
 }
 
@@ -130,7 +115,7 @@ test "waiting for someone whose hours start late doesn't use up the time for a r
   var club = club_of([[1, 2], [], []])
   club.members[1].hours.to = 700
   club.members[2].hours.from = 900
-  expect play(with_absence(club, 1, 600, 610)).log()
+  expect play(with_absence(scenario_of(club), 1, 600, 610)).log()
     == ["10:00 0>1 no_answer", "10:15 0>1 confirmed", "15:00 0>2 confirmed"]
 }
 
@@ -138,7 +123,7 @@ test "waiting for someone whose hours start late doesn't use up the time for a r
 test "a helper who leads to nobody doesn't stop a reclaimed name from going another way" {
   var club = club_of([[1, 2, 3], [4], [5], [4], [], []], limit: 4)
   club.members[5].hours = Hours { from: 0, to: 60 }
-  expect play(with_absence(club, 1, 602, 1440)).told() == [1, 2, 3, 4]
+  expect play(with_absence(scenario_of(club), 1, 602, 1440)).told() == [1, 2, 3, 4]
 }
 
 // Both 1 and 2 know 3, but 1's hours are over before 3 could call 4.
@@ -151,7 +136,7 @@ test "a helper whose hours end too soon doesn't hide one who has the time" {
 }
 
 test "a silent member's list is reclaimed, and the confirmations below them are rescued" {
-  day = play(with_absence(club_of([[1, 2], [3], [3], [4], []]), 1, 606, 1440))
+  day = play(with_absence(scenario_of(club_of([[1, 2], [3], [3], [4], []])), 1, 606, 1440))
   expect day.reclaims.map(reclaim => (reclaim.by, reclaim.branch.head)) == [(0, 1)]
   expect day.told() == [1, 2, 3, 4]
   expect day.exchange.phones[0].notes.confirmations[3].caller == 1
@@ -163,8 +148,7 @@ test "misses that different callers have noted add up" {
   var club = club_of([[1, 2], [3], [3], []])
   club.members[2].limit = 2
   club.members[2].hours.from = 645
-  var scenario = with_absence(club, 3, 0, 1440)
-  scenario.absences.push(Absence { member: 1, hours: Hours { from: 604, to: 650 } })
+  scenario = with_absence(with_absence(scenario_of(club), 3, 0, 1440), 1, 604, 650)
   expect play(scenario).log().filter(line => line.contains(">3"))
     == ["10:03 1>3 no_answer", "10:48 2>3 no_answer", "11:33 1>3 no_answer"]
 }
@@ -172,9 +156,8 @@ test "misses that different callers have noted add up" {
 test "a lender who is out until midnight doesn't come back to reclaim a list" {
   var club = club_of([[1], [2], [3], []])
   for edit member in club.members { member.hours.to = end_of_day }
-  hours = Hours { from: 1416, to: end_of_day }
   var scenario = scenario_of(club, [1410])
-  scenario.absences = [Absence { member: 1, hours }, Absence { member: 2, hours }]
+  for member in [1, 2] { scenario = with_absence(scenario, member, 1416, end_of_day) }
   expect play(scenario).reclaims.map(reclaim => (reclaim.at, reclaim.by)) == [(end_of_day, 0)]
 }
 
@@ -200,7 +183,7 @@ fn followed_up(scenario: Scenario, from: Minute) -> List<Text> {
 
 // Member 1's report is due at 10:36, so the list is still out when the direct report comes.
 test "a report to the secretary is retried until it's too late, and a direct one counts for it" {
-  scenario = with_absence(club_of([[1], [2], []]), 0, 605, 633)
+  scenario = with_absence(scenario_of(club_of([[1], [2], []])), 0, 605, 633)
   expect followed_up(scenario, 606) == [
     "10:06 1>0 report no_answer",
     "10:21 1>0 report no_answer",
@@ -213,7 +196,7 @@ test "a report to the secretary is retried until it's too late, and a direct one
 
 test "a direct report has to fit both people's hours" {
   ends_at = each(702, 703)
-  var scenario = with_absence(club_of([[1], [2], [3], []]), 2, 607, 700)
+  var scenario = with_absence(scenario_of(club_of([[1], [2], [3], []])), 2, 607, 700)
   scenario.club.members[each(0, 2)].hours.to = ends_at
   expect followed_up(scenario, 600).any(line => line.contains("direct")) == (ends_at == 703)
 }
@@ -221,7 +204,7 @@ test "a direct report has to fit both people's hours" {
 test "a direct report counts toward the caller's limit" {
   limit = each(2, 3)
   club = with_limits(club_of([[1], [2], [3], []]), [1, 9, limit, 0])
-  expect followed_up(with_absence(club, 1, 606, 1440), 610)
+  expect followed_up(with_absence(scenario_of(club), 1, 606, 1440), 610)
     == if limit == 3 { ["10:10 2>0 direct reported"] } else { [] }
 }
 
@@ -229,7 +212,7 @@ test "a direct report counts toward the caller's limit" {
 test "chases go in the order that the lists were taken back, ahead of other calls" {
   var club = with_limits(club_of([[1, 2, 3], [4], [5], [], [], []]), [9, 2, 2, 0, 0, 0])
   club.members[3].hours.from = 650
-  expect followed_up(with_absence(club, 0, 606, 650), 650)
+  expect followed_up(with_absence(scenario_of(club), 0, 606, 650), 650)
     == ["10:50 0>1 chase collected", "10:53 0>2 chase collected", "10:56 0>3 news confirmed"]
 }
 
@@ -237,7 +220,7 @@ test "chases go in the order that the lists were taken back, ahead of other call
 test "a chase spares the call and the last six minutes for the lender's own report" {
   (limit, back_at, is_chased) = each((3, 640, true), (3, 641, false), (2, 640, false))
   club = with_limits(club_of([[1], [2], [3], []]), [1, limit, 2, 0])
-  expect followed_up(with_absence(club, 1, 606, back_at), back_at)
+  expect followed_up(with_absence(scenario_of(club), 1, 606, back_at), back_at)
     == if is_chased {
       ["10:40 1>2 chase collected", "10:43 1>0 report reported"]
     } else {
@@ -247,13 +230,13 @@ test "a chase spares the call and the last six minutes for the lender's own repo
 
 // Member 1's report is due at 10:36, when they'd ring the secretary if she hadn't rung first.
 test "a head whose report is collected owes nothing more" {
-  scenario = with_absence(club_of([[1], [2], []]), 1, 606, 636)
+  scenario = with_absence(scenario_of(club_of([[1], [2], []])), 1, 606, 636)
   expect followed_up(scenario, 606) == ["10:36 0>1 chase collected"]
 }
 
 // Member 1's report is due at 10:36. Waiting for that would count as a miss.
 test "the secretary divides the names that a direct report brings back, at once" {
-  scenario = with_absence(club_of([[1], [2], []]), 1, 603, 634)
+  scenario = with_absence(scenario_of(club_of([[1], [2], []])), 1, 603, 634)
   expect followed_up(scenario, 603) == [
     "10:34 1>0 direct reported",
     "10:37 0>1 list took_list",
@@ -265,14 +248,9 @@ test "the secretary divides the names that a direct report brings back, at once"
 // 1 and 2 both come back at 10:45, as 2's report to 3 falls due. 2 holds the more confirmations.
 test "a member who is being chased doesn't keep the secretary's line from the next in turn" {
   var scenario = scenario_of(club_of([[3], [4], [5, 6], [1, 2], [], [], []]))
-  scenario.absences = [1, 2].map(member => Absence { member, hours: Hours { from: 612, to: 645 } })
+  for member in [1, 2] { scenario = with_absence(scenario, member, 612, 645) }
   expect followed_up(scenario, 645)[..2]
     == ["10:45 3>2 chase collected", "10:45 1>0 direct reported"]
-}
-
-fn with_meeting(take scenario: Scenario, member: Id, at: Minute) -> Scenario {
-  scenario.meetings.push(Meeting { member, at })
-  scenario
 }
 
 // Member 1 is handed 3, 4 and 5 in place of 2. They know 4 too, whose hours may be ending.
@@ -297,14 +275,15 @@ test "what's confirmed in person is the notice of that minute, and a correction 
   expect day.told().has(1) == (at >= 700)
 }
 
-// In these two, the secretary has no call left for the correction at 10:02.
+// The secretary has no call left for the correction at 10:02.
 test "someone who is told of a correction in person stops spreading the old notice" {
   club = with_limits(club_of([[1], [2, 3], [], []]), [1])
   day = play(with_meeting(scenario_of(club, [600, 602]), 1, 606), follows_up: each(false, true))
   expect day.log() == ["10:00 0>1 took_list", "10:03 1>2 confirmed"] and day.told() == [1]
 }
 
-test "they don't confirm the old notice afterward" {
+// The secretary has no call left for the correction at 10:02.
+test "someone who is told of a correction in person doesn't confirm the old notice afterward" {
   club = with_limits(club_of([[1], [2, 3], [], []]), [1])
   day = play(with_meeting(scenario_of(club, [600, 602]), 2, 603))
   expect day.log() == ["10:00 0>1 took_list", "10:03 1>2 outdated"] and day.told() == [2]
@@ -321,6 +300,6 @@ test "the secretary keeps the confirmation that she had first" {
 }
 
 test "meeting the head of a list doesn't stand for their report" {
-  day = play(with_meeting(with_absence(club_of([[1], [2], []]), 1, 606, 1440), 1, 610))
+  day = play(with_meeting(with_absence(scenario_of(club_of([[1], [2], []])), 1, 606, 1440), 1, 610))
   expect day.told() == [1] and day.reclaims.map(reclaim => reclaim.at) == [636]
 }

@@ -6,14 +6,14 @@ import ./calling_list { Branch }
 import ./club { Club, Id }
 import ./exchange { Call }
 import ./faults { Odds }
-import ./hours { Hours, Minute }
+import ./hours { Minute }
 import ./network { Day, play }
 import ./notes { Confirmation, Notes }
 import ./phone { Dial, Step }
 import ./plain_plan { plain_divide }
 import ./planner { divide }
-import ./samples { RandomDay, club_of }
-import ./scenario { Absence, Notice, Scenario }
+import ./samples { RandomDay, club_of, scenario_of, with_absence }
+import ./scenario { Absence, Scenario }
 
 // A list that a member answers for.
 data Duty {
@@ -457,7 +457,9 @@ test "a lender who comes back too late to take a list back still rings the secre
 }
 
 // With calls to spare and much bad luck, many members compete for the secretary's line.
-test "so do they when many reports have to be followed up" (given: RandomDay) {
+test "each member does what the rules say when many reports have to be followed up" (
+  given: RandomDay,
+) {
   var scenario = RandomDay { ..given, size: 30, is_late: false }.scenario()
   for edit member in scenario.club.members { member.limit += 8 }
   odds = Odds { no_answer: 25, cut_off: 10, go_silent: 5, seed: given.seed }
@@ -468,15 +470,8 @@ test "so do they when many reports have to be followed up" (given: RandomDay) {
 // reporting.
 test "a lender who is out when a report falls due takes the list back on their return" {
   (back_at, reclaimed_at) = each((639, some(639)), (640, some(640)), (649, some(649)), (650, none))
-  scenario = Scenario {
-    club: club_of([[1], [2], [3], []]),
-    notices: [Notice { issued_at: 600, text: "Moved." }],
-    absences: [
-      Absence { member: 2, hours: Hours { from: 606, to: 1440 } },
-      Absence { member: 1, hours: Hours { from: 610, to: back_at } },
-    ],
-  }
-
+  chain = scenario_of(club_of([[1], [2], [3], []]))
+  scenario = with_absence(with_absence(chain, 2, 606, 1440), 1, 610, back_at)
   day = play(scenario)
   expect day.reclaims.first_where(reclaim => reclaim.by == 1)?.at == reclaimed_at
   check_day(scenario, day)

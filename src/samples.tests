@@ -14,6 +14,27 @@ pub fn club_of(knows: [List<Size>], limit: Size = 9) -> Club {
   Club { members, secretary: 0 }
 }
 
+// Sets the limits of the first few members.
+pub fn with_limits(take club: Club, limits: [Size]) -> Club {
+  for id, limit in limits { club.members[id].limit = limit }
+  club
+}
+
+// A day with a notice at each of these times.
+pub fn scenario_of(club: Club, notice_times: [Minute] = [600]) -> Scenario {
+  Scenario { club, notices: notice_times.map(issued_at => Notice { issued_at, text: "Moved." }) }
+}
+
+pub fn with_absence(take scenario: Scenario, member: Id, from: Minute, to: Minute) -> Scenario {
+  scenario.absences.push(Absence { member, hours: Hours { from, to } })
+  scenario
+}
+
+pub fn with_meeting(take scenario: Scenario, member: Id, at: Minute) -> Scenario {
+  scenario.meetings.push(Meeting { member, at })
+  scenario
+}
+
 pub type ClubSize = Int where 1 <= it <= 30
 type Chance = Int where 0 <= it <= 40
 
@@ -21,6 +42,13 @@ type Chance = Int where 0 <= it <= 40
 pub fn random_numbers(edit rng: random.Rng, size: ClubSize) -> List<List<Id>> {
   everyone = List.filled_by(size, id => Id(id))
   List.filled_by(size, _ => rng.sample(everyone, rng.between(1, 4)))
+}
+
+// A club in which each number but the secretary's is known to just one member.
+pub fn random_tree(edit rng: random.Rng, size: ClubSize) -> Club {
+  var club = club_of(List.filled(size, List<Id>()))
+  for id in 1..size { club.members[rng.below(id / 2 + 1)].knows.push(id) }
+  club
 }
 
 fn random_scenario(seed: Int, size: ClubSize) -> Scenario {
