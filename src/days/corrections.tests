@@ -1,6 +1,36 @@
 // Days on which a later notice replaces the first.
 import server/scenarios
-import ./helpers { expect_output }
+import ../hours { end_of_day }
+import ../network { play }
+import ../samples { club_of, scenario_of, with_limits, with_meeting }
+import ./helpers { expect_output, log_of, told_on }
+
+test "a correction is spread afresh, with the calls that are left" {
+  club = club_of([[1], [2], []], limit: each(3, 4))
+  day = play(scenario_of(club, [600, 700]))
+  expect told_on(day) == if club.members[1].limit == 4 { [1, 2] } else { [1] }
+  expect day.exchange.phones[0].notes.notice == 2
+}
+
+test "what's confirmed in person is the notice of that minute, and a correction voids it" {
+  at = each(600, 699, 700, end_of_day)
+  day = play(with_meeting(scenario_of(club_of([[], []]), [600, 700]), 1, at))
+  expect told_on(day).has(1) == (at >= 700)
+}
+
+// The secretary has no call left for the correction at 10:02.
+test "someone who is told of a correction in person stops spreading the old notice" {
+  club = with_limits(club_of([[1], [2, 3], [], []]), [1])
+  day = play(with_meeting(scenario_of(club, [600, 602]), 1, 606), follows_up: each(false, true))
+  expect log_of(day) == ["10:00 0>1 took_list", "10:03 1>2 confirmed"] and told_on(day) == [1]
+}
+
+// The secretary has no call left for the correction at 10:02.
+test "someone who is told of a correction in person doesn't confirm the old notice afterward" {
+  club = with_limits(club_of([[1], [2, 3], [], []]), [1])
+  day = play(with_meeting(scenario_of(club, [600, 602]), 2, 603))
+  expect log_of(day) == ["10:00 0>1 took_list", "10:03 1>2 outdated"] and told_on(day) == [2]
+}
 
 test "a member who spent their calls on the old notice can't take the new list" with scenarios {
   input = """

@@ -1,6 +1,32 @@
-// Whole days with `told` lines, through the real main.
+// Days on which the secretary tells people in person.
 import server/scenarios
-import ./days/helpers { expect_output }
+import ../network { play }
+import ../samples { club_of, scenario_of, with_absence, with_limits, with_meeting }
+import ./helpers { expect_output, log_of, told_on }
+
+// Her one call is kept for 2 and 3 at 10:30, when 1's hours are over.
+test "telling someone in person frees the call that was kept for them, at once" {
+  var club = with_limits(club_of([[1, 2], [], [3], []]), [1, 5, 2, 0])
+  club.members[1].hours.to = 620
+  club.members[2].hours.from = 630
+  day = play(with_meeting(with_meeting(scenario_of(club), 2, 610), 3, 610))
+  expect log_of(day) == ["10:10 0>1 confirmed"] and told_on(day) == [1, 2, 3]
+}
+
+// Member 2 confirms to 1 at 10:03, and 1's report starts at 10:06.
+test "the secretary keeps the confirmation that she had first" {
+  at = each(605, 606, 607)
+  scenario = scenario_of(club_of([[1], [2], []]))
+  day = play(with_meeting(scenario, 2, at))
+  mark = day.exchange.phones[0].notes.confirmations[2]
+  expect (mark.is_in_person, mark.at) == if at <= 606 { (true, at) } else { (false, 603) }
+  expect log_of(day) == log_of(play(scenario))
+}
+
+test "meeting the head of a list doesn't stand for their report" {
+  day = play(with_meeting(with_absence(scenario_of(club_of([[1], [2], []])), 1, 606, 1440), 1, 610))
+  expect told_on(day) == [1] and day.reclaims.map(reclaim => reclaim.at) == [636]
+}
 
 test "someone who is told in person isn't rung, which leaves the call for another" with scenarios {
   input = """

@@ -1,6 +1,89 @@
-// Whole days with `--follow-up`, through the real main.
+// Days on which reports go astray, and `--follow-up` brings direct reports and chases.
 import server/scenarios
-import ./days/helpers { expect_output }
+import ../hours { Minute, format_time }
+import ../network { play }
+import ../samples { club_of, scenario_of, with_absence, with_limits }
+import ../scenario { Scenario }
+import ./helpers { expect_output }
+
+// The calls from this time on, on a day with follow-up.
+fn followed_up(scenario: Scenario, from: Minute) -> List<Text> {
+  play(scenario, follows_up: true).exchange.calls.filter(call => call.start >= from).map(call => {
+    "{format_time(call.start)} {call.caller}>{call.callee} {call.purpose.name} {call.outcome.name}"
+  })
+}
+
+// Member 1's report is due at 10:36, so the list is still out when the direct report comes.
+test "a report to the secretary is retried until it's too late, and a direct one counts for it" {
+  scenario = with_absence(scenario_of(club_of([[1], [2], []])), 0, 605, 633)
+  expect followed_up(scenario, 606) == [
+    "10:06 1>0 report no_answer",
+    "10:21 1>0 report no_answer",
+    "10:28 1>0 report no_answer",
+    "10:32 1>0 report no_answer",
+    "10:34 1>0 direct reported",
+  ]
+  expect play(scenario, follows_up: true).reclaims.is_empty()
+}
+
+test "a direct report has to fit both people's hours" {
+  ends_at = each(702, 703)
+  var scenario = with_absence(scenario_of(club_of([[1], [2], [3], []])), 2, 607, 700)
+  scenario.club.members[each(0, 2)].hours.to = ends_at
+  expect followed_up(scenario, 600).any(line => line.contains("direct")) == (ends_at == 703)
+}
+
+test "a direct report counts toward the caller's limit" {
+  limit = each(2, 3)
+  club = with_limits(club_of([[1], [2], [3], []]), [1, 9, limit, 0])
+  expect followed_up(with_absence(scenario_of(club), 1, 606, 1440), 610)
+    == if limit == 3 { ["10:10 2>0 direct reported"] } else { [] }
+}
+
+// Both heads spend their last call on a report that rings out.
+test "chases go in the order that the lists were taken back, ahead of other calls" {
+  var club = with_limits(club_of([[1, 2, 3], [4], [5], [], [], []]), [9, 2, 2, 0, 0, 0])
+  club.members[3].hours.from = 650
+  expect followed_up(with_absence(scenario_of(club), 0, 606, 650), 650)
+    == ["10:50 0>1 chase collected", "10:53 0>2 chase collected", "10:56 0>3 news confirmed"]
+}
+
+// Member 2's report is due at 10:39, and 1's own at 10:49.
+test "a chase spares the call and the last six minutes for the lender's own report" {
+  (limit, back_at, is_chased) = each((3, 640, true), (3, 641, false), (2, 640, false))
+  club = with_limits(club_of([[1], [2], [3], []]), [1, limit, 2, 0])
+  expect followed_up(with_absence(scenario_of(club), 1, 606, back_at), back_at)
+    == if is_chased {
+      ["10:40 1>2 chase collected", "10:43 1>0 report reported"]
+    } else {
+      ["{format_time(back_at)} 1>0 report reported"]
+    }
+}
+
+// Member 1's report is due at 10:36, when they'd ring the secretary if she hadn't rung first.
+test "a head whose report is collected owes nothing more" {
+  scenario = with_absence(scenario_of(club_of([[1], [2], []])), 1, 606, 636)
+  expect followed_up(scenario, 606) == ["10:36 0>1 chase collected"]
+}
+
+// Member 1's report is due at 10:36. Waiting for that would count as a miss.
+test "the secretary divides the names that a direct report brings back, at once" {
+  scenario = with_absence(scenario_of(club_of([[1], [2], []])), 1, 603, 634)
+  expect followed_up(scenario, 603) == [
+    "10:34 1>0 direct reported",
+    "10:37 0>1 list took_list",
+    "10:40 1>2 news confirmed",
+    "10:43 1>0 report reported",
+  ]
+}
+
+// 1 and 2 both come back at 10:45, as 2's report to 3 falls due. 2 holds the more confirmations.
+test "a member who is being chased doesn't keep the secretary's line from the next in turn" {
+  var scenario = scenario_of(club_of([[3], [4], [5, 6], [1, 2], [], [], []]))
+  for member in [1, 2] { scenario = with_absence(scenario, member, 612, 645) }
+  expect followed_up(scenario, 645)[..2]
+    == ["10:45 3>2 chase collected", "10:45 1>0 direct reported"]
+}
 
 test "a report that rings out goes straight to the secretary" with scenarios {
   input = """
