@@ -69,7 +69,9 @@ more time. Both rules go by the calls and minutes that they have where they are.
 - A direct report gets the secretary's line only in a minute when no other call does, her own
   included, and the member can be rung meanwhile. Of those waiting, whoever holds the most
   confirmations goes first, and then whoever is first in the file. It moves no names between lists,
-  except that it counts as the report on a list that she lent herself and that's still out.
+  except that it counts as the report on a list that she lent herself and that's still out. One that
+  rings out or is cut off is tried again 15 minutes after the first try began, and 45 after the
+  second began.
 - With `--follow-up`, a lender chases the lists that they take back, in that order and ahead of
   their other calls, and holds if the line is engaged. The secretary does so even if the head's
   direct report came after she took the list back. There's no chase if, when its turn comes, the
@@ -82,7 +84,6 @@ more time. Both rules go by the calls and minutes that they have where they are.
   reason on the secretary's list.
 
 ### Corrections
-- Each correction voids all earlier confirmations, including those given in person.
 - Those who haven't heard of a correction go on spreading the old notice, and nobody checks for one
   before a late call. They drop their list and its report when they're told of it in person, or in
   any kind of call with someone who has heard. Hearing that there's a newer notice isn't being told
@@ -90,6 +91,7 @@ more time. Both rules go by the calls and minutes that they have where they are.
 
 ### Telling someone in person
 - They confirm the notice that's the latest in that minute, even if it's issued in the same minute.
+  A later correction voids that, like any other confirmation.
 - The secretary counts them as told from that minute, ahead of any call that starts in it. If that's
   news to her, she plans afresh as soon as she's in and off the phone. She doesn't ring them just
   for the news, but may to hand them a list.
@@ -100,10 +102,8 @@ more time. Both rules go by the calls and minutes that they have where they are.
   the first notice.
 
 ### What's printed
-- The secretary marks someone as told once the confirmation has got back to her. Someone whose
-  confirmation was lost on the way is still on her list.
-- The account shows the confirmation that she had first, which may not be the first that was given.
-  She has what a call brings from the minute that it starts.
+- The account shows the confirmation that the secretary had first, which may not be the first that
+  was given. She has what a call brings from the minute that it starts.
 - The reason beside each name on her list comes from the whole schedule, so it may be more than she
   could know. It counts an older notice that was confirmed in person, as in
   `nobody has their number, and last confirmed notice 1`.

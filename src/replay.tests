@@ -1,6 +1,6 @@
 // Follows the record of a day a minute at a time, working out what each member has been told and
 // handed. That says what they should do next, so it catches what's done late or never, as well as
-// what's done wrong. It's written from NOTES.md, and shares no code with the phones.
+// what's done wrong. It's written from README.md and NOTES.md, and shares no code with the phones.
 import ./budget { Budget }
 import ./calling_list { Branch }
 import ./club { Club, Id }
