@@ -17,6 +17,7 @@ data Paper {
   is_from_trade: Bool,
   calls: List<PaperCall> = [],
   held: List<PaperCall> = [],  // A call to someone who is being passed over only holds its minutes.
+  first_spare: Size = 0,       // Where the calls of this round's last pass begin.
 }
 
 fn Paper.calls_by(self, id: Id) -> List<PaperCall> { @calls.filter(call => call.caller == id) }
@@ -188,6 +189,7 @@ fn Paper.add_way_through_helpers(edit self, distances: Map<Id, Int>) {
 }
 
 fn Paper.use_everyones_spare_calls(edit self, distances: Map<Id, Int>) {
+  @first_spare = @calls.size
   while @best_call(distances, 0, choice => @is_sure(choice)) is some(call) {
     @calls.push(call)
     if not @notes.is_told(call.callee) { continue }
@@ -240,7 +242,9 @@ fn Paper.instead_of(self, call: PaperCall, head: Id) -> List<PaperCall>? {
         or (@calls_left(head) >= 2 and seconds.any(second => second.callee != first.callee))
     })
 
-    best = firsts.min_by(first => (first.end, -@calls_left(first.callee), freed == first.callee))
+    // Whoever loses the call loses a tie too, unless it was one of the spare calls.
+    loser: Id? = if @calls[@first_spare..].has(call) { none } else { freed }
+    best = firsts.min_by(first => (first.end, -@calls_left(first.callee), loser == first.callee))
     if best is some(first) { return [traded, first] }
   }
 

@@ -2,7 +2,7 @@ import random
 import ./hours { Hours }
 import ./notes { Confirmation }
 import ./plain_plan { plain_divide }
-import ./samples { club_of, random_numbers }
+import ./samples { club_of, random_numbers, with_limits }
 
 // Member 0 divides the whole club at 10:00.
 fn plan(club: Club, notes: Notes = Notes(), calls: Int = 9) -> List<Proposal> {
@@ -114,6 +114,21 @@ test "a trade goes to someone untold ahead of a helper" {
 test "two helpers aren't traded for each other without end" {
   club = club_of([[1, 2, 3], [], [1, 4], [1, 4], [5], []], limit: 2)
   expect shape(plan(club, told([2, 3]), calls: 1)) == "2:[2, 4, 5]"
+}
+
+// Member 1 is a dead end, so 7 is rung with a leftover call, and rings 2 with a spare one. That's
+// traded for helper 3, who keeps their first minutes for 2, and so is due three minutes later.
+test "a member who is displaced from a spare call keeps their place in a helper's numbers" {
+  knows: List<List<Id>> = [[1, 7], [5], [], [2, 4, 6], [], [], [], [2, 3]]
+  var club = with_limits(club_of(knows), [0, 9, 0, 3, 0, 0, 0, 2])
+  club.members[5].hours.to = 601
+  var notes = told([1, 3])
+  notes.note_miss(7, 500)
+  names = Set<Id>.of([1, 2, 3, 4, 5, 6, 7])
+  budget = Budget { caller: 0, calls: 1, from: 600, until: 1200 }
+  proposals = divide(club, notes, names, budget, is_from_trade: true)
+  expect shape(proposals) == "7:[3, 4, 6, 7]" and proposals[0].branch.due == 655
+  expect proposals == plain_divide(club, notes, names, budget, is_from_trade: true)
 }
 
 // What member 0 has to plan with.

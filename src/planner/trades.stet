@@ -72,6 +72,8 @@ fn Plan.find_two_by_helper(self, helper: Budget, displaced: Id) -> (Id, Minute)?
     }
   }
 
+  // A tie goes to the earlier name. The displaced member is last, unless they only joined the plan
+  // after the leads were found.
   choices.min_by(((id, start)) => (start, -spare_calls(@club, @notes, id)))
 }
 
