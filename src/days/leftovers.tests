@@ -1,5 +1,6 @@
 // Days on which a dead end or a late starter would leave someone uncalled, but for the calls that a
-// plan has left over.
+// plan has left over. No report goes astray on the days that are printed, so
+// `--follow-up` makes no difference to them.
 import server/scenarios
 import ../hours { Hours }
 import ../network { play }

@@ -1,5 +1,6 @@
 // Days on which calls are scarce, so that a call that tells one may be traded for one that tells
-// two.
+// two. No report goes astray on the days that are printed, so
+// `--follow-up` makes no difference to them.
 import server/scenarios
 import ../calling_list { Branch }
 import ../hours { Hours }

@@ -1,6 +1,6 @@
-// How a plan spends the calls that its rehearsal left over. A rehearsal gives calls to helpers who
-// lead to nobody, and early minutes to people who could wait, so it leaves out some whom it
-// needn't.
+// How a plan spends the calls that its rehearsal left over. A rehearsal can leave people out for no
+// good reason, by giving calls to helpers who lead to nobody, and early minutes to those who could
+// wait. Once the dead ends are dropped, their calls can be used again.
 part of planner
 
 // Each pass reaches people whom the others can't.

@@ -1,5 +1,5 @@
-// What `make_plan` claims of every plan, as spec functions. They have their own numbers, and
-// must stay apart from the code that they check.
+// What `make_plan` claims of every plan, as spec functions. They have their own numbers, and must
+// stay apart from the code that they check.
 part of planner
 
 // The rule on spare calls: nobody in the plan could tell one more.
