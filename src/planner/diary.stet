@@ -17,10 +17,12 @@ pub type Diary {
 // Whether calls that start at these times would run into each other.
 pub spec fn overlap(start: Int, other: Int) -> Bool { start - 3 < other < start + 3 }
 
-// Whether a call could start then.
-pub spec fn Diary.is_free(self, start: Int) -> Bool {
-  @done_at <= start or any gap in @gaps { gap.from <= start and start + 3 <= gap.to }
+spec fn have_room(gaps: [Hours], start: Int) -> Bool {
+  any gap in gaps { gap.from <= start and start + 3 <= gap.to }
 }
+
+// Whether a call could start then.
+pub spec fn Diary.is_free(self, start: Int) -> Bool { @done_at <= start or have_room(@gaps, start) }
 
 pub fn Diary.new(from: Minute) -> Diary {
   claim every time: Minute { result.is_free(time) == (from <= time) }
@@ -48,20 +50,27 @@ fn add_gap(edit gaps: List<Hours>, from: Minute, to: Minute) {
   if from + call_length <= to { gaps.push(Hours { from, to }) }
 }
 
+// Leaves what each gap has before and after a call that starts then.
+fn cut_out(edit gaps: List<Hours>, start: Minute) {
+  claim every time: Minute {
+    have_room(gaps, time) == (have_room(old gaps, time) and not overlap(start, time))
+  }
+
+  for gap in replace(edit gaps, []) {
+    add_gap(edit gaps, gap.from, min(gap.to, start))
+    add_gap(edit gaps, max(gap.from, start + call_length), gap.to)
+  }
+}
+
 // Takes the minutes for a call that starts then.
 pub fn Diary.book(edit self, start: Minute) {
   claim every time: Minute {
     @is_free(time) == ((old self).is_free(time) and not start - 3 < time < start + 3)
   }
 
-  end = start + call_length
-  for gap in replace(edit @gaps, []) {
-    add_gap(edit @gaps, gap.from, min(gap.to, start))
-    add_gap(edit @gaps, max(gap.from, end), gap.to)
-  }
-
+  cut_out(edit @gaps, start)
   add_gap(edit @gaps, @done_at, start)
-  @done_at = max(@done_at, end)
+  @done_at = max(@done_at, start + call_length)
   @booked.push_unique(start)
 }
 
