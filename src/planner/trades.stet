@@ -176,6 +176,7 @@ fn Plan.trade_minute(
   if lone.is_empty() { return passed_over }
   var diary = @stops[caller].diary.without(planned)
   for done, head in heads {
+    // Until there's a trade, none of the heads that were tried tells two in a free minute.
     invariant if passed_over.is_empty() { @has_no_trade(@stops[caller], planned, heads[..done]) }
     invariant if passed_over.is_empty() {
       identical(self, old self) and every time: Minute {
