@@ -15,10 +15,12 @@ awk 'BEGIN {
   print "notice 09:30 The picnic has moved again."
 }' > club
 
-# Runs the club with these options, and writes the number who were told to the file `told`.
+# Takes a name for the day, and its options. Writes what's printed to NAME.out, and the number who were told to NAME.told.
 audit_day() {
-  "$PROGRAM" club "$@" > out
-  awk '
+  day=$1
+  shift
+  "$PROGRAM" club "$@" > "$day.out"
+  awk -v told_file="$day.told" '
     function minutes(time) { return substr(time, 1, 2) * 60 + substr(time, 4, 2) }
     function fail(why) { print why ": " $0; has_failed = 1; exit 1 }
     function check_line(name, start, end) {
@@ -50,26 +52,35 @@ audit_day() {
     END {
       if (has_failed) exit 1
       print told " told, of " listed " listed"
-      print told + 0 > "told"
+      print told + 0 > told_file
       if (listed != 99999) exit 1
     }
-  ' club out
+  ' club "$day.out"
 }
 
-audit_day
-[ "$(cat told)" -ge 90000 ]
+# The days run side by side, as they take over a minute in turn.
+bad_luck="--no-answer 5 --cut-off 1 --go-silent 1"
+audit_day perfect &
+audits=$!
+for seed in 1 2 3; do
+  audit_day "bad$seed" $bad_luck --seed "$seed" &
+  audits="$audits $!"
+done
+audit_day followed_up $bad_luck --follow-up &
+audits="$audits $!"
+
+failures=0
+for audit in $audits; do wait "$audit" || failures=$((failures + 1)); done
+[ "$failures" = 0 ]
+
+[ "$(cat perfect.told)" -ge 90000 ]
 
 # One lost report can cost half the club, so bad days are judged by their average. The first also
 # has a floor of its own, so that the others can't hide its ruin.
-total=0
-for seed in 1 2 3; do
-  audit_day --no-answer 5 --cut-off 1 --go-silent 1 --seed "$seed"
-  if [ "$seed" = 1 ]; then [ "$(cat told)" -ge 50000 ]; fi
-  total=$((total + $(cat told)))
-done
+[ "$(cat bad1.told)" -ge 50000 ]
+total=$(($(cat bad1.told) + $(cat bad2.told) + $(cat bad3.told)))
 [ $((total / 3)) -ge 50000 ]
 
-audit_day --no-answer 5 --cut-off 1 --go-silent 1 --follow-up
-[ "$(cat told)" -ge 50000 ]
-grep -q ' direct 2 *delivered' out
-grep -q ' chase 2 *collected' out
+[ "$(cat followed_up.told)" -ge 50000 ]
+grep -q ' direct 2 *delivered' followed_up.out
+grep -q ' chase 2 *collected' followed_up.out
